@@ -19,6 +19,9 @@ pub fn Splitter.new(max_line_bytes: Size, lacks_start: Bool = false) -> Splitter
 
 pub fn Splitter.is_mid_line(self) -> Bool { not @partial.is_empty() or @is_too_long }
 
+// Whether the next byte is known to begin a line.
+pub fn Splitter.is_at_line_start(self) -> Bool { not @is_mid_line() and not @lacks_start }
+
 // Returns the lines that these bytes complete.
 pub fn Splitter.push(edit self, bytes: [u8]) -> List<Line> {
   var lines = List<Line>(), at = 0

@@ -1,0 +1,78 @@
+// Hands lines from the task that reads the feed to the task that stores and delivers them, so that
+// the feed is still read while the other task waits for the disk.
+import tasks
+import ./lines { Line }
+
+// The reader only waits if this much arrives while the disk is busy.
+const max_waiting_bytes = 8 << 20
+
+// Roughly what a line takes up in memory besides its text.
+const bytes_per_line = 64
+
+const changed = tasks.Notify.new()
+
+pub data Arrivals {
+  lines: List<Line> = [],
+  // Whether the next run of the relay may find the rest of a line at the front of the pipe.
+  may_end_mid_line: Bool = false,
+  is_last: Bool = false,
+}
+
+pub shared port Inbox = Tray { put, take_all, has_room }
+
+pub type Tray { waiting: Arrivals? = none, bytes: Int = 0 }
+
+pub fn Tray.new() -> Tray { Tray {} }
+
+fn Tray.put(edit self, take arrivals: Arrivals) {
+  for line in arrivals.lines {
+    @bytes += bytes_per_line
+    if line is :whole(text) | :torn(text) { @bytes += text.size }
+  }
+
+  if @waiting.take() is some(earlier) { arrivals.lines = earlier.lines + arrivals.lines }
+  @waiting = arrivals
+  changed.wake_all()
+}
+
+fn Tray.take_all(edit self) -> Arrivals? {
+  @bytes = 0
+  if @waiting is not none { changed.wake_all() }
+  @waiting.take()
+}
+
+fn Tray.has_room(self) -> Bool { @bytes < max_waiting_bytes }
+
+// Never drops anything, even in a canceled task.
+pub fn send(take arrivals: Arrivals) {
+  Inbox.put(arrivals)
+  _ = changed.wait_until(forever, () => Inbox.has_room())
+}
+
+// Waits for lines, and returns all that have arrived. If it's canceled, it takes none.
+pub fn receive() -> Arrivals? {
+  :ok(arrivals) = changed.wait_for_item(() => Inbox.take_all()) else return none
+  arrivals
+}
+
+test "lines that wait are received together, in order" with Inbox = Tray.new() {
+  send(Arrivals { lines: [:whole([1])], may_end_mid_line: true })
+  send(Arrivals { lines: [:whole([2])], is_last: true })
+  expect receive() == Arrivals { lines: [:whole([1]), :whole([2])], is_last: true }
+}
+
+test "a sender that outruns the receiver waits, and loses nothing" with Inbox = Tray.new() {
+  (_, sizes) = simulate(
+    only: [],
+    () => tasks.all(
+      () => for _ in 0..3 {
+        send(Arrivals { lines: [:whole(List.filled(max_waiting_bytes, u8(0)))] })
+      },
+      () => List.filled_by(3, _ => {
+        _ = tasks.sleep(1s)
+        receive()?.lines.size
+      }),
+    ),
+  )
+  expect sizes.all(size => size == 1)
+}
