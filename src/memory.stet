@@ -1,0 +1,89 @@
+// Numbers what arrives, and holds the newest part of the backlog.
+import ./entries { Entry, Loss, Number }
+
+// Roughly what an entry takes up besides its text.
+const bytes_per_entry = 64
+
+pub type Memory {
+  limit: Size,
+  pub readonly waiting: Deque<Entry> = Deque(),
+  pub readonly next_number: Number,
+  bytes: Int = 0,
+}
+  // The entries are in order, and account for every number up to the next one, exactly once.
+  claim every at in 1..@waiting.size { @waiting[at].first == @waiting[at - 1].last + 1 }
+  claim if @waiting.size > 0 { @waiting[@waiting.size - 1].last + 1 == @next_number }
+
+pub fn Memory.new(limit: Size, next_number: Number) -> Memory { Memory { limit, next_number } }
+
+// Every number below this one has been released.
+pub fn Memory.first_number(self) -> Number { @waiting.first()?.first else @next_number }
+
+// An empty memory has room for any record.
+pub fn Memory.has_room_for(self, text: [u8]) -> Bool {
+  @waiting.is_empty() or @bytes + text.size + bytes_per_entry <= @limit
+}
+
+pub fn Memory.add_record(edit self, take text: List<u8>) {
+  claim @next_number == old @next_number + 1
+  claim @first_number() == (old self).first_number()
+
+  @push(entries.record(@next_number, text))
+}
+
+// Uses up `count` numbers. A gap right after another with the same reason takes no more memory.
+pub fn Memory.add_gap(edit self, count: Int, reason: Loss) {
+  require count >= 1
+  claim @next_number == old @next_number + count
+  claim @first_number() == (old self).first_number()
+
+  last = @next_number + count - 1
+  if @waiting.last() is some(newest) and newest.content == :gap(reason) {
+    @waiting[@waiting.size - 1] = entries.gap(newest.first, last, reason)
+    @next_number = last + 1
+  } else {
+    @push(entries.gap(@next_number, last, reason))
+  }
+}
+
+// Forgets the entries that end at or before `number`.
+pub fn Memory.release_through(edit self, number: Int) {
+  // Nothing later is forgotten.
+  claim @first_number() <= max((old self).first_number(), number + 1)
+  claim @next_number == old @next_number
+
+  while @waiting.first() is some(oldest) and oldest.last <= number {
+    @bytes -= size_of(oldest)
+    _ = @waiting.pop_front()
+  }
+}
+
+// Returns the entry that covers `number`.
+pub fn Memory.find(self, number: Number) -> Entry? {
+  claim (result is not none) == (@first_number() <= number < @next_number)
+  claim if result is some(entry) { entry.first <= number <= entry.last }
+
+  if not (@first_number() <= number < @next_number) { return none }
+  var low = 0, high = @waiting.size - 1
+  while low < high {
+    invariant 0 <= low <= high < @waiting.size
+    invariant @waiting[low].first <= number <= @waiting[high].last
+
+    middle = (low + high) / 2
+    if @waiting[middle].last < number { low = middle + 1 } else { high = middle }
+  }
+
+  @waiting[low]
+}
+
+fn Memory.push(edit self, take entry: Entry) {
+  proved require entry.first == @next_number
+
+  @bytes += size_of(entry)
+  @next_number = entry.last + 1
+  @waiting.push_back(entry)
+}
+
+fn size_of(entry: Entry) -> Int {
+  bytes_per_entry + if entry.content is :record(text) { text.size } else { 0 }
+}
