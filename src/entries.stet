@@ -42,6 +42,25 @@ pub fn Entry.write(self, edit out: List<u8>) {
   out.push('\n')
 }
 
+// Reads what `write` wrote, without the newline.
+pub fn parse(line: [u8]) -> Entry? {
+  (kind, some(fields)) = line.cut(' ') else return none
+  (digits, some(rest)) = fields.cut(' ') else return none
+  first = try parse_number(digits)
+  if kind == "record".bytes { return record(first, rest) }
+
+  (last_digits, some(word)) = rest.cut(' ') else return none
+  last = try parse_number(last_digits)
+  reason = try Loss.all.first_where(loss => loss.word.bytes == word)
+  if kind == "gap".bytes and first <= last { gap(first, last, reason) } else { none }
+}
+
+// No feed gets anywhere near 2^62, so a larger number is damage, and would overflow.
+pub fn parse_number(digits: [u8]) -> Number? {
+  number = try digits.parse_digits(10)
+  if 1 <= number <= 1 << 62 { number } else { none }
+}
+
 fn line_of(entry: Entry) -> List<u8> {
   var line = List<u8>()
   entry.write(edit line)
@@ -50,3 +69,11 @@ fn line_of(entry: Entry) -> List<u8> {
 
 expect line_of(record(7, "alt=120 m".bytes)) == "record 7 alt=120 m\n".bytes
 expect line_of(gap(8, 20, :disk_full)) == "gap 8 20 disk-full\n".bytes
+
+test "an entry reads back as it was written" (number: u32, text: List<u8>, reason: Loss) {
+  first = Int(number) + 1
+  for entry in [record(first, text), gap(first, first + text.size, reason)] {
+    line = line_of(entry)
+    expect parse(line[..line.size - 1]) == entry
+  }
+}

@@ -1,0 +1,137 @@
+// The older part of the backlog, in files that are written once and removed when they're delivered.
+//
+// A file is named FIRST-LAST.seg. It has a line for each entry, with a checksum in front, so damage
+// costs only the lines that it touches.
+import crc
+import file_changes
+import io
+import ./entries { Entry, Number }
+
+data Span { first: Number, last: Number } where first <= last
+
+data Loaded { span: Span, contents: List<Entry> }
+
+pub type Segments {
+  folder: Path,
+  spans: List<Span> = [],  // in order of both their first and their last numbers
+  loaded: Loaded? = none,  // the file that was read most recently
+}
+
+pub fn Segments.open(folder: Path) -> Segments {
+  io.make_folders(folder)
+  _ = file_changes.remove_temps(folder)
+
+  // A save that was reported as failed may have left a file, and was then done again. So files can
+  // overlap, though they agree about every record.
+  var segments = Segments { folder }
+  found = io.list_names(folder).filter_map(name => parse_name(name))
+  for span in found.sorted_by(each => (each.first, -each.last)) {
+    if span.last > segments.last_number() {
+      segments.spans.push(span)
+    } else {
+      segments.remove(span)
+    }
+  }
+
+  segments
+}
+
+// Returns 0 if there are no files.
+pub fn Segments.last_number(self) -> Int { @spans.last()?.last else 0 }
+
+// Saves the entries durably, as one file.
+pub fn Segments.save(edit self, batch: [Entry]) {
+  require batch.size > 0, @last_number() < batch[0].first
+
+  span = Span { first: batch[0].first, last: batch[batch.size - 1].last }
+  io.save(@path_of(span), encode(batch))
+  @spans.push(span)
+}
+
+// Returns the entry that covers `number`. What is missing or damaged is a gap, but a file that
+// can't be read just now is a failure.
+pub fn Segments.find(edit self, number: Number) -> Entry {
+  require number <= @last_number()
+
+  span = @spans[@spans.partition_point(each => each.last < number)]
+  if number < span.first { return entries.gap(number, span.first - 1, :damaged) }
+  if @loaded?.span != span { @loaded = @load(span) }
+
+  loaded = @loaded else panic("the file was just loaded")
+  at = loaded.contents.partition_point(each => each.last < number)
+  entry = loaded.contents.get(at) else return entries.gap(number, span.last, :damaged)
+  if number < entry.first { entries.gap(number, entry.first - 1, :damaged) } else { entry }
+}
+
+pub fn Segments.can_release(self, number: Int) -> Bool {
+  @spans.first() is some(oldest) and oldest.last <= number
+}
+
+// Removes the files that end at or before `number`.
+pub fn Segments.release_through(edit self, number: Int) {
+  // A file with a later entry is never removed.
+  claim before Segments.remove(_, span) { span.last <= number }
+
+  while @spans.first() is some(oldest) and oldest.last <= number {
+    @remove(oldest)
+    _ = @spans.remove(0)
+  }
+}
+
+// A file that stays, or comes back after a power cut, is removed by the next run.
+fn Segments.remove(self, span: Span) {
+  io.remove(@path_of(span), durable: false) catch e { Log.line("can't remove {e}") }
+}
+
+fn Segments.load(self, span: Span) -> Loaded {
+  bytes = io.read(@path_of(span)) catch io.Error { reason: :missing, .. } { [] }
+  contents = decode(bytes, span)
+  if contents.sum(entry => entry.last - entry.first + 1) <= span.last - span.first {
+    Log.line("{name_of(span)} is damaged or missing, so the consumer will get a gap")
+  }
+
+  Loaded { span, contents }
+}
+
+fn Segments.path_of(self, span: Span) -> Path { "{@folder}/{name_of(span)}" }
+
+fn name_of(span: Span) -> Text { "{span.first.zero_pad(12)}-{span.last.zero_pad(12)}.seg" }
+
+fn parse_name(name: Str) -> Span? {
+  (before, after) = name.trim_suffix(".seg").cut('-')
+  first = try entries.parse_number(before)
+  last = try entries.parse_number(try after)
+  if first > last { return none }
+  span = Span { first, last }
+  if name_of(span) == name { span } else { none }
+}
+
+fn checksum_of(line: [u8]) -> Text { crc.crc32c(0, line).hex(8) }
+
+fn encode(batch: [Entry]) -> List<u8> {
+  var bytes = List<u8>(), line = List<u8>()
+  for entry in batch {
+    line.clear()
+    entry.write(edit line)
+    bytes.extend(checksum_of(line[..line.size - 1]))
+    bytes.push(' ')
+    bytes.extend(line)
+  }
+
+  bytes
+}
+
+// Returns the entries that are intact and belong in this file, in order.
+fn decode(bytes: [u8], span: Span) -> List<Entry> {
+  var contents = List<Entry>(), next = span.first
+  for stored in bytes.split('\n') {
+    (checksum, some(line)) = stored.cut(' ') else continue
+    if checksum != checksum_of(line).bytes { continue }
+    entry = entries.parse(line) else continue
+    if entry.first < next or entry.last > span.last { continue }
+    next = entry.last + 1
+    contents.push(entry)
+  }
+
+  contents
+}
