@@ -58,6 +58,18 @@ pub fn Memory.release_through(edit self, number: Int) {
   }
 }
 
+// Returns the oldest entries, stopping once they take up `max_bytes`.
+pub fn Memory.oldest(self, max_bytes: Int) -> List<Entry> {
+  var batch = List<Entry>(), bytes = 0
+  for entry in @waiting {
+    batch.push(entry)
+    bytes += size_of(entry)
+    if bytes >= max_bytes { break }
+  }
+
+  batch
+}
+
 // Returns the entry that covers `number`.
 pub fn Memory.find(self, number: Number) -> Entry? {
   claim (result is not none) == (@first_number() <= number < @next_number)

@@ -1,0 +1,213 @@
+// Everything that the consumer hasn't acknowledged: the older part in segments, the newer in
+// memory.
+//
+// Once it's open, a disk that fails never stops it. It carries on in memory, and what doesn't fit
+// there becomes a gap.
+import io
+import ./entries { Entry, Loss, Number }
+import ./lines { Line }
+import ./memory { Memory }
+import ./progress { Progress, ProgressFile, Status }
+import ./segments { Segments }
+
+const segment_bytes = 1 << 20
+
+// Numbers are reserved on the disk before the consumer sees them, so that none is used again after
+// a crash. Reserving more at once takes fewer syncs, and makes a crash's gap wider.
+const numbers_per_reservation = 1000
+
+const pause_after_failed_spill = 100ms
+
+pub type Backlog {
+  file: ProgressFile,
+  segments: Segments,
+  memory: Memory,
+  pub readonly acknowledged: Int,
+  pub may_end_mid_line: Bool,
+  spill_failed_at: MonotonicTime? = none,  // none if the latest spill worked
+  is_progress_failing: Bool = false,
+  dropped: Int = 0,  // the lines that there was no room for, since that was last logged
+}
+
+// What it means when the last run used numbers that aren't in any segment.
+table reason_for_missing(status: Status) -> Loss {
+  :running                => :crash
+  :stopped_with_full_disk => :disk_full
+  :stopped                => :damaged
+}
+
+// The caller has to hold the folder's lock.
+pub fn Backlog.open(folder: Path, memory_bytes: Size) -> Backlog {
+  var segments = Segments.open("{folder}/segments")
+  initial = Progress { status: if segments.last_number() > 0 { :running } else { :stopped } }
+  file = ProgressFile.open("{folder}/progress", initial)
+  Progress { acknowledged, may_end_mid_line, .. } = file.latest
+
+  var memory = Memory.new(memory_bytes, max(acknowledged, segments.last_number()) + 1)
+  missing = count_missing(file.latest, memory.next_number)
+  if missing > 0 {
+    reason = reason_for_missing(file.latest.status)
+    first = memory.next_number
+    memory.add_gap(missing, reason)
+    Log.line("the last run left a gap from {first} to {memory.next_number - 1}: {reason.word}")
+  }
+
+  segments.release_through(acknowledged)
+  var backlog = Backlog { file, segments, memory, acknowledged, may_end_mid_line }
+  backlog.write_progress(:running, durable: true)
+  backlog
+}
+
+// Returns how many numbers to report as lost, starting at the first that isn't on the disk.
+fn count_missing(last_run: Progress, first: Number) -> Int {
+  // A crash is always reported, and no number that the consumer may have seen is used again.
+  claim if last_run.status is :running { result >= 1 and first + result > last_run.reserved }
+  claim if last_run.status is not :running { first + result == max(first, last_run.next_number) }
+
+  if last_run.status is :running {
+    max(last_run.reserved - first + 1, 1)
+  } else {
+    max(last_run.next_number - first, 0)
+  }
+}
+
+pub fn Backlog.next_number(self) -> Number { @memory.next_number }
+
+// Gives the line the next number, as a record if it's whole and there's room, or else as a gap.
+pub fn Backlog.add(edit self, take line: Line) {
+  text: [u8] = if line is :whole(bytes) { bytes } else { [] }
+  if not @memory.has_room_for(text) and @may_try_spill() { _ = @spill() }
+  if not @memory.has_room_for(text) {
+    if @dropped == 0 {
+      Log.line("memory and disk are full, so record {@next_number()} is lost")
+    }
+
+    @dropped += 1
+    return @memory.add_gap(1, :disk_full)
+  }
+
+  match take line {
+    :whole(record) => @memory.add_record(record)
+    :torn(part) => {
+      Log.line("line {@next_number()} may not be whole, so it's a gap: {part.utf8_lossy()}")
+      @memory.add_gap(1, :torn)
+    }
+    :too_long => {
+      Log.line("line {@next_number()} is longer than --memory, so it's a gap")
+      @memory.add_gap(1, :too_long)
+    }
+  }
+}
+
+// Returns the entry that starts at `number`, or none if that's still to come.
+pub fn Backlog.entry_at(edit self, number: Number) -> Entry? {
+  require number > @acknowledged
+
+  entry = if number <= @segments.last_number() {
+    @segments.find(number)
+  } else {
+    try @memory.find(number)
+  }
+
+  Entry { ..entry, first: number }
+}
+
+pub fn Backlog.acknowledge(edit self, through: Number) {
+  require @acknowledged < through < @next_number()
+
+  @acknowledged = through
+  @memory.release_through(through)
+  if @memory.waiting.is_empty() { @log_dropped() }
+}
+
+// Records the progress, and removes delivered segments. Call it before showing the consumer
+// anything that was added since the last call.
+pub fn Backlog.checkpoint(edit self) {
+  // Without a sync, a power cut would make a delivered segment look like a lost one.
+  _ = @try_write_progress(:running, durable: @segments.can_release(@acknowledged))
+  @segments.release_through(@acknowledged)
+}
+
+// Moves what's in memory to the disk, and returns whether all of it fit.
+pub fn Backlog.spill(edit self) -> Bool {
+  if @memory.waiting.is_empty() { return true }
+  _ = @try_write_progress(:running, durable: true)
+
+  var max_bytes = segment_bytes
+  while not @memory.waiting.is_empty() {
+    batch = @memory.oldest(max_bytes)
+    @segments.save(batch) catch e {
+      if e.reason is :full and batch.size > 1 {
+        max_bytes /= 2
+        continue
+      }
+
+      if @spill_failed_at is none { Log.line("can't save the backlog: {e}") }
+      @spill_failed_at = Clock.monotonic()
+      return false
+    }
+
+    @memory.release_through(batch[batch.size - 1].last)
+  }
+
+  if @spill_failed_at.take() is not none { Log.line("the backlog can be saved again") }
+  @log_dropped()
+  true
+}
+
+// Saves all that it can, and returns whether the next run will have everything.
+pub fn Backlog.close(edit self) -> Bool {
+  @checkpoint()
+  is_saved = @spill()
+  @log_dropped()
+  if not is_saved {
+    first = max(@memory.first_number(), @acknowledged + 1)
+    Log.line("couldn't save {first} to {@next_number() - 1}, so the next run will report a gap")
+  }
+
+  status: Status = if is_saved { :stopped } else { :stopped_with_full_disk }
+  @try_write_progress(status, durable: true) and is_saved
+}
+
+fn Backlog.may_try_spill(self) -> Bool {
+  failed_at = @spill_failed_at else return true
+  Clock.monotonic() - failed_at >= pause_after_failed_spill
+}
+
+fn Backlog.log_dropped(edit self) {
+  if @dropped > 0 { Log.line("lines lost to the full disk: {@dropped}") }
+
+  @dropped = 0
+}
+
+fn Backlog.write_progress(edit self, status: Status, durable: Bool) {
+  needs_numbers = @next_number() > @file.latest.reserved or @file.latest.status is not :running
+  now = Progress {
+    status,
+    acknowledged: @acknowledged,
+    next_number: @next_number(),
+    reserved: if needs_numbers {
+      @next_number() - 1 + numbers_per_reservation
+    } else {
+      @file.latest.reserved
+    },
+    may_end_mid_line: @may_end_mid_line,
+  }
+
+  if durable or now != @file.latest { @file.write(now, durable or needs_numbers) }
+}
+
+// Delivery goes on after a failure, since holding it up would lose records for certain.
+fn Backlog.try_write_progress(edit self, status: Status, durable: Bool) -> Bool {
+  @write_progress(status, durable) catch e {
+    if not @is_progress_failing {
+      Log.line("can't record progress, so a crash now may repeat records or reuse numbers: {e}")
+    }
+
+    @is_progress_failing = true
+    return false
+  }
+
+  @is_progress_failing = false
+  true
+}
