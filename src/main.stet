@@ -1,59 +1,101 @@
+// relay --feed PIPE --spool FOLDER [--memory SIZE] [--timeout DURATION] COMMAND...
 import cli
 import io
+import serving
+import settings
 import sockets
 import tasks
-import ./entries
+import ./backlog { Backlog }
+import ./consumer
 import ./feed { Feed, Pipe }
 import ./inbox { Inbox, Tray }
+import ./relay
 
-// Prints the lines of a named pipe as numbered records.
+// Buffers the lines of a named pipe, and delivers them in order to a command that may crash.
+//
+// The command reads lines such as "record 17 TEXT", and prints "ack 17" for each.
 data Options {
-  feed: cli.File,  // the named pipe, which is made if it's missing
+  feed: cli.File,          // the named pipe, which is made if it's missing
+  spool: cli.File,         // the folder for the backlog, which is made if it's missing
+  memory: Text = "4M",     // how much backlog to hold in memory, and the longest line
+  timeout: Timeout = 10s,  // how long to wait for an acknowledgment before a restart
+  program: cli.Setting,    // the consumer
+  arguments: cli.Rest,     // its arguments
 }
 
-Options is cli.Cli { feed as "--feed PIPE" }
-
-fn print_records() {
-  var number = 1
-  while inbox.receive() is some(arrivals) {
-    var out = List<u8>()
-    for line in arrivals.lines {
-      entry = match line {
-        :whole(text) => entries.record(number, text)
-        :torn(_) => entries.gap(number, number, :torn)
-        :too_long => entries.gap(number, number, :too_long)
-      }
-
-      entry.write(edit out)
-      number += 1
-    }
-
-    io.write_stdout(out) catch _ { return }
-    if arrivals.is_last { return }
-  }
+Options is cli.Cli {
+  feed as "--feed PIPE"
+  spool as "--spool FOLDER"
+  memory as "--memory SIZE"
+  timeout as "--timeout DURATION"
+  program as "COMMAND"
+  arguments as "ARGUMENT"
 }
 
-fn run(path: Path, signals: sockets.SignalQueue) {
-  var feed = Feed.new(Pipe.open(path), 1 << 20, false)
+type Timeout = Duration where it > 0s, "has to be more than 0s"
+
+data AlreadyRunning {}
+
+AlreadyRunning is Shown {
+  fn text(self) -> LogLine { "another relay is using the spool" }
+}
+
+// Returns whether everything that was waiting at the stop signal was saved.
+fn serve(
+  feed_path: Path,
+  spool: Path,
+  memory_bytes: Size,
+  options: consumer.Options,
+  signals: sockets.SignalQueue,
+) -> Bool {
+  io.make_folders(spool)
+
+  // The system releases the lock however this process ends, so it's never left stale.
+  _lock = io.lock("{spool}/", 0s) catch io.Error { reason: :busy, .. } { fail AlreadyRunning {} }
+
+  // Opening the backlog comes last, since a run that fails after that counts as a crash.
+  pipe = Pipe.open(feed_path)
+  var backlog = Backlog.open(spool, memory_bytes)
+  var feed = Feed.new(pipe, memory_bytes, starts_mid_line: backlog.may_end_mid_line)
+
+  // From here on, a log that nobody reads is dropped, so that it can't hold up the feed.
+  _serving = serving.begin()
+  Log.line("reading the feed, and the next record is {backlog.next_number()}")
+
   with Inbox = Tray.new() {
-    _ = tasks.all(
-      () => {
-        tasks.cancel_when(() => feed.drain(path), () => { _ = signals.next() })
-        feed.close()
+    tasks.cancel_when_with(
+      edit feed,
+      () => relay.run(edit backlog, options),
+      (edit reader) => {
+        tasks.cancel_when(() => reader.drain(feed_path), () => { _ = signals.next() })
+        reader.close()
+        _ = tasks.sleep(forever)  // Ending now would cancel the last save.
       },
-      () => print_records(),
     )
   }
 }
 
+fn parse_memory(text: Str) -> Size? {
+  bytes = try settings.SizeBase.binary.parse_size(text)
+  if bytes > 0 { Size.of(bytes) } else { none }
+}
+
 fn main() -> u8 {
   options = cli.read<Options>("relay") catch e { return cli.report(e) }
-  sockets.receive_signals(
-    [:term, :int, :hup],
-    signals => run(options.feed.path(), signals),
-  ) catch e {
+  memory_bytes = parse_memory(options.memory)
+    else return cli.report(cli.invalid("relay", "--memory has to be a size, such as 64K or 4M"))
+
+  consumer_options = consumer.Options {
+    program: options.program.setting(),
+    arguments: options.arguments.texts(),
+    timeout: options.timeout,
+  }
+
+  is_saved = sockets.receive_signals([:term, :int, :hup], signals => {
+    serve(options.feed.path(), options.spool.path(), memory_bytes, consumer_options, signals)
+  }) catch e {
     return io.report(1, "relay: {e}")
   }
 
-  0
+  if is_saved { 0 } else { 1 }
 }

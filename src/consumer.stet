@@ -1,0 +1,191 @@
+// Runs the consumer, feeds it the backlog, and starts it again whenever it dies or hangs.
+import children { Children }
+import exec
+import system
+import tasks
+import ./backlog { Backlog }
+import ./lines { Splitter }
+import ./session { Session }
+
+// The pause before a restart doubles for as long as nothing is delivered.
+const shortest_pause = 50ms
+const longest_pause = 5s
+
+// How long the consumer gets to exit, after its input is closed and again after SIGTERM.
+const grace = 1s
+
+// How soon a segment that couldn't be read is tried again.
+const read_retry_interval = 1s
+
+// Anything longer isn't an acknowledgment.
+const max_reply_bytes = 200
+
+const key = 0  // There's only ever one child.
+
+pub data Options { program: Setting, arguments: List<Text>, timeout: Duration }
+
+// One process, from its start until its exit has been seen.
+type Run {
+  session: Session,
+  replies: Splitter = Splitter.new(max_reply_bytes),
+  waiting_since: MonotonicTime,  // for the next acknowledgment, if one is owed
+  is_ending: Bool = false,       // it has been told to stop, and is sent nothing more
+  has_strayed: Bool = false,     // it has printed something other than an acknowledgment
+}
+
+type State = resting(until: MonotonicTime) | running(Run)
+
+pub type Consumer {
+  options: Options,
+  process: Children<Int> = Children<Int>.new(system.no_limit),
+  state: State,
+  pause: Duration = shortest_pause,
+  is_backlog_unreadable: Bool = false,
+}
+
+pub fn Consumer.new(take options: Options) -> Consumer {
+  Consumer { options, state: :resting(Clock.monotonic()) }
+}
+
+// Waits until `step` has something to do. Canceling it loses nothing.
+pub fn Consumer.wait(edit self) {
+  now = Clock.monotonic()
+  var limit = match @state {
+    :resting(until) => until - now
+    :running(run) if run.session.is_waiting() and not run.is_ending =>
+      run.waiting_since + @options.timeout - now
+    :running(_) => forever
+  }
+
+  if @is_backlog_unreadable { limit = min(limit, read_retry_interval) }
+  tasks.limit_waits(max(limit, 1ms), () => @process.wait())
+}
+
+// Handles what has happened, and sends what there's room for. It never waits for the consumer.
+pub fn Consumer.step(edit self, edit backlog: Backlog) {
+  // A record's number is reserved before the consumer can see it.
+  claim before Consumer.send_entries(_, _) { Backlog.checkpoint called }
+
+  @handle_events(edit backlog)
+  @stop_if_hung()
+  if @state is :resting(until) and until <= Clock.monotonic() { @start(backlog) }
+  backlog.checkpoint()
+  @send_entries(edit backlog)
+}
+
+// Closes the consumer's input, and collects its last acknowledgments.
+pub fn Consumer.finish(edit self, edit backlog: Backlog) {
+  if edit @state is :running(run) { run.is_ending = true }
+  @process.close(key)
+  @process.set_time_limit(key, grace)
+  while not @process.is_empty() and not tasks.is_canceled() {
+    @process.wait()
+    @handle_events(edit backlog)
+  }
+}
+
+fn Consumer.start(edit self, backlog: Backlog) {
+  options = exec.Start {
+    input: :pipe,
+    output: :pipe,
+    error: :inherit,
+    // Whatever a script started goes with it, and none of it gets the terminal's Ctrl-C.
+    group: :tree(0s),
+    input_permit: exec.any_input(),
+    // The operator chose the command, so it may do what it could in their shell.
+    privileges: exec.any_privileges(),
+  }
+
+  started = exec.start(exec.any_program(@options.program, @options.arguments), options)
+  if not @process.add(key, started, stop: exec.StopOptions { grace }) {
+    panic("a consumer is only started once the last one has gone")
+  }
+
+  session = Session.new(backlog.acknowledged + 1)
+  @state = :running(Run { session, waiting_since: Clock.monotonic() })
+}
+
+fn Consumer.handle_events(edit self, edit backlog: Backlog) {
+  while @process.next() is some(event) {
+    match event {
+      :output(_, bytes) => @handle_replies(bytes, edit backlog)
+      :exited(_, result) => @handle_exit(result.status)
+      :error(_, _) | :writable(_) => {}
+    }
+  }
+}
+
+fn Consumer.handle_replies(edit self, bytes: [u8], edit backlog: Backlog) {
+  :running(run) = edit @state else panic("a child's exit is its last event")
+  for reply in run.replies.push(bytes) {
+    text: [u8] = if reply is :whole(whole) { whole } else { "a long line" }
+    if session.parse_ack(text) is some(number) and run.session.acknowledge(number) {
+      run.waiting_since = Clock.monotonic()
+    } else if not replace(edit run.has_strayed, true) {
+      Log.line("ignoring output that isn't the next acknowledgment, such as {text.utf8_lossy()}")
+    }
+  }
+
+  if run.session.first_unacknowledged - 1 > backlog.acknowledged {
+    backlog.acknowledge(run.session.first_unacknowledged - 1)
+    @pause = shortest_pause
+  }
+}
+
+fn Consumer.handle_exit(edit self, status: exec.ExitStatus) {
+  :running(run) =
+    replace(edit @state, :resting(Clock.monotonic() + @pause)) else panic("a child exits once")
+  if not run.is_ending {
+    Log.line(
+      "the consumer {describe(status)}, and will resume at {run.session.first_unacknowledged} in {@pause}"
+    )
+  }
+
+  @pause = min(@pause * 2, longest_pause)
+}
+
+fn describe(status: exec.ExitStatus) -> LogLine {
+  match status {
+    :exited(code) => "exited with {code}"
+    :killed(signal) => "was killed by signal {signal}"
+    :not_runnable => "isn't a program"
+    :failed(reason) => "couldn't be started ({reason})"
+    :needs_terminal => "needed the terminal"
+    :timed_out | :too_large | :canceled => "was stopped"
+  }
+}
+
+fn Consumer.stop_if_hung(edit self) {
+  :running(run) = edit @state else return
+  if run.is_ending or not run.session.is_waiting() { return }
+  if Clock.monotonic() - run.waiting_since < @options.timeout { return }
+
+  Log.line("the consumer has acknowledged nothing for {@options.timeout}, so it will be restarted")
+  run.is_ending = true
+  @process.stop(key)
+}
+
+fn Consumer.send_entries(edit self, edit backlog: Backlog) {
+  :running(run) = edit @state else return
+  if run.is_ending { return }
+  if not run.session.is_waiting() { run.waiting_since = Clock.monotonic() }
+
+  var out = List<u8>()
+  while run.session.can_send() {
+    next = backlog.entry_at(run.session.next_number) catch e {
+      if not @is_backlog_unreadable {
+        Log.line("waiting until this can be read or is removed: {e}")
+      }
+
+      @is_backlog_unreadable = true
+      break
+    }
+
+    @is_backlog_unreadable = false
+    entry = next else break
+    run.session.send(entry, edit out)
+  }
+
+  // If its input is closed, it will soon be found dead or hung.
+  if not out.is_empty() { _ = @process.send(key, out) }
+}

@@ -1,0 +1,26 @@
+// The event loop, which owns the backlog and the consumer.
+import tasks
+import ./backlog { Backlog }
+import ./consumer { Consumer }
+import ./inbox
+
+// Relays what arrives in the inbox until the feed is closed, and then saves what's left. Returns
+// whether all of that was saved.
+pub fn run(edit backlog: Backlog, take options: consumer.Options) -> Bool {
+  var consumer = Consumer.new(options), is_feed_open = true
+  while is_feed_open and not tasks.is_canceled() {
+    (_, received) = tasks.race(() => consumer.wait(), () => inbox.receive())
+    if take received is some(arrivals) {
+      is_feed_open = not arrivals.is_last
+      backlog.may_end_mid_line = arrivals.may_end_mid_line
+      for line in take arrivals.lines { backlog.add(line) }
+    }
+
+    if is_feed_open { consumer.step(edit backlog) }
+  }
+
+  // Saving comes first, in case whoever sent the signal won't wait for a hung consumer.
+  _ = backlog.spill()
+  consumer.finish(edit backlog)
+  backlog.close()
+}

@@ -1,0 +1,125 @@
+// These tests run the relay and a consumer as processes of a simulated machine. They put lines
+// straight into the inbox, since it has no named pipes. The scripts in test/ use real ones.
+import io
+import server/scenarios { HostProcess, becomes_true, start_command, wait }
+import ./entries { Entry }
+import ./inbox { Arrivals, Inbox, Tray }
+
+// What the consumer does with a line, besides dying on any that says "poison".
+type Mood = works | dies | hangs | dies_after_each
+
+// What the consumer has kept, over all of its runs.
+shared type Plot { mood: Mood = :works, kept: List<Entry> = [], starts: Int = 0 }
+
+shared port Plotter = Plot { mood, set_mood, keep, kept, note_start, starts }
+
+fn Plot.mood(self) -> Mood { @mood }
+fn Plot.set_mood(edit self, mood: Mood) { @mood = mood }
+fn Plot.keep(edit self, entry: Entry) { @kept.push(entry) }
+fn Plot.kept(self) -> List<Entry> { @kept }
+fn Plot.note_start(edit self) { @starts += 1 }
+fn Plot.starts(self) -> Int { @starts }
+
+with Inbox = Tray.new(), Plotter = Plot {}
+
+fn plot() -> u8 {
+  Plotter.note_start()
+  var input = io.stdin()
+  while (input.read_line() catch _ { return 2 }) is some(line) {
+    entry = entries.parse(line) else panic("the relay sent a broken line")
+    mood = Plotter.mood()
+    if mood is :dies { return 1 }
+    if mood is :hangs { _ = tasks.sleep(forever) }
+    Plotter.keep(entry)
+    io.write_stdout("plotting\nack {entry.first}\n") catch _ { return 2 }
+    if mood is :dies_after_each { return 1 }
+  }
+
+  0
+}
+
+// The memory has room for three short records.
+fn relay_main() -> u8 {
+  var backlog = Backlog.open("spool", 220) catch e { return io.report(1, "{e}") }
+  options = consumer.Options { program: "plot", arguments: [], timeout: 10s }
+  if run(edit backlog, options) { 0 } else { 1 }
+}
+
+fn with_machine(scene: fn()) {
+  scenarios.run(relay_main, autostart: false, other_programs: _ => plot(), scene)
+}
+
+fn transmit(texts: Str) {
+  inbox.send(Arrivals { lines: texts.words().map(text => :whole(copy text.bytes)) })
+  wait(100ms)
+}
+
+fn stop(relay: HostProcess) -> Int? {
+  inbox.send(Arrivals { is_last: true })
+  relay.wait_for_exit(5s)
+}
+
+// Returns what the consumer has kept, in brief, as in "1=a 2-3:torn".
+fn plotted() -> Text {
+  Plotter.kept()
+    .map(entry => match entry.content {
+      :record(text) => "{entry.first}={text.utf8_lossy()}"
+      :gap(reason) => "{entry.first}-{entry.last}:{reason.word}"
+    })
+    .join(" ")
+}
+
+fn expect_plotted(expected: Str) {
+  _ = becomes_true(3m, () => plotted() == expected)
+  wait(10s)
+  expect plotted() == expected
+}
+
+test "a healthy consumer gets each record once, and isn't restarted while the feed is quiet"
+    with scenarios {
+  with_machine(() => {
+    relay = start_command("")
+    transmit("a b")
+    wait(1m)
+    transmit("c")
+    expect_plotted("1=a 2=b 3=c")
+    expect stop(relay) == 0 and Plotter.starts() == 1
+  })
+}
+
+test "a consumer that was dead or hung is caught up" with scenarios {
+  with_machine(() => {
+    _ = start_command("")
+    transmit("a")
+    Plotter.set_mood(each(Mood.dies, :hangs))
+    transmit("b c d e f g h")
+    wait(1m)
+    Plotter.set_mood(each(Mood.works, :dies_after_each))
+    expect_plotted("1=a 2=b 3=c 4=d 5=e 6=f 7=g 8=h")
+  })
+}
+
+test "restarts slow down while the consumer keeps dying" with scenarios {
+  with_machine(() => {
+    Plotter.set_mood(:dies)
+    _ = start_command("")
+    transmit("a")
+    wait(1m)
+    expect 15 <= Plotter.starts() <= 20
+  })
+}
+
+test "a stop saves what a hung consumer hasn't taken, and the next run delivers it" with scenarios {
+  with_machine(() => {
+    relay = start_command("")
+    transmit("a")
+    Plotter.set_mood(:hangs)
+    transmit("b c d e f")
+    expect stop(relay) == 0
+
+    Plotter.set_mood(:works)
+    _ = start_command("")
+    transmit("g")
+    expect_plotted("1=a 2=b 3=c 4=d 5=e 6=f 7=g")
+  })
+}

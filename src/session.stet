@@ -1,0 +1,77 @@
+// The conversation with one consumer process: what to send next, and what its replies mean.
+import ./entries { Entry, Number }
+
+// How much may be sent ahead of the acknowledgments. It's well under what a pipe holds, so that a
+// line of ordinary size is written in one piece.
+const window_bytes = 16 << 10
+
+// A line that has been sent, and not yet acknowledged.
+data Awaited { first: Number, last: Number, bytes: Int }
+
+pub type Session {
+  pub readonly next_number: Number,
+  awaited: Deque<Awaited> = Deque(),
+  awaited_bytes: Int = 0,
+  pub readonly first_unacknowledged: Number,
+}
+  // Lines are sent in order, and skip no number.
+  claim every at in 1..@awaited.size { @awaited[at].first == @awaited[at - 1].last + 1 }
+  claim if @awaited.size > 0 {
+    @awaited[0].first == @first_unacknowledged
+      and @awaited[@awaited.size - 1].last + 1 == @next_number
+  } else {
+    @first_unacknowledged == @next_number
+  }
+
+pub fn Session.new(first_unacknowledged: Number) -> Session {
+  Session { next_number: first_unacknowledged, first_unacknowledged }
+}
+
+pub fn Session.is_waiting(self) -> Bool { not @awaited.is_empty() }
+
+pub fn Session.can_send(self) -> Bool { @awaited_bytes < window_bytes }
+
+pub fn Session.send(edit self, entry: Entry, edit out: List<u8>) {
+  require entry.first == @next_number
+  claim @first_unacknowledged == old @first_unacknowledged
+
+  start = out.size
+  entry.write(edit out)
+  @awaited.push_back(Awaited { first: entry.first, last: entry.last, bytes: out.size - start })
+  @awaited_bytes += out.size - start
+  @next_number = entry.last + 1
+}
+
+// Returns false, and changes nothing, unless `number` is that of the oldest unacknowledged line.
+pub fn Session.acknowledge(edit self, number: Number) -> Bool {
+  claim result == ((old self).is_waiting() and number == old @first_unacknowledged)
+  claim @first_unacknowledged
+    == if result { (old @awaited)[0].last + 1 } else { old @first_unacknowledged }
+
+  oldest = @awaited.first() else return false
+  if number != oldest.first { return false }
+  @first_unacknowledged = oldest.last + 1
+  @awaited_bytes -= oldest.bytes
+  _ = @awaited.pop_front()
+  true
+}
+
+// Reads a reply such as "ack 17".
+pub fn parse_ack(reply: [u8]) -> Number? {
+  entries.parse_number(try reply.trim().strip_prefix("ack "))
+}
+
+expect parse_ack("ack 17\r") == 17
+
+expect parse_ack(each("17", "ack", "ack 0", "ack -1", "ack 1 2", "ack 99999999999999999999"))
+  is none
+
+test "only the oldest line can be acknowledged, and a gap by its first number" {
+  var session = Session.new(4), out = List<u8>()
+  expect not session.acknowledge(4)
+  session.send(entries.gap(4, 9, :crash), edit out)
+  session.send(entries.record(10, "a".bytes), edit out)
+  expect out == "gap 4 9 crash\nrecord 10 a\n".bytes
+  expect not session.acknowledge(10) and not session.acknowledge(9)
+  expect session.acknowledge(4) and session.first_unacknowledged == 10
+}
