@@ -42,6 +42,12 @@ pub fn Entry.write(self, edit out: List<u8>) {
   out.push('\n')
 }
 
+// Adds a line that asks the consumer to try a record without keeping it.
+pub fn Entry.write_probe(self, edit out: List<u8>) {
+  :record(text) = @content else panic("only a record is probed")
+  out.extend(concat(["probe {@first} ", text, "\n"]))
+}
+
 // Reads what `write` wrote, without the newline.
 pub fn parse(line: [u8]) -> Entry? {
   (kind, some(fields)) = line.cut(' ') else return none

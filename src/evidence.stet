@@ -1,0 +1,128 @@
+// Decides whether one record is what makes the consumer fail.
+//
+// Failing on the same record again and again proves nothing, since a consumer that dies on
+// everything does that too. So the record, the suspect, is compared with a later one, the witness.
+// One process is probed with the witness several times and then with the suspect. A probe isn't a
+// delivery, so nothing gets out of order if the suspect turns out to be fine.
+import ./entries { Entry, Number }
+
+// A consumer that dies at random is very unlikely to get through this many probes of the witness,
+// and then die on the suspect, this many times running.
+const witness_probes = 5
+const comparisons_needed = 3
+
+// What the end of one consumer process shows. Hanging counts as failing.
+pub type Finding =
+  | nothing                       // it was sent no record
+  | passed                        // it handled the first unacknowledged line
+  | failed_alone(Number)          // on the only record that it was sent
+  | failed_on_witness             // so it may fail on everything
+  | failed_after_witness(Number)  // on the suspect, having passed each probe of the witness
+
+// The probes for one process, which are sent one at a time.
+pub type Comparison {
+  witness: Entry,
+  suspect: Entry,
+  pub readonly passed_probes: Int = 0,
+  pub readonly is_waiting: Bool = false,
+}
+
+pub fn Comparison.new(take witness: Entry, take suspect: Entry) -> Comparison {
+  require witness.content is :record(_),
+    suspect.content is :record(_),
+    witness.first > suspect.first
+  claim result.passed_probes == 0
+
+  Comparison { witness, suspect }
+}
+
+// Adds the next probe, unless the last one hasn't been acknowledged.
+pub fn Comparison.send(edit self, edit out: List<u8>) {
+  claim @passed_probes == old @passed_probes
+
+  if not replace(edit @is_waiting, true) { @current().write_probe(edit out) }
+}
+
+// Returns false unless `number` is that of the probe that's awaited.
+pub fn Comparison.acknowledge(edit self, number: Number) -> Bool {
+  claim @passed_probes == old @passed_probes + if result { 1 } else { 0 }
+  claim if result { old @is_waiting and not @is_waiting }
+
+  if not @is_waiting or number != @current().first { return false }
+  @is_waiting = false
+  @passed_probes += 1
+  true
+}
+
+// What it would show if the process ended now.
+pub fn Comparison.finding(self) -> Finding {
+  claim if result is :failed_after_witness(_) { @passed_probes == 5 and @is_waiting }
+
+  if @passed_probes < witness_probes { return :failed_on_witness }
+  if @passed_probes > witness_probes { return :passed }
+  if @is_waiting { :failed_after_witness(@suspect.first) } else { :nothing }
+}
+
+fn Comparison.current(self) -> read Entry {
+  if @passed_probes < witness_probes { @witness } else { @suspect }
+}
+
+// The failures of one record, since the consumer last passed it or failed on a witness.
+pub type Evidence {
+  pub readonly suspect: Number = 1,
+  pub readonly lone_failures: Size = 0,
+  pub readonly comparisons: Size = 0,
+}
+  claim @comparisons == 0 or @lone_failures > @comparisons
+
+pub fn Evidence.new() -> Evidence { Evidence {} }
+
+// A single failure leads to no probes, and each comparison follows a real try of the suspect.
+pub fn Evidence.needs_comparison(self) -> Bool { @lone_failures >= @comparisons + 2 }
+
+// Returns the record that's now singled out, if there is one.
+pub fn Evidence.add(edit self, finding: Finding) -> Number? {
+  // A record is only blamed after four failures alone, and three just after a witness passed.
+  claim if result is some(blamed) {
+    finding == :failed_after_witness(blamed)
+      and blamed == old @suspect
+      and old @lone_failures >= 4
+      and old @comparisons >= 2
+  }
+
+  // That much is always enough.
+  claim if finding == :failed_after_witness(old @suspect)
+      and old @comparisons == 2
+      and old @lone_failures >= 4 {
+    result is not none
+  }
+
+  // Only a record's own failures count against it.
+  claim if @comparisons > 0 { @suspect == old @suspect }
+  claim @comparisons
+    <= old @comparisons + if finding == :failed_after_witness(@suspect) { 1 } else { 0 }
+  claim @lone_failures
+    <= (if @suspect == old @suspect { old @lone_failures } else { 0 })
+      + if finding == :failed_alone(@suspect) { 1 } else { 0 }
+
+  // A consumer that fails on another record, or passes this one, wipes the slate clean.
+  claim if finding is :passed | :failed_on_witness { @lone_failures == 0 and @comparisons == 0 }
+
+  match finding {
+    :nothing => {}
+    :passed | :failed_on_witness => self = Evidence {}
+    :failed_alone(number) => {
+      if number != @suspect { self = Evidence { suspect: number } }
+      @lone_failures += 1
+    }
+    :failed_after_witness(number) => if number == @suspect and @needs_comparison() {
+      @comparisons += 1
+      if @comparisons >= comparisons_needed {
+        self = Evidence {}
+        return number
+      }
+    }
+  }
+
+  none
+}
