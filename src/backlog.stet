@@ -19,11 +19,13 @@ const numbers_per_reservation = 1000
 const pause_after_failed_spill = 100ms
 
 pub type Backlog {
+  folder: Path,
   file: ProgressFile,
   segments: Segments,
   memory: Memory,
   pub readonly acknowledged: Int,
   pub may_end_mid_line: Bool,
+  skipped: Entry?,  // the gap that stands in for the record that was set aside most recently
   spill_failed_at: MonotonicTime? = none,  // none if the latest spill worked
   is_progress_failing: Bool = false,
   dropped: Int = 0,  // the lines that there was no room for, since that was last logged
@@ -53,7 +55,8 @@ pub fn Backlog.open(folder: Path, memory_bytes: Size) -> Backlog {
   }
 
   segments.release_through(acknowledged)
-  var backlog = Backlog { file, segments, memory, acknowledged, may_end_mid_line }
+  skipped = file.latest.set_aside.map(number => entries.gap(number, number, :set_aside))
+  var backlog = Backlog { folder, file, segments, memory, acknowledged, may_end_mid_line, skipped }
   backlog.write_progress(:running, durable: true)
   backlog
 }
@@ -103,6 +106,7 @@ pub fn Backlog.add(edit self, take line: Line) {
 pub fn Backlog.entry_at(edit self, number: Number) -> Entry? {
   require number > @acknowledged
 
+  if @skipped is some(gap) and gap.first == number { return gap }
   entry = if number <= @segments.last_number() {
     @segments.find(number)
   } else {
@@ -110,6 +114,31 @@ pub fn Backlog.entry_at(edit self, number: Number) -> Entry? {
   }
 
   Entry { ..entry, first: number }
+}
+
+// Returns the first record at or after `number`, passing over gaps.
+pub fn Backlog.record_from(edit self, number: Number) -> Entry? {
+  var entry = try @entry_at(number)
+  while entry.content is :gap(_) { entry = try @entry_at(entry.last + 1) }
+  entry
+}
+
+// Keeps a copy of the record for the crew, and puts a gap in its place.
+pub fn Backlog.set_aside(edit self, record: Entry) {
+  require record.first == @acknowledged + 1, record.content is :record(_)
+
+  var line = List<u8>(), reason = Loss.set_aside
+  record.write(edit line)
+  Log.line("setting record {record.first} aside, since the consumer fails on it and handles others")
+
+  // Waiting for room would never end, since the segments behind this record are what fills the
+  // disk.
+  io.append_lines("{@folder}/set-aside", line, wait: 0s) catch e {
+    Log.line("can't keep it ({e}), so it's lost: {line.utf8_lossy()}")
+    reason = :disk_full
+  }
+
+  @skipped = entries.gap(record.first, record.first, reason)
 }
 
 pub fn Backlog.acknowledge(edit self, through: Number) {
@@ -190,6 +219,11 @@ fn Backlog.write_progress(edit self, status: Status, durable: Bool) {
       @next_number() - 1 + numbers_per_reservation
     } else {
       @file.latest.reserved
+    },
+    set_aside: if @skipped is some(gap) and gap.content is :gap(:set_aside) {
+      gap.first
+    } else {
+      none
     },
     may_end_mid_line: @may_end_mid_line,
   }

@@ -86,3 +86,21 @@ test "segments are still delivered after the progress file is removed" {
   backlog = open()
   expect backlog.deliver_all() == "1=a 2=b 3-3:crash"
 }
+
+test "a record that was set aside stays aside in the next run" {
+  var backlog = open()
+  backlog.add_all("a b")
+  backlog.set_aside(entries.record(1, "a".bytes))
+  expect backlog.close()
+  backlog = open()
+  expect backlog.deliver_all() == "1-1:set-aside 2=b"
+  expect io.read_text("spool/set-aside") == "record 1 a\n"
+}
+
+test "a bad record that a full disk can't keep doesn't hold up the rest" {
+  var backlog = open()
+  backlog.add_all("a b")
+  Fs.free_bytes = 0
+  backlog.set_aside(entries.record(1, "a".bytes))
+  expect backlog.deliver_all() == "1-1:disk-full 2=b"
+}

@@ -1,9 +1,12 @@
 // Runs the consumer, feeds it the backlog, and starts it again whenever it dies or hangs.
 import children { Children }
 import exec
+import io
 import system
 import tasks
 import ./backlog { Backlog }
+import ./entries { Number }
+import ./evidence { Comparison, Evidence, Finding }
 import ./lines { Splitter }
 import ./session { Session }
 
@@ -26,11 +29,27 @@ pub data Options { program: Setting, arguments: List<Text>, timeout: Duration }
 
 // One process, from its start until its exit has been seen.
 type Run {
+  comparison: Comparison?,  // the probes that come before anything is delivered
   session: Session,
   replies: Splitter = Splitter.new(max_reply_bytes),
   waiting_since: MonotonicTime,  // for the next acknowledgment, if one is owed
   is_ending: Bool = false,       // it has been told to stop, and is sent nothing more
   has_strayed: Bool = false,     // it has printed something other than an acknowledgment
+}
+
+fn Run.is_probing(self) -> Bool {
+  @comparison is some(probes) and probes.finding() is not :passed
+}
+
+fn Run.is_waiting(self) -> Bool { @comparison?.is_waiting == true or @session.is_waiting() }
+
+fn Run.acknowledge(edit self, number: Number) -> Bool {
+  if edit @comparison is some(probes) and probes.is_waiting { return probes.acknowledge(number) }
+  @session.acknowledge(number)
+}
+
+fn Run.finding(self) -> Finding {
+  if @comparison is some(probes) { probes.finding() } else { @session.finding() }
 }
 
 type State = resting(until: MonotonicTime) | running(Run)
@@ -40,7 +59,10 @@ pub type Consumer {
   process: Children<Int> = Children<Int>.new(system.no_limit),
   state: State,
   pause: Duration = shortest_pause,
+  evidence: Evidence = Evidence.new(),
+  witness: Number? = none,  // the record that the suspect is compared with, until that fails too
   is_backlog_unreadable: Bool = false,
+  is_finishing: Bool = false,  // the relay is stopping, so an exit is no record's fault
 }
 
 pub fn Consumer.new(take options: Options) -> Consumer {
@@ -52,7 +74,7 @@ pub fn Consumer.wait(edit self) {
   now = Clock.monotonic()
   var limit = match @state {
     :resting(until) => until - now
-    :running(run) if run.session.is_waiting() and not run.is_ending =>
+    :running(run) if run.is_waiting() and not run.is_ending =>
       run.waiting_since + @options.timeout - now
     :running(_) => forever
   }
@@ -68,13 +90,14 @@ pub fn Consumer.step(edit self, edit backlog: Backlog) {
 
   @handle_events(edit backlog)
   @stop_if_hung()
-  if @state is :resting(until) and until <= Clock.monotonic() { @start(backlog) }
+  if @state is :resting(until) and until <= Clock.monotonic() { @start(edit backlog) }
   backlog.checkpoint()
   @send_entries(edit backlog)
 }
 
 // Closes the consumer's input, and collects its last acknowledgments.
 pub fn Consumer.finish(edit self, edit backlog: Backlog) {
+  @is_finishing = true
   if edit @state is :running(run) { run.is_ending = true }
   @process.close(key)
   @process.set_time_limit(key, grace)
@@ -84,7 +107,9 @@ pub fn Consumer.finish(edit self, edit backlog: Backlog) {
   }
 }
 
-fn Consumer.start(edit self, backlog: Backlog) {
+fn Consumer.start(edit self, edit backlog: Backlog) {
+  // If a segment can't be read, this is an ordinary try, and sending will report the failure.
+  comparison = @plan_comparison(edit backlog) catch io.Error(_) { none }
   options = exec.Start {
     input: :pipe,
     output: :pipe,
@@ -102,14 +127,37 @@ fn Consumer.start(edit self, backlog: Backlog) {
   }
 
   session = Session.new(backlog.acknowledged + 1)
-  @state = :running(Run { session, waiting_since: Clock.monotonic() })
+  @state = :running(Run { comparison, session, waiting_since: Clock.monotonic() })
+}
+
+// Returns none if no comparison is due, or no later record has arrived to be the witness.
+fn Consumer.plan_comparison(edit self, edit backlog: Backlog) -> Comparison? {
+  first = backlog.acknowledged + 1
+  later_numbers = backlog.next_number() - first - 1
+  if not @evidence.needs_comparison() or @evidence.suspect != first or later_numbers < 1 {
+    return none
+  }
+
+  suspect = try backlog.entry_at(first)
+  if suspect.content is :gap(_) { return none }
+
+  // A random choice gets past a whole run of bad records.
+  choice = if @witness is some(kept) and kept > first {
+    kept
+  } else {
+    first + 1 + Random.below(later_numbers)
+  }
+
+  witness = try (backlog.record_from(choice) else backlog.record_from(first + 1))
+  @witness = witness.first
+  Comparison.new(witness, suspect)
 }
 
 fn Consumer.handle_events(edit self, edit backlog: Backlog) {
   while @process.next() is some(event) {
     match event {
       :output(_, bytes) => @handle_replies(bytes, edit backlog)
-      :exited(_, result) => @handle_exit(result.status)
+      :exited(_, result) => @handle_exit(result.status, edit backlog)
       :error(_, _) | :writable(_) => {}
     }
   }
@@ -119,7 +167,7 @@ fn Consumer.handle_replies(edit self, bytes: [u8], edit backlog: Backlog) {
   :running(run) = edit @state else panic("a child's exit is its last event")
   for reply in run.replies.push(bytes) {
     text: [u8] = if reply is :whole(whole) { whole } else { "a long line" }
-    if session.parse_ack(text) is some(number) and run.session.acknowledge(number) {
+    if session.parse_ack(text) is some(number) and run.acknowledge(number) {
       run.waiting_since = Clock.monotonic()
     } else if not replace(edit run.has_strayed, true) {
       Log.line("ignoring output that isn't the next acknowledgment, such as {text.utf8_lossy()}")
@@ -132,16 +180,29 @@ fn Consumer.handle_replies(edit self, bytes: [u8], edit backlog: Backlog) {
   }
 }
 
-fn Consumer.handle_exit(edit self, status: exec.ExitStatus) {
-  :running(run) =
-    replace(edit @state, :resting(Clock.monotonic() + @pause)) else panic("a child exits once")
+fn Consumer.handle_exit(edit self, status: exec.ExitStatus, edit backlog: Backlog) {
+  :running(run) = replace(edit @state, :resting(Clock.monotonic())) else panic("a child exits once")
+
+  // The consumer has just shown that it works, so there's no call to go slowly.
+  if run.finding() is :failed_after_witness(_) { @pause = shortest_pause }
   if not run.is_ending {
     Log.line(
       "the consumer {describe(status)}, and will resume at {run.session.first_unacknowledged} in {@pause}"
     )
   }
 
+  @state = :resting(Clock.monotonic() + @pause)
   @pause = min(@pause * 2, longest_pause)
+  if not @is_finishing { @weigh(run, edit backlog) }
+}
+
+fn Consumer.weigh(edit self, run: Run, edit backlog: Backlog) {
+  finding = run.finding()
+  if finding is :failed_on_witness { @witness = none }
+  if @evidence.add(finding) is not none {
+    comparison = run.comparison else panic("only a comparison singles a record out")
+    backlog.set_aside(comparison.suspect)
+  }
 }
 
 fn describe(status: exec.ExitStatus) -> LogLine {
@@ -157,7 +218,7 @@ fn describe(status: exec.ExitStatus) -> LogLine {
 
 fn Consumer.stop_if_hung(edit self) {
   :running(run) = edit @state else return
-  if run.is_ending or not run.session.is_waiting() { return }
+  if run.is_ending or not run.is_waiting() { return }
   if Clock.monotonic() - run.waiting_since < @options.timeout { return }
 
   Log.line("the consumer has acknowledged nothing for {@options.timeout}, so it will be restarted")
@@ -168,10 +229,11 @@ fn Consumer.stop_if_hung(edit self) {
 fn Consumer.send_entries(edit self, edit backlog: Backlog) {
   :running(run) = edit @state else return
   if run.is_ending { return }
-  if not run.session.is_waiting() { run.waiting_since = Clock.monotonic() }
+  if not run.is_waiting() { run.waiting_since = Clock.monotonic() }
 
   var out = List<u8>()
-  while run.session.can_send() {
+  if run.is_probing() and edit run.comparison is some(probes) { probes.send(edit out) }
+  while not run.is_probing() and run.session.can_send() {
     next = backlog.entry_at(run.session.next_number) catch e {
       if not @is_backlog_unreadable {
         Log.line("waiting until this can be read or is removed: {e}")

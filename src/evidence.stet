@@ -22,7 +22,7 @@ pub type Finding =
 // The probes for one process, which are sent one at a time.
 pub type Comparison {
   witness: Entry,
-  suspect: Entry,
+  pub readonly suspect: Entry,
   pub readonly passed_probes: Int = 0,
   pub readonly is_waiting: Bool = false,
 }

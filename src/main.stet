@@ -7,13 +7,20 @@ import sockets
 import tasks
 import ./backlog { Backlog }
 import ./consumer
+import ./evidence { Evidence }
 import ./feed { Feed, Pipe }
 import ./inbox { Inbox, Tray }
 import ./relay
 
+// No record is set aside unless the evidence has just singled it out.
+claim before Backlog.set_aside(_, record) {
+  last Evidence.add returned some(blamed) and blamed == record.first
+}
+
 // Buffers the lines of a named pipe, and delivers them in order to a command that may crash.
 //
-// The command reads lines such as "record 17 TEXT", and prints "ack 17" for each.
+// The command reads lines such as "record 17 TEXT", "gap 17 20 REASON" and "probe 17 TEXT", and
+// prints "ack 17" for each. A probe is a record to try, but not to keep.
 data Options {
   feed: cli.File,          // the named pipe, which is made if it's missing
   spool: cli.File,         // the folder for the backlog, which is made if it's missing

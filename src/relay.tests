@@ -1,12 +1,12 @@
 // These tests run the relay and a consumer as processes of a simulated machine. They put lines
 // straight into the inbox, since it has no named pipes. The scripts in test/ use real ones.
 import io
-import server/scenarios { HostProcess, becomes_true, start_command, wait }
+import server/scenarios { HostProcess, becomes_true, read_file, start_command, wait }
 import ./entries { Entry }
 import ./inbox { Arrivals, Inbox, Tray }
 
-// What the consumer does with a line, besides dying on any that says "poison".
-type Mood = works | dies | hangs | dies_after_each
+// What the consumer does with a line, besides dying on "poison" and hanging on "tar".
+type Mood = works | dies | hangs | dies_after_each | cannot_keep
 
 // What the consumer has kept, over all of its runs.
 shared type Plot { mood: Mood = :works, kept: List<Entry> = [], starts: Int = 0 }
@@ -26,11 +26,17 @@ fn plot() -> u8 {
   Plotter.note_start()
   var input = io.stdin()
   while (input.read_line() catch _ { return 2 }) is some(line) {
-    entry = entries.parse(line) else panic("the relay sent a broken line")
+    probe = line.strip_prefix("probe ")
+    entry = entries.parse(if probe is some(rest) { concat(["record ", rest]) } else { line })
+      else panic("the relay sent a broken line")
     mood = Plotter.mood()
-    if mood is :dies { return 1 }
-    if mood is :hangs { _ = tasks.sleep(forever) }
-    Plotter.keep(entry)
+    if mood is :dies or line.ends_with("poison") { return 1 }
+    if mood is :hangs or line.ends_with("tar") { _ = tasks.sleep(forever) }
+    if probe is none {
+      if mood is :cannot_keep { return 1 }
+      Plotter.keep(entry)
+    }
+
     io.write_stdout("plotting\nack {entry.first}\n") catch _ { return 2 }
     if mood is :dies_after_each { return 1 }
   }
@@ -121,5 +127,50 @@ test "a stop saves what a hung consumer hasn't taken, and the next run delivers 
     _ = start_command("")
     transmit("g")
     expect_plotted("1=a 2=b 3=c 4=d 5=e 6=f 7=g")
+  })
+}
+
+test "records that crash or hang the consumer are set aside, and the rest arrive in order"
+    with scenarios {
+  with_machine(() => {
+    _ = start_command("")
+    transmit("poison a poison tar b")
+    expect_plotted("1-1:set-aside 2=a 3-3:set-aside 4-4:set-aside 5=b")
+    expect read_file("spool/set-aside") == "record 1 poison\nrecord 3 poison\nrecord 4 tar\n"
+  })
+}
+
+test "a bad record stays until there's another to compare it with" with scenarios {
+  with_machine(() => {
+    _ = start_command("")
+    transmit("a poison")
+    wait(1m)
+    expect plotted() == "1=a" and read_file("spool/set-aside") is none
+    transmit("b")
+    expect_plotted("1=a 2-2:set-aside 3=b")
+  })
+}
+
+test "a consumer that fails on everything costs no data, after any number of starts"
+    with scenarios {
+  with_machine(() => {
+    Plotter.set_mood(each(Mood.dies, :hangs, :cannot_keep, :dies_after_each))
+    _ = start_command("")
+    transmit("a b c d e")
+    starts = each(2, 3, 4, 5, 12)
+    expect becomes_true(5m, () => Plotter.starts() >= starts or Plotter.kept().size == 5)
+    Plotter.set_mood(:works)
+    expect_plotted("1=a 2=b 3=c 4=d 5=e")
+    expect read_file("spool/set-aside") is none
+  })
+}
+
+test "records that all crash the consumer aren't set aside, though earlier ones passed"
+    with scenarios {
+  with_machine(() => {
+    _ = start_command("")
+    transmit("a poison poison poison")
+    wait(3m)
+    expect plotted() == "1=a" and read_file("spool/set-aside") is none
   })
 }

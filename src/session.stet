@@ -1,18 +1,20 @@
 // The conversation with one consumer process: what to send next, and what its replies mean.
 import ./entries { Entry, Number }
+import ./evidence { Finding }
 
 // How much may be sent ahead of the acknowledgments. It's well under what a pipe holds, so that a
 // line of ordinary size is written in one piece.
 const window_bytes = 16 << 10
 
 // A line that has been sent, and not yet acknowledged.
-data Awaited { first: Number, last: Number, bytes: Int }
+data Awaited { first: Number, last: Number, is_record: Bool, bytes: Int }
 
 pub type Session {
   pub readonly next_number: Number,
   awaited: Deque<Awaited> = Deque(),
   awaited_bytes: Int = 0,
   pub readonly first_unacknowledged: Number,
+  has_acknowledged: Bool = false,
 }
   // Lines are sent in order, and skip no number.
   claim every at in 1..@awaited.size { @awaited[at].first == @awaited[at - 1].last + 1 }
@@ -29,16 +31,34 @@ pub fn Session.new(first_unacknowledged: Number) -> Session {
 
 pub fn Session.is_waiting(self) -> Bool { not @awaited.is_empty() }
 
-pub fn Session.can_send(self) -> Bool { @awaited_bytes < window_bytes }
+// The first line goes alone, so that a failure on it can't be due to one that came after.
+pub fn Session.can_send(self) -> Bool {
+  if @has_acknowledged { @awaited_bytes < window_bytes } else { @awaited.is_empty() }
+}
+
+// What it would show if the process ended now.
+pub fn Session.finding(self) -> Finding {
+  claim result is :nothing | :passed | :failed_alone(_)
+  claim if result is :failed_alone(number) { number == @first_unacknowledged }
+
+  if @has_acknowledged { return :passed }
+  if @awaited.first() is some(only) and only.is_record {
+    :failed_alone(only.first)
+  } else {
+    :nothing
+  }
+}
 
 pub fn Session.send(edit self, entry: Entry, edit out: List<u8>) {
-  require entry.first == @next_number
+  require entry.first == @next_number, @can_send()
   claim @first_unacknowledged == old @first_unacknowledged
 
   start = out.size
   entry.write(edit out)
-  @awaited.push_back(Awaited { first: entry.first, last: entry.last, bytes: out.size - start })
-  @awaited_bytes += out.size - start
+  bytes = out.size - start
+  is_record = entry.content is :record(_)
+  @awaited.push_back(Awaited { first: entry.first, last: entry.last, is_record, bytes })
+  @awaited_bytes += bytes
   @next_number = entry.last + 1
 }
 
@@ -51,6 +71,7 @@ pub fn Session.acknowledge(edit self, number: Number) -> Bool {
   oldest = @awaited.first() else return false
   if number != oldest.first { return false }
   @first_unacknowledged = oldest.last + 1
+  @has_acknowledged = true
   @awaited_bytes -= oldest.bytes
   _ = @awaited.pop_front()
   true
@@ -67,11 +88,15 @@ expect parse_ack(each("17", "ack", "ack 0", "ack -1", "ack 1 2", "ack 9999999999
   is none
 
 test "only the oldest line can be acknowledged, and a gap by its first number" {
-  var session = Session.new(4), out = List<u8>()
-  expect not session.acknowledge(4)
+  var session = Session.new(3), out = List<u8>()
+  expect not session.acknowledge(3)
+  session.send(entries.record(3, []), edit out)
+  expect not session.can_send() and session.finding() == :failed_alone(3)
+  expect session.acknowledge(3) and session.finding() == :passed
+
   session.send(entries.gap(4, 9, :crash), edit out)
   session.send(entries.record(10, "a".bytes), edit out)
-  expect out == "gap 4 9 crash\nrecord 10 a\n".bytes
+  expect out == "record 3 \ngap 4 9 crash\nrecord 10 a\n".bytes
   expect not session.acknowledge(10) and not session.acknowledge(9)
   expect session.acknowledge(4) and session.first_unacknowledged == 10
 }
