@@ -1,7 +1,9 @@
 // These tests run the relay and a consumer as processes of a simulated machine. They put lines
 // straight into the inbox, since it has no named pipes. The scripts in test/ use real ones.
 import io
-import server/scenarios { HostProcess, becomes_true, read_file, start_command, wait }
+import server/scenarios {
+  HostProcess, becomes_true, main_host, power_loss, read_file, start_command, wait,
+}
 import ./entries { Entry }
 import ./inbox { Arrivals, Inbox, Tray }
 
@@ -172,5 +174,90 @@ test "records that all crash the consumer aren't set aside, though earlier ones 
     transmit("a poison poison poison")
     wait(3m)
     expect plotted() == "1=a" and read_file("spool/set-aside") is none
+  })
+}
+
+// Checks what the consumer kept against the lines that were sent, which are all different. Lines
+// may be repeated after a crash, or lost in a gap, but not skipped, reordered or renumbered.
+fn expect_accounted_for(sent: [Str]) {
+  var texts = Map<Int, List<u8>>(), highest = 0, next_line = 0, has_gap = false
+  for entry in Plotter.kept() {
+    expect entry.first <= highest + 1
+    match entry.content {
+      :gap(reason) => {
+        expect reason is :crash | :disk_full
+        if entry.last > highest { has_gap = true }
+      }
+      :record(text) => if entry.first <= highest {
+        expect texts.get(entry.first) == text
+      } else {
+        position = sent.find_where(line => line.bytes == text) else panic("it was never sent")
+        expect position == next_line or (has_gap and position > next_line)
+        texts[entry.first] = text
+        (next_line, has_gap) = (position + 1, false)
+      }
+    }
+
+    highest = max(highest, entry.last)
+  }
+
+  expect next_line == sent.size
+}
+
+test "whatever fails, each line arrives in order or is reported in a gap" with scenarios {
+  set_time_limit(120s)
+  with_machine(() => {
+    var relay = start_command("")
+    transmit("a")
+    simulate(() => {
+      transmit("b")
+      Plotter.set_mood(:dies)
+      transmit("c d e f g h i")
+      Plotter.set_mood(:works)
+      wait(1s)
+      transmit("j")
+    })
+
+    if relay.exit_code() is not none { relay = start_command("") }
+    wait(1m)
+    transmit("last")
+    wait(1m)
+    expect_accounted_for("a b c d e f g h i j last".words().list())
+  })
+}
+
+test "whatever fails during a stop, nothing is lost silently, and nothing at all if it exits with 0"
+    with scenarios {
+  set_time_limit(120s)
+  with_machine(() => {
+    Plotter.set_mood(:dies)
+    relay = start_command("")
+    transmit("a b c d e")
+    exit_code = simulate(() => stop(relay))
+    expect relay.wait_for_exit(1m) is not none
+    _ = Inbox.take_all()  // A relay that was killed may not have heard the stop.
+
+    power_loss()
+    Plotter.set_mood(:works)
+    _ = start_command("")
+    wait(1s)
+    transmit("last")
+    wait(10s)
+    expect_accounted_for("a b c d e last".words().list())
+    if exit_code == 0 { expect plotted() == "1=a 2=b 3=c 4=d 5=e 6=last" }
+  })
+}
+
+test "a disk that fills and empties loses only what it reports" with scenarios {
+  with_machine(() => {
+    Plotter.set_mood(:dies)
+    _ = start_command("")
+    transmit("a b c d")
+    main_host().edit_disk(disk => { disk.free_bytes = 0 })
+    transmit("e f g h")
+    Plotter.set_mood(:works)
+    wait(10s)
+    transmit("i")
+    expect_plotted("1=a 2=b 3=c 4=d 5=e 6=f 7-8:disk-full 9=i")
   })
 }
