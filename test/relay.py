@@ -1,0 +1,213 @@
+#!/usr/bin/env python3
+"""Runs the built relay, $PROGRAM, with real pipes, processes and signals."""
+import os
+import resource
+import signal
+import subprocess
+import sys
+import time
+
+PROGRAM = os.environ["PROGRAM"]
+
+# Appends what it's delivered to the file out, and dies on any line that says "poison".
+LOGGER = [sys.executable, "-c", """
+import os
+with open("out", "ab", buffering=0) as out:
+    rest = b""
+    while chunk := os.read(0, 1 << 16):
+        *lines, rest = (rest + chunk).split(b"\\n")
+        for line in lines:
+            if line.endswith(b"poison"): os._exit(1)
+            if not line.startswith(b"probe"): out.write(line + b"\\n")
+            os.write(1, b"ack " + line.split(b" ", 2)[1] + b"\\n")
+"""]
+HUNG = ["sleep", "300"]
+
+relays = []
+
+
+def wait_for(condition, seconds=60):
+    deadline = time.monotonic() + seconds
+    while not condition():
+        assert time.monotonic() < deadline, f"timed out, with this log: {read('log')[-2000:]}"
+        time.sleep(0.01)
+
+
+def read(path):
+    if not os.path.exists(path):
+        return b""
+    with open(path, "rb") as file:
+        return file.read()
+
+
+def command(*arguments):
+    return [PROGRAM, "--feed", "feed", "--spool", "spool", *arguments]
+
+
+def start(*arguments, **options):
+    with open("log", "wb") as log:
+        relays.append(subprocess.Popen(command(*arguments), stderr=log, **options))
+    wait_for(lambda: b"reading the feed" in read("log"))
+    return relays[-1]
+
+
+def stop(relay, how=signal.SIGTERM):
+    relay.send_signal(how)
+    return relay.wait(60)
+
+
+def transmit(data):
+    with open("feed", "wb") as feed:
+        feed.write(data)
+
+
+def expect_out(*lines):
+    expected = b"".join(line + b"\n" for line in lines)
+    wait_for(lambda: os.path.exists("out") and os.path.getsize("out") >= len(expected))
+    assert read("out") == expected, read("out")[:2000]
+
+
+def is_running(pid):
+    stat = read(f"/proc/{pid}/stat")
+    return stat != b"" and b") Z " not in stat
+
+
+def test_a_hung_consumer_blocks_nothing_and_a_stop_saves_everything():
+    lines = [b"$$BALLOON,%d,52.2134,0.0964,alt=31450,temp=-51.5" % n for n in range(1_000_000)]
+    relay = start("--timeout", "1h", *HUNG)
+    transmit(b"\n".join(lines) + b"\n")
+    assert stop(relay, signal.SIGINT) == 0
+
+    relay = start(*LOGGER)
+    expect_out(*(b"record %d %s" % (n + 1, line) for n, line in enumerate(lines)))
+    assert stop(relay) == 0
+    assert os.listdir("spool/segments") == []
+
+
+def test_any_bytes_pass_up_to_the_longest_line():
+    longest = bytes(range(11, 256)).ljust(4 << 20, b"x")
+    start(*LOGGER)
+    transmit(b"\n\0\xff\r\n" + longest + b"\n" + longest + b"x\nend\n")
+    expect_out(
+        b"record 1 ", b"record 2 \0\xff\r", b"record 3 " + longest, b"gap 4 4 too-long", b"record 5 end"
+    )
+
+
+def test_a_line_that_one_writer_left_unfinished_is_not_joined_to_the_next():
+    start(*LOGGER)
+    transmit(b"one\ntw")
+    wait_for(lambda: b"torn" in read("out"))
+    transmit(b"three\n")
+    expect_out(b"record 1 one", b"gap 2 2 torn", b"record 3 three")
+
+
+def test_a_bad_record_is_set_aside():
+    start(*LOGGER)
+    transmit(b"a\npoison\nb\n")
+    expect_out(b"record 1 a", b"gap 2 2 set-aside", b"record 3 b")
+    assert read("spool/set-aside") == b"record 2 poison\n"
+
+
+def test_a_crash_is_a_gap_and_leaves_no_half_line_and_no_consumer():
+    relay = start("--memory", "140", "sh", "-c", "sleep 300 & echo $! > pid; wait")
+    holder = os.open("feed", os.O_RDWR)  # This keeps the pipe's contents while no relay runs.
+    os.write(holder, b"a\nb\nc\nfirst half")
+    wait_for(lambda: os.listdir("spool/segments") == ["000000000001-000000000002.seg"])
+    wait_for(lambda: read("pid").endswith(b"\n"))
+    stop(relay, signal.SIGKILL)
+    wait_for(lambda: not is_running(int(read("pid"))))
+
+    os.write(holder, b" second half\nd\n")
+    start(*LOGGER)
+    expect_out(
+        b"record 1 a", b"record 2 b", b"gap 3 1000 crash", b"gap 1001 1001 torn", b"record 1002 d"
+    )
+    os.close(holder)
+
+
+def test_a_stop_in_the_middle_of_a_line_delivers_neither_half():
+    relay = start(*HUNG)
+    holder = os.open("feed", os.O_RDWR)
+    os.write(holder, b"a\nfirst half")
+    assert stop(relay, signal.SIGHUP) == 0
+
+    os.write(holder, b" second half\nb\n")
+    start(*LOGGER)
+    expect_out(b"record 1 a", b"gap 2 2 torn", b"gap 3 3 torn", b"record 4 b")
+    os.close(holder)
+
+
+def test_a_disk_that_takes_no_segment_loses_only_what_it_reports():
+    def limit_file_size():
+        resource.setrlimit(resource.RLIMIT_FSIZE, (16 << 10, 16 << 10))
+
+    relay = start("--memory", "64K", *HUNG, preexec_fn=limit_file_size)
+    transmit((b"x" * 960 + b"\n") * 1000)
+    assert stop(relay) == 1
+
+    start(*LOGGER)
+    transmit(b"a\n")
+    expect_out(b"gap 1 1000 disk-full", b"record 1001 a")
+
+
+def test_a_log_that_nobody_reads_blocks_nothing():
+    os.mkfifo("feed")
+    noisy = ["--timeout", "50ms", "sh", "-c", "yes >&2"]
+    relays.append(subprocess.Popen(command(*noisy), stderr=subprocess.PIPE))
+    for _ in range(10):
+        transmit(b"x" * 100_000 + b"\n")
+        time.sleep(0.1)
+    assert stop(relays[-1]) == 0
+
+    start(*LOGGER)
+    expect_out(*(b"record %d " % n + b"x" * 100_000 for n in range(1, 11)))
+
+
+def test_a_consumer_that_is_missing_at_first_is_caught_up():
+    start("./plot", *LOGGER)
+    transmit(b"a\n")
+    wait_for(lambda: b"couldn't be started" in read("log"))
+    os.symlink("/usr/bin/env", "plot")
+    expect_out(b"record 1 a")
+
+
+def test_a_pipe_that_is_made_again_is_followed():
+    start(*LOGGER)
+    os.mkfifo("new")
+    os.rename("new", "feed")
+    transmit(b"a\n")
+    expect_out(b"record 1 a")
+
+
+def test_it_refuses_to_start_on_a_mistake():
+    def expect_refusal(code, message, *arguments):
+        result = subprocess.run(command(*arguments), capture_output=True, timeout=60)
+        assert result.returncode == code and message in result.stderr, result
+
+    expect_refusal(2, b"COMMAND")
+    expect_refusal(2, b"--memory has to be a size", "--memory", "0", "cat")
+    expect_refusal(2, b"--timeout", "--timeout", "0s", "cat")
+    expect_refusal(1, b"isn't a named pipe", "--feed", ".", "cat")
+    start(*HUNG)
+    expect_refusal(1, b"another relay", "cat")
+
+
+def main():
+    signal.signal(signal.SIGALRM, lambda *_: sys.exit("a write to the feed is blocked"))
+    top = os.getcwd()
+    for name, test in list(globals().items()):
+        if not name.startswith("test_"):
+            continue
+        print(name, flush=True)
+        os.mkdir(f"{top}/{name}")
+        os.chdir(f"{top}/{name}")
+        signal.alarm(180)
+        try:
+            test()
+        finally:
+            for relay in relays:
+                relay.kill()
+                relay.wait()
+
+
+main()
