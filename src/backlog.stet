@@ -26,6 +26,7 @@ pub type Backlog {
   pub readonly acknowledged: Int,
   pub may_end_mid_line: Bool,
   skipped: Entry?,  // the gap that stands in for the record that was set aside most recently
+  follows_crash: Bool,
   spill_failed_at: MonotonicTime? = none,  // none if the latest spill worked
   is_progress_failing: Bool = false,
   dropped: Int = 0,  // the lines that there was no room for, since that was last logged
@@ -56,7 +57,18 @@ pub fn Backlog.open(folder: Path, memory_bytes: Size) -> Backlog {
 
   segments.release_through(acknowledged)
   skipped = file.latest.set_aside.map(number => entries.gap(number, number, :set_aside))
-  var backlog = Backlog { folder, file, segments, memory, acknowledged, may_end_mid_line, skipped }
+  follows_crash = file.latest.status is :running
+  var backlog = Backlog {
+    folder,
+    file,
+    segments,
+    memory,
+    acknowledged,
+    may_end_mid_line,
+    skipped,
+    follows_crash,
+  }
+
   backlog.write_progress(:running, durable: true)
   backlog
 }
@@ -108,7 +120,8 @@ pub fn Backlog.entry_at(edit self, number: Number) -> Entry? {
 
   if @skipped is some(gap) and gap.first == number { return gap }
   entry = if number <= @segments.last_number() {
-    @segments.find(number)
+    // A crash can lose the acknowledgments of segments that have already been removed.
+    @segments.find(number, uncovered: if @follows_crash { :crash } else { :damaged })
   } else {
     try @memory.find(number)
   }

@@ -104,3 +104,15 @@ test "a bad record that a full disk can't keep doesn't hold up the rest" {
   backlog.set_aside(entries.record(1, "a".bytes))
   expect backlog.deliver_all() == "1-1:disk-full 2=b"
 }
+
+test "a power cut after a failed sync doesn't make delivered records look damaged" {
+  var backlog = open()
+  backlog.add_all("a b c d e f g")
+  backlog.acknowledge(3)
+  Fs.failing_syncs = 1
+  backlog.checkpoint()
+  io.sync("spool/segments")
+  Disk.restart(0)
+  backlog = open()
+  expect backlog.deliver_all() == "1-3:crash 4=d 5=e 6=f 7-1000:crash"
+}

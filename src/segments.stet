@@ -5,7 +5,7 @@
 import crc
 import file_changes
 import io
-import ./entries { Entry, Number }
+import ./entries { Entry, Loss, Number }
 
 data Span { first: Number, last: Number } where first <= last
 
@@ -50,11 +50,12 @@ pub fn Segments.save(edit self, batch: [Entry]) {
 
 // Returns the entry that covers `number`. What is missing or damaged is a gap, but a file that
 // can't be read just now is a failure.
-pub fn Segments.find(edit self, number: Number) -> Entry {
+// Numbers that no file covers are a gap for the reason `uncovered`.
+pub fn Segments.find(edit self, number: Number, uncovered: Loss = :damaged) -> Entry {
   require number <= @last_number()
 
   span = @spans[@spans.partition_point(each => each.last < number)]
-  if number < span.first { return entries.gap(number, span.first - 1, :damaged) }
+  if number < span.first { return entries.gap(number, span.first - 1, uncovered) }
   if @loaded?.span != span { @loaded = @load(span) }
 
   loaded = @loaded else panic("the file was just loaded")
