@@ -39,6 +39,29 @@ NotAPipe is Shown {
   fn text(self) -> LogLine { "the feed isn't a named pipe" }
 }
 
+// `is_last` says that the last writer has closed the pipe.
+data Chunk { bytes: List<u8> = [], is_last: Bool = false }
+
+// Returns no bytes if none come in that time.
+fn Pipe.read(self, wait: Duration) -> Chunk {
+  var bytes = List<u8>()
+  match tasks.limit_waits(wait, () => Net.read(@stream, edit bytes, max_chunk_bytes)) {
+    :ok(_) => {}
+    :timed_out | :canceled => return Chunk {}
+    :closed | :malformed => return Chunk { is_last: true }
+  }
+
+  // A first read may be short. Emptying the pipe keeps lines that were written whole in one piece.
+  while bytes.size < max_chunk_bytes {
+    :ok(size) = Net.read_some(@stream, edit bytes, max_chunk_bytes)
+      else return Chunk { bytes, is_last: true }
+
+    if size == 0 { break }
+  }
+
+  Chunk { bytes }
+}
+
 pub type Feed {
   pipe: Pipe,
   splitter: Splitter,
@@ -55,63 +78,36 @@ pub fn Feed.new(take pipe: Pipe, max_line_bytes: Size, starts_mid_line: Bool) ->
 // Reads from one writer after another until the task is canceled.
 pub fn Feed.drain(edit self, path: Path) {
   while not tasks.is_canceled() {
-    reading = @read(check_interval)
-    if reading is :ended or (reading is :quiet and @is_replaced(path)) {
-      @send(@finish_line())
-      @reopen(path)
-    }
+    var chunk = @pipe.read(check_interval)
+    if chunk.bytes.is_empty() and @is_replaced(path) { chunk.is_last = true }
+    @pass_on(chunk)
+    if chunk.is_last { @reopen(path) }
   }
 }
 
 // Reads what the pipe still holds, and tells the inbox that nothing more will come.
 pub fn Feed.close(edit self) {
   deadline = Clock.monotonic() + closing_time
-  while Clock.monotonic() < deadline {
-    match @read(10ms) {
-      :some_bytes => {}
-      :quiet => if not @splitter.is_mid_line() { break }
-      :ended => {
-        @send(@finish_line())
-        break
-      }
-    }
+  var is_open = true
+  while is_open {
+    chunk = @pipe.read(10ms)
+    is_idle = chunk.bytes.is_empty() and not @splitter.is_mid_line()
+    is_open = not (chunk.is_last or is_idle or Clock.monotonic() >= deadline)
+
+    // Passing it on may wait, and whatever the pipe accepted in that time would be lost.
+    if not is_open { Net.close(@pipe.stream) }
+    @pass_on(chunk)
   }
 
-  Net.close(@pipe.stream)
   may_end_mid_line = not @splitter.is_at_line_start()
   inbox.send(Arrivals { lines: @finish_line(), may_end_mid_line, is_last: true })
 }
 
-type Reading = some_bytes | quiet | ended
-
-fn Feed.read(edit self, wait: Duration) -> Reading {
-  var chunk = List<u8>()
-  var reading: Reading = match tasks.limit_waits(
-    wait,
-    () => Net.read(@pipe.stream, edit chunk, max_chunk_bytes),
-  ) {
-    :ok(_) => :some_bytes
-    :timed_out | :canceled => return :quiet
-    :closed | :malformed => return :ended
-  }
-
-  // A first read may be short. Emptying the pipe keeps lines that were written whole in one piece.
-  while chunk.size < max_chunk_bytes {
-    :ok(size) = Net.read_some(@pipe.stream, edit chunk, max_chunk_bytes) else {
-      reading = :ended
-      break
-    }
-
-    if size == 0 { break }
-  }
-
-  lines = @splitter.push(chunk)
+fn Feed.pass_on(edit self, chunk: Chunk) {
+  if chunk.bytes.is_empty() and not chunk.is_last { return }
+  var lines = @splitter.push(chunk.bytes)
   if @splitter.is_mid_line() { @splits_lines = true }
-  @send(lines)
-  reading
-}
-
-fn Feed.send(self, take lines: List<Line>) {
+  if chunk.is_last { lines.append(@finish_line()) }
   inbox.send(Arrivals { lines, may_end_mid_line: @splits_lines })
 }
 
