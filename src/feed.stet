@@ -65,7 +65,7 @@ fn Pipe.read(self, wait: Duration) -> Chunk {
 pub type Feed {
   pipe: Pipe,
   splitter: Splitter,
-  // Whether a read has ever ended in the middle of a line. A crash then may do so too.
+  // Whether a read from this writer has ended in the middle of a line. A crash then may do so too.
   splits_lines: Bool,
 }
 
@@ -107,7 +107,11 @@ fn Feed.pass_on(edit self, chunk: Chunk) {
   if chunk.bytes.is_empty() and not chunk.is_last { return }
   var lines = @splitter.push(chunk.bytes)
   if @splitter.is_mid_line() { @splits_lines = true }
-  if chunk.is_last { lines.append(@finish_line()) }
+  if chunk.is_last {
+    lines.append(@finish_line())
+    @splits_lines = false
+  }
+
   inbox.send(Arrivals { lines, may_end_mid_line: @splits_lines })
 }
 

@@ -125,6 +125,19 @@ def test_a_crash_is_a_gap_and_leaves_no_half_line_and_no_consumer():
     os.close(holder)
 
 
+def test_a_crash_after_the_writer_has_gone_costs_no_later_line():
+    relay = start(*LOGGER)
+    transmit(b"x" * 1_000_000 + b"\nunfinished")
+    wait_for(lambda: b"torn" in read("out"))
+    transmit(b"a\n")
+    wait_for(lambda: b"record 3 a" in read("out"))
+    stop(relay, signal.SIGKILL)
+
+    start(*LOGGER)
+    transmit(b"b\n")
+    wait_for(lambda: read("out").endswith(b" 1000 crash\nrecord 1001 b\n"))
+
+
 def test_a_stop_in_the_middle_of_a_line_delivers_neither_half():
     relay = start(*HUNG)
     holder = os.open("feed", os.O_RDWR)
