@@ -21,3 +21,25 @@
 5. A record is set aside only if the consumer fails on it again and again while it handles another.
    A consumer that dies on everything costs no data.
 6. A stop signal saves everything that's waiting, and the next run delivers it.
+
+## Other rules
+- Rule 4 has one exception. If the spool's progress file can't be written, delivery goes on with a
+  warning, and a crash during that time may reuse numbers. A full disk doesn't cause that, unless its
+  file system needs new space to overwrite a block.
+- Lines that are sent while no relay runs are the writer's to notice, by SIGPIPE or a blocked open.
+- The feed waits only if 8 MB arrives while the relay is busy with the disk.
+- If a run may have ended in the middle of a line, the next run reports its first line as torn,
+  though that may be whole. After a crash that goes by whether the writer had been seen to split
+  lines, so a crash during its very first split can leave the tail of that line as a record.
+- A writer that opens the pipe before the relay has seen the last one leave continues that one's line.
+- A stop reads the feed for up to 500 ms more, saves, and closes the consumer's input. The consumer
+  gets SIGTERM a second later. A hung one gets it at once. SIGKILL follows after another second.
+- Whatever the consumer started is killed when it exits, and when the relay does.
+- The pause before a restart doubles from 50 ms to 5 s while nothing is delivered. The relay never
+  gives up, even if the command is missing or exits with 0.
+- A bad record isn't set aside until a later one has arrived that the consumer can handle. If the
+  disk can't take its copy, it goes to the log, and its gap says `disk-full`.
+- A segment that can't be read holds up delivery until it can, or until someone removes it.
+- The relay refuses to start if the progress file is damaged. Removing it keeps what the segments
+  hold, but numbers may then be reused.
+- Log lines are dropped if nobody reads standard error.

@@ -85,7 +85,7 @@ pub fn Consumer.wait(edit self) {
 
 // Handles what has happened, and sends what there's room for. It never waits for the consumer.
 pub fn Consumer.step(edit self, edit backlog: Backlog) {
-  // A record's number is reserved before the consumer can see it.
+  // A checkpoint reserves the numbers that the consumer is about to see.
   claim before Consumer.send_entries(_, _) { Backlog.checkpoint called }
 
   @handle_events(edit backlog)
