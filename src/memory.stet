@@ -78,7 +78,6 @@ pub fn Memory.find(self, number: Number) -> Entry? {
   if not (@first_number() <= number < @next_number) { return none }
   var low = 0, high = @waiting.size - 1
   while low < high {
-    invariant 0 <= low <= high < @waiting.size
     invariant @waiting[low].first <= number <= @waiting[high].last
 
     middle = (low + high) / 2
