@@ -20,9 +20,9 @@ pub data Arrivals {
 
 pub shared port Inbox = Tray { put, take_all, has_room }
 
-pub type Tray { waiting: Arrivals? = none, bytes: Int = 0 }
+pub type Tray { max_bytes: Size, waiting: Arrivals? = none, bytes: Int = 0 }
 
-pub fn Tray.new() -> Tray { Tray {} }
+pub fn Tray.new(max_bytes: Size = max_waiting_bytes) -> Tray { Tray { max_bytes } }
 
 fn Tray.put(edit self, take arrivals: Arrivals) {
   for line in arrivals.lines {
@@ -41,7 +41,7 @@ fn Tray.take_all(edit self) -> Arrivals? {
   @waiting.take()
 }
 
-fn Tray.has_room(self) -> Bool { @bytes < max_waiting_bytes }
+fn Tray.has_room(self) -> Bool { @bytes < @max_bytes }
 
 // Never drops anything, even in a canceled task.
 pub fn send(take arrivals: Arrivals) {

@@ -1,0 +1,119 @@
+// These tests use a simulated pipe, so that a write can come at an exact moment of a stop.
+// test/relay.py uses real ones.
+import exec { FakeExec, FakeStreams, Scripts }
+import system { FakeDisk, FakeLog }
+import ./inbox { Inbox, Tray }
+
+with Exec, Scripts = FakeExec.new(), Net = FakeStreams.new()
+with Fs, Disk, FileInfo, FileControl = FakeDisk.new(), Log = FakeLog.new()
+
+// With so little room, the feed waits after each line until that's received, as on a busy disk.
+with Inbox = Tray.new(max_bytes: 1)
+
+// Returns the feed, and the writer's end of its pipe.
+fn open_feed(starts_mid_line: Bool = false) -> (Feed, net.Conn) {
+  file_details.make_pipe("feed", 0o666)
+  stat = io.stat("feed") else panic("the pipe was just made")
+  :ok(stream, writer) = take Exec.pipe() else panic("a simulated pipe can always be made")
+  (Feed.new(Pipe { stream, stat }, 100, starts_mid_line), writer)
+}
+
+// What reached the inbox, in brief, as in "a b torn:c", and how long that took.
+data Received { lines: Text, may_end_mid_line: Bool, time: Duration }
+
+fn receive_all(pause: Duration) -> Received {
+  start = Clock.monotonic()
+  var shown = List<Text>()
+  loop {
+    arrivals = inbox.receive() else panic("nothing cancels this")
+    for line in arrivals.lines {
+      shown.push(match line {
+        :whole(text) => "{text.utf8_lossy()}"
+        :torn(text) => "torn:{text.utf8_lossy()}"
+        :too_long => "too-long"
+      })
+    }
+
+    if arrivals.is_last {
+      return Received {
+        lines: shown.join(" "),
+        may_end_mid_line: arrivals.may_end_mid_line,
+        time: Clock.monotonic() - start,
+      }
+    }
+
+    _ = tasks.sleep(pause)
+  }
+}
+
+// The receiver takes `pause` over each batch.
+fn stop(edit feed: Feed, pause: Duration = 0s) -> Received {
+  (_, received) = tasks.all(() => feed.close(), () => receive_all(pause))
+  received
+}
+
+test "a stop takes what the pipe holds, and doesn't wait for a quiet writer" {
+  var (feed, writer) = open_feed()
+  writer.add("a\nb\n")
+  received = stop(edit feed)
+  expect received.lines == "a b" and not received.may_end_mid_line and received.time < 50ms
+  expect Net.write(writer, "c\n") is :closed
+}
+
+test "a stop waits for the rest of a line" {
+  var (feed, writer) = open_feed()
+  writer.add("a\nfirst")
+  delay = each(1ms, 20ms, 480ms)
+  (received, _) = tasks.all(
+    () => stop(edit feed),
+    () => {
+      _ = tasks.sleep(delay)
+      expect Net.write(writer, "-half\n") is :sent
+    },
+  )
+
+  expect received.lines == "a first-half" and not received.may_end_mid_line
+}
+
+test "a stop gives up on a line after half a second, and warns the next run" {
+  var (feed, writer) = open_feed()
+  writer.add("a\nfirst")
+  received = stop(edit feed)
+  expect received.lines == "a torn:first" and received.may_end_mid_line
+  expect 500ms <= received.time <= 520ms
+}
+
+test "a stop doesn't wait for the line of a writer that has gone" {
+  var (feed, writer) = open_feed()
+  writer.add("a\nfirst")
+  Net.close(writer)
+  received = stop(edit feed)
+  expect received.lines == "a torn:first" and not received.may_end_mid_line and received.time < 50ms
+}
+
+test "a run that reads nothing passes on the last run's warning" {
+  var (feed, _writer) = open_feed(starts_mid_line: true)
+  received = stop(edit feed)
+  expect received.lines == "" and received.may_end_mid_line
+}
+
+// Returns the lines that the pipe accepted, in brief.
+fn write_until_refused(writer: net.Conn, interval: Duration) -> Text {
+  var accepted = List<Text>()
+  while Net.write(writer, "{accepted.size}\n") is :sent {
+    accepted.push("{accepted.size}")
+    _ = tasks.sleep(interval)
+  }
+
+  accepted.join(" ")
+}
+
+test "a stop passes on all that the pipe accepted from a writer that's still writing" {
+  var (feed, writer) = open_feed()
+  interval = each(1ms, 3ms, 7ms, 30ms)
+  pause = each(0s, 40ms, 2s)
+  (received, accepted) =
+    tasks.all(() => stop(edit feed, pause), () => write_until_refused(writer, interval))
+
+  expect received.lines == accepted
+}
