@@ -1,6 +1,12 @@
 # Notes
 
 ## Open questions
+- **What should a stop do about a writer that's still sending?** A pipe can't be read and closed in
+  one step, and what it accepts in between is lost. So if the writer hasn't paused for 10 ms, the
+  stop ends with a `torn` gap, which may stand for several lines or for none. If it has paused, no
+  gap is reported, though a line in those few microseconds would be lost too. Reporting that would
+  put a gap after nearly every stop. A writer that opens the pipe for reading as well loses nothing,
+  and gets no such gap.
 - **What is evidence that singles a record out?** Repeated crashes on one record aren't, since a
   consumer that dies on everything gives those too. Delivering the next record as a test would break
   the order, or blame a good record if the consumer had just recovered. So the relay asks the
@@ -23,6 +29,7 @@
 6. A stop signal saves everything that's waiting, and the next run delivers it.
 
 ## Other rules
+- Rules 3 and 6 have one exception, at the moment when a stop closes the pipe. See the first question.
 - Rule 4 has one exception. If the spool's progress file can't be written, delivery goes on with a
   warning, and a crash during that time may reuse numbers. A full disk doesn't cause that, unless its
   file system needs new space to overwrite a block.

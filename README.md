@@ -50,7 +50,7 @@ you already have.
 | `crash` | The relay was killed or lost power. The range is generous, and isn't a count of lost lines |
 | `disk-full` | Memory was full or the relay was stopping, and the disk was full or failing |
 | `set-aside` | The record makes the consumer fail. It's kept in the spool's file `set-aside` |
-| `torn` | The line's start or end may be missing. The log shows what arrived |
+| `torn` | The line's start or end may be missing, and the log shows what arrived. Or a stop cut off a busy writer, whose last lines may be missing |
 | `too-long` | The line was longer than `--memory` |
 | `damaged` | A segment file was corrupted or removed |
 

@@ -52,6 +52,11 @@ fn Pipe.read(self, wait: Duration) -> Chunk {
   }
 
   // A first read may be short. Emptying the pipe keeps lines that were written whole in one piece.
+  @read_waiting(bytes)
+}
+
+// Adds what the pipe holds to `bytes`. It never waits, so no other task runs in the meantime.
+fn Pipe.read_waiting(self, take bytes: List<u8>) -> Chunk {
   while bytes.size < max_chunk_bytes {
     :ok(size) = Net.read_some(@stream, edit bytes, max_chunk_bytes)
       else return Chunk { bytes, is_last: true }
@@ -61,6 +66,17 @@ fn Pipe.read(self, wait: Duration) -> Chunk {
 
   Chunk { bytes }
 }
+
+// Returns what the pipe still held. What a writer adds between that read and the close is lost,
+// unless another process has the pipe open for reading.
+fn Pipe.close(self) -> Chunk {
+  rest = @read_waiting([])
+  Net.close(@stream)
+  rest
+}
+
+// A pipe can only be opened for writing while it has a reader.
+fn has_reader(path: Path) -> Bool { Exec.open_stream(path, :writes) is :ok(_) }
 
 pub type Feed {
   pipe: Pipe,
@@ -86,21 +102,28 @@ pub fn Feed.drain(edit self, path: Path) {
 }
 
 // Reads what the pipe still holds, and tells the inbox that nothing more will come.
-pub fn Feed.close(edit self) {
+pub fn Feed.close(edit self, path: Path) {
   deadline = Clock.monotonic() + closing_time
-  var is_open = true
-  while is_open {
+  var is_quiet = false
+  while not is_quiet and Clock.monotonic() < deadline {
     chunk = @pipe.read(10ms)
-    is_idle = chunk.bytes.is_empty() and not @splitter.is_mid_line()
-    is_open = not (chunk.is_last or is_idle or Clock.monotonic() >= deadline)
-
-    // Passing it on may wait, and whatever the pipe accepted in that time would be lost.
-    if not is_open { Net.close(@pipe.stream) }
+    is_quiet = chunk.is_last or (chunk.bytes.is_empty() and not @splitter.is_mid_line())
     @pass_on(chunk)
   }
 
+  rest = @pipe.close()
+  is_still_writing = not rest.is_last and not (is_quiet and rest.bytes.is_empty())
+  may_have_lost_lines = is_still_writing and not has_reader(path)
+  @pass_on(rest)
+
   may_end_mid_line = not @splitter.is_at_line_start()
-  inbox.send(Arrivals { lines: @finish_line(), may_end_mid_line, is_last: true })
+  var lines = @finish_line()
+  if may_have_lost_lines {
+    Log.line("the stop cut off a writer, so its last lines may be lost")
+    if lines.is_empty() { lines.push(:torn([])) }  // An unfinished line is a gap already.
+  }
+
+  inbox.send(Arrivals { lines, may_end_mid_line, is_last: true })
 }
 
 fn Feed.pass_on(edit self, chunk: Chunk) {

@@ -48,7 +48,7 @@ fn receive_all(pause: Duration) -> Received {
 
 // The receiver takes `pause` over each batch.
 fn stop(edit feed: Feed, pause: Duration = 0s) -> Received {
-  (_, received) = tasks.all(() => feed.close(), () => receive_all(pause))
+  (_, received) = tasks.all(() => feed.close("feed"), () => receive_all(pause))
   received
 }
 
@@ -115,5 +115,27 @@ test "a stop passes on all that the pipe accepted from a writer that's still wri
   (received, accepted) =
     tasks.all(() => stop(edit feed, pause), () => write_until_refused(writer, interval))
 
-  expect received.lines == accepted
+  // The relay can't see that a busy writer added nothing after its last read.
+  is_cut_off = interval < 10ms
+  expect received.lines == if is_cut_off { "{accepted} torn:" } else { accepted }
+}
+
+test "a line that arrives just as a stop finds the pipe quiet is still read" {
+  var (feed, writer) = open_feed()
+  (received, _) = tasks.all(
+    () => stop(edit feed),
+    () => {
+      _ = tasks.sleep(10ms)
+      expect Net.write(writer, "a\n") is :sent
+    },
+  )
+
+  expect received.lines == "a torn:"
+}
+
+test "a writer isn't cut off if another reader keeps the pipe for the next run" {
+  var (feed, writer) = open_feed()
+  Exec.streams = ["feed"]
+  (received, accepted) = tasks.all(() => stop(edit feed), () => write_until_refused(writer, 3ms))
+  expect received.lines == accepted and not received.may_end_mid_line
 }

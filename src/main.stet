@@ -75,7 +75,7 @@ fn serve(
       () => relay.run(edit backlog, options),
       (edit reader) => {
         tasks.cancel_when(() => reader.drain(feed_path), () => { _ = signals.next() })
-        reader.close()
+        reader.close(feed_path)
         _ = tasks.sleep(forever)  // Ending now would cancel the last save.
       },
     )

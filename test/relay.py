@@ -150,6 +150,57 @@ def test_a_stop_in_the_middle_of_a_line_delivers_neither_half():
     os.close(holder)
 
 
+def write_through_a_stop(relay, feed):
+    """Writes lines flat out until the relay has gone, and returns those that the pipe accepted."""
+    lines = []
+    os.set_blocking(feed, False)
+    while relay.poll() is None:
+        line = b"line %d" % len(lines)
+        try:
+            os.write(feed, line + b"\n")
+        except BlockingIOError:
+            continue
+        except BrokenPipeError:
+            break
+        lines.append(line)
+        if len(lines) == 1000:
+            relay.send_signal(signal.SIGTERM)
+    assert relay.wait(60) == 0
+    return lines
+
+
+def as_records(lines):
+    return [b"record %d %s" % (n + 1, line) for n, line in enumerate(lines)]
+
+
+def test_a_stop_that_cuts_a_writer_off_loses_nothing_silently():
+    relay = start(*HUNG)
+    feed = os.open("feed", os.O_WRONLY)
+    accepted = as_records(write_through_a_stop(relay, feed))
+    os.close(feed)
+
+    start(*LOGGER)
+    transmit(b"end\n")
+    wait_for(lambda: read("out").endswith(b" end\n"))
+    *arrived, _ = read("out").splitlines()
+
+    # The pipe may accept a few lines between the relay's last read and its close.
+    if arrived != accepted:
+        *records, gap = arrived
+        assert gap == b"gap %d %d torn" % (len(arrived), len(arrived)), (gap, len(accepted))
+        assert len(records) >= 1000 and records == accepted[:len(records)]
+
+
+def test_a_writer_that_keeps_the_pipe_open_loses_nothing_across_a_stop():
+    relay = start(*HUNG)
+    holder = os.open("feed", os.O_RDWR)
+    accepted = as_records(write_through_a_stop(relay, holder))
+
+    start(*LOGGER)
+    expect_out(*accepted)
+    os.close(holder)
+
+
 def test_a_disk_that_takes_no_segment_loses_only_what_it_reports():
     def limit_file_size():
         resource.setrlimit(resource.RLIMIT_FSIZE, (16 << 10, 16 << 10))
