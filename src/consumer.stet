@@ -97,6 +97,9 @@ pub fn Consumer.step(edit self, edit backlog: Backlog) {
 
 // Closes the consumer's input, and collects its last acknowledgments.
 pub fn Consumer.finish(edit self, edit backlog: Backlog) {
+  // An exit that the relay's own stop causes is no evidence against a record.
+  claim Evidence.add never called
+
   @is_finishing = true
   if edit @state is :running(run) { run.is_ending = true }
   @process.close(key)

@@ -7,6 +7,14 @@ import ./inbox
 // Relays what arrives in the inbox until the feed is closed, and then saves what's left. Returns
 // whether all of that was saved.
 pub fn run(edit backlog: Backlog, take options: consumer.Options) -> Bool {
+  // Saving comes first, in case whoever sent the signal won't wait for a hung consumer.
+  claim before Consumer.finish(_, _) {
+    after Backlog.add(_, _) returned _ { Backlog.spill called }
+  }
+
+  // It only reports success if closing the backlog did.
+  claim last Backlog.close returned is_saved and result == is_saved
+
   var consumer = Consumer.new(options), is_feed_open = true
   while is_feed_open and not tasks.is_canceled() {
     (_, received) = tasks.race(() => consumer.wait(), () => inbox.receive())
@@ -19,7 +27,6 @@ pub fn run(edit backlog: Backlog, take options: consumer.Options) -> Bool {
     if is_feed_open { consumer.step(edit backlog) }
   }
 
-  // Saving comes first, in case whoever sent the signal won't wait for a hung consumer.
   _ = backlog.spill()
   consumer.finish(edit backlog)
   backlog.close()

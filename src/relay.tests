@@ -132,6 +132,41 @@ test "a stop saves what a hung consumer hasn't taken, and the next run delivers 
   })
 }
 
+test "a kill soon after a stop loses nothing, while the relay still waits for a hung consumer"
+    with scenarios {
+  with_machine(() => {
+    Plotter.set_mood(:hangs)
+    relay = start_command("")
+    transmit("a b c d e")
+    inbox.send(Arrivals { is_last: true })
+    wait(100ms)
+    expect relay.exit_code() is none
+    if each(true, false) { relay.signal(:kill) } else { power_loss() }
+    expect relay.wait_for_exit(1s) is not none
+
+    Plotter.set_mood(:works)
+    _ = start_command("")
+    expect_plotted("1=a 2=b 3=c 4=d 5=e 6-1000:crash")
+  })
+}
+
+test "a stop isn't held against the record that the consumer was busy with" with scenarios {
+  with_machine(() => {
+    relay = start_command("")
+    transmit("tar a")
+
+    // This process is the one whose failure would settle it.
+    expect becomes_true(3m, () => Plotter.starts() == 7)
+    wait(1s)
+    expect stop(relay) == 0 and read_file("spool/set-aside") is none
+
+    // It's set aside only once the next run has gathered the evidence again.
+    _ = start_command("")
+    expect_plotted("1-1:set-aside 2=a")
+    expect Plotter.starts() == 7 + 8
+  })
+}
+
 test "records that crash or hang the consumer are set aside, and the rest arrive in order"
     with scenarios {
   with_machine(() => {
