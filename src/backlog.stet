@@ -24,12 +24,28 @@ pub type Backlog {
   segments: Segments,
   memory: Memory,
   pub readonly acknowledged: Int,
-  pub may_end_mid_line: Bool,
+  pub readonly may_end_mid_line: Bool,
   skipped: Entry?,  // the gap that stands in for the record that was set aside most recently
   follows_crash: Bool,
   spill_failed_at: MonotonicTime? = none,  // none if the latest spill worked
   is_progress_failing: Bool = false,
   dropped: Int = 0,  // the lines that there was no room for, since that was last logged
+}
+  // Memory takes over where the segments or the acknowledgments end.
+  claim @segments.last_number() < @memory.first_number()
+  claim @memory.first_number() <= max(@segments.last_number(), @acknowledged) + 1
+  claim @acknowledged < @memory.next_number
+  claim if @skipped is some(gap) { gap.first == gap.last }
+
+  // Nothing is let go of until it has been acknowledged, and no number is handed out twice.
+  claim every method {
+    every number: Int {
+      if (old self).holds(number) and number > @acknowledged { @holds(number) }
+    } and @memory.next_number >= old @memory.next_number
+  }
+
+pub spec fn Backlog.holds(self, number: Int) -> Bool {
+  @segments.covers(number) or @memory.first_number() <= number < @memory.next_number
 }
 
 // What it means when the last run used numbers that aren't in any segment.
@@ -41,6 +57,11 @@ table reason_for_missing(status: Status) -> Loss {
 
 // The caller has to hold the folder's lock.
 pub fn Backlog.open(folder: Path, memory_bytes: Size) -> Backlog {
+  // It only discards what the last run recorded as acknowledged.
+  claim before Segments.release_through(_, number) {
+    any ProgressFile.open(_, _) returned file { number == file.latest.acknowledged }
+  }
+
   var segments = Segments.open("{folder}/segments")
   initial = Progress { status: if segments.last_number() > 0 { :running } else { :stopped } }
   file = ProgressFile.open("{folder}/progress", initial)
@@ -88,8 +109,22 @@ fn count_missing(last_run: Progress, first: Number) -> Int {
 
 pub fn Backlog.next_number(self) -> Number { @memory.next_number }
 
+pub fn Backlog.set_may_end_mid_line(edit self, may_end_mid_line: Bool) {
+  @may_end_mid_line = may_end_mid_line
+}
+
 // Gives the line the next number, as a record if it's whole and there's room, or else as a gap.
 pub fn Backlog.add(edit self, take line: Line) {
+  claim @next_number() == (old self).next_number() + 1
+  claim @acknowledged == old @acknowledged
+
+  // Only a whole line becomes a record, and it does unless the latest spill failed.
+  claim @memory.waiting.last() is some(newest) and match newest.content {
+    :record(text) => old line == :whole(text)
+    :gap(reason) =>
+      old line is not :whole(_) or (reason is :disk_full and @spill_failed_at is not none)
+  }
+
   text: [u8] = if line is :whole(bytes) { bytes } else { [] }
   if not @memory.has_room_for(text) and @may_try_spill() { _ = @spill() }
   if not @memory.has_room_for(text) {
@@ -118,6 +153,13 @@ pub fn Backlog.add(edit self, take line: Line) {
 pub fn Backlog.entry_at(edit self, number: Number) -> Entry? {
   require number > @acknowledged
 
+  // Every number that's waiting has an entry, unless a segment can't be read just now.
+  claim if succeeds { (result is not none) == (number < @next_number()) }
+  claim if succeeds and result is some(entry) {
+    entry.first == number and entry.last < @next_number()
+  }
+
+  if number >= @next_number() { return none }
   if @skipped is some(gap) and gap.first == number { return gap }
   entry = if number <= @segments.last_number() {
     // A crash can lose the acknowledgments of segments that have already been removed.
@@ -156,6 +198,7 @@ pub fn Backlog.set_aside(edit self, record: Entry) {
 
 pub fn Backlog.acknowledge(edit self, through: Number) {
   require @acknowledged < through < @next_number()
+  claim @acknowledged == through
 
   @acknowledged = through
   @memory.release_through(through)
@@ -165,6 +208,8 @@ pub fn Backlog.acknowledge(edit self, through: Number) {
 // Records the progress, and removes delivered segments. Call it before showing the consumer
 // anything that was added since the last call.
 pub fn Backlog.checkpoint(edit self) {
+  claim @acknowledged == old @acknowledged
+
   // Without a sync, a power cut would make a delivered segment look like a lost one.
   _ = @try_write_progress(:running, durable: @segments.can_release(@acknowledged))
   @segments.release_through(@acknowledged)
@@ -172,6 +217,10 @@ pub fn Backlog.checkpoint(edit self) {
 
 // Moves what's in memory to the disk, and returns whether all of it fit.
 pub fn Backlog.spill(edit self) -> Bool {
+  claim result == @memory.waiting.is_empty()
+  claim result or @spill_failed_at is not none
+  claim @acknowledged == old @acknowledged and @next_number() == (old self).next_number()
+
   if @memory.waiting.is_empty() { return true }
   _ = @try_write_progress(:running, durable: true)
 
@@ -199,6 +248,14 @@ pub fn Backlog.spill(edit self) -> Bool {
 
 // Saves all that it can, and returns whether the next run will have everything.
 pub fn Backlog.close(edit self) -> Bool {
+  claim if result {
+    every number: Int {
+      if (old self).holds(number) and number > @acknowledged { @segments.covers(number) }
+    }
+  }
+
+  claim @acknowledged == old @acknowledged
+
   @checkpoint()
   is_saved = @spill()
   @log_dropped()

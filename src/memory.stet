@@ -13,6 +13,10 @@ pub type Memory {
   // The entries are in order, and account for every number up to the next one, exactly once.
   claim every at in 1..@waiting.size { @waiting[at].first == @waiting[at - 1].last + 1 }
   claim if @waiting.size > 0 { @waiting[@waiting.size - 1].last + 1 == @next_number }
+  claim every entry in @waiting { entry.last < @next_number }
+  claim every later in 0..@waiting.size {
+    every at in 0..later { @waiting[at].last < @waiting[later].first }
+  }
 
 pub fn Memory.new(limit: Size, next_number: Number) -> Memory { Memory { limit, next_number } }
 
@@ -27,6 +31,9 @@ pub fn Memory.has_room_for(self, text: [u8]) -> Bool {
 pub fn Memory.add_record(edit self, take text: List<u8>) {
   claim @next_number == old @next_number + 1
   claim @first_number() == (old self).first_number()
+  claim @waiting.size == old @waiting.size + 1
+  claim @waiting[@waiting.size - 1].content == :record(old text)
+  claim every at in 0..old @waiting.size { @waiting[at] == (old @waiting)[at] }
 
   @push(entries.record(@next_number, text))
 }
@@ -36,6 +43,10 @@ pub fn Memory.add_gap(edit self, count: Int, reason: Loss) {
   require count >= 1
   claim @next_number == old @next_number + count
   claim @first_number() == (old self).first_number()
+  claim @waiting.last()?.content == :gap(reason)
+  claim every at, entry in old @waiting {
+    @waiting[at].first == entry.first and @waiting[at].content == entry.content
+  }
 
   last = @next_number + count - 1
   if @waiting.last() is some(newest) and newest.content == :gap(reason) {
@@ -52,6 +63,14 @@ pub fn Memory.release_through(edit self, number: Int) {
   claim @first_number() <= max((old self).first_number(), number + 1)
   claim @next_number == old @next_number
 
+  // What's left is unchanged, and none of it ends that early.
+  claim @waiting.size <= old @waiting.size
+  claim every at in 0..@waiting.size {
+    @waiting[at] == (old @waiting)[at + old @waiting.size - @waiting.size]
+  }
+
+  claim every entry in old @waiting { (entry.last <= number) == (entry.last < @first_number()) }
+
   while @waiting.first() is some(oldest) and oldest.last <= number {
     @bytes -= size_of(oldest)
     _ = @waiting.pop_front()
@@ -60,6 +79,9 @@ pub fn Memory.release_through(edit self, number: Int) {
 
 // Returns the oldest entries, stopping once they take up `max_bytes`.
 pub fn Memory.oldest(self, max_bytes: Int) -> List<Entry> {
+  claim min(@waiting.size, 1) <= result.size <= @waiting.size
+  claim every at in 0..result.size { result[at] == @waiting[at] }
+
   var batch = List<Entry>(), bytes = 0
   for entry in @waiting {
     batch.push(entry)
@@ -73,7 +95,7 @@ pub fn Memory.oldest(self, max_bytes: Int) -> List<Entry> {
 // Returns the entry that covers `number`.
 pub fn Memory.find(self, number: Number) -> Entry? {
   claim (result is not none) == (@first_number() <= number < @next_number)
-  claim if result is some(entry) { entry.first <= number <= entry.last }
+  claim if result is some(entry) { entry.first <= number <= entry.last < @next_number }
 
   if not (@first_number() <= number < @next_number) { return none }
   var low = 0, high = @waiting.size - 1

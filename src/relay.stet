@@ -20,7 +20,7 @@ pub fn run(edit backlog: Backlog, take options: consumer.Options) -> Bool {
     (_, received) = tasks.race(() => consumer.wait(), () => inbox.receive())
     if take received is some(arrivals) {
       is_feed_open = not arrivals.is_last
-      backlog.may_end_mid_line = arrivals.may_end_mid_line
+      backlog.set_may_end_mid_line(arrivals.may_end_mid_line)
       for line in take arrivals.lines { backlog.add(line) }
     }
 

@@ -16,6 +16,17 @@ pub type Segments {
   spans: List<Span> = [],  // in order of both their first and their last numbers
   loaded: Loaded? = none,  // the file that was read most recently
 }
+  claim every later in 0..@spans.size {
+    every at in 0..later { @spans[at].last < @spans[later].last }
+  }
+  claim if @loaded is some(file) {
+    every entry in file.contents { entry.last <= file.span.last }
+  }
+
+// Whether a file was saved with this number in its span, and hasn't been removed.
+pub spec fn Segments.covers(self, number: Int) -> Bool {
+  any span in @spans { span.first <= number <= span.last }
+}
 
 pub fn Segments.open(folder: Path) -> Segments {
   io.make_folders(folder)
@@ -42,6 +53,18 @@ pub fn Segments.last_number(self) -> Int { @spans.last()?.last else 0 }
 // Saves the entries durably, as one file.
 pub fn Segments.save(edit self, batch: [Entry]) {
   require batch.size > 0, @last_number() < batch[0].first
+  proved require every at in 1..batch.size { batch[at].first == batch[at - 1].last + 1 }
+
+  // The batch only counts as saved once its file is safely on the disk.
+  claim if succeeds { io.save(data: encode(batch), durable: true) returned _ }
+  claim every number: Int {
+    @covers(number)
+      == ((old self).covers(number)
+        or (succeeds and batch[0].first <= number <= batch[batch.size - 1].last))
+  }
+
+  claim @last_number()
+    == if succeeds { batch[batch.size - 1].last } else { (old self).last_number() }
 
   span = Span { first: batch[0].first, last: batch[batch.size - 1].last }
   io.save(@path_of(span), encode(batch))
@@ -53,6 +76,8 @@ pub fn Segments.save(edit self, batch: [Entry]) {
 // Numbers that no file covers are a gap for the reason `uncovered`.
 pub fn Segments.find(edit self, number: Number, uncovered: Loss = :damaged) -> Entry {
   require number <= @last_number()
+  claim if succeeds { result.first <= number <= result.last <= @last_number() }
+  claim @spans == old @spans
 
   span = @spans[@spans.partition_point(each => each.last < number)]
   if number < span.first { return entries.gap(number, span.first - 1, uncovered) }
@@ -72,6 +97,12 @@ pub fn Segments.can_release(self, number: Int) -> Bool {
 pub fn Segments.release_through(edit self, number: Int) {
   // A file with a later entry is never removed.
   claim before Segments.remove(_, span) { span.last <= number }
+  claim every later: Int {
+    if later > number { @covers(later) == (old self).covers(later) }
+  }
+
+  claim @last_number()
+    == if (old self).last_number() > number { (old self).last_number() } else { 0 }
 
   while @spans.first() is some(oldest) and oldest.last <= number {
     @remove(oldest)
@@ -124,6 +155,8 @@ fn encode(batch: [Entry]) -> List<u8> {
 
 // Returns the entries that are intact and belong in this file, in order.
 fn decode(bytes: [u8], span: Span) -> List<Entry> {
+  claim every entry in result { entry.last <= span.last }
+
   var contents = List<Entry>(), next = span.first
   for stored in bytes.split('\n') {
     (checksum, some(line)) = stored.cut(' ') else continue
