@@ -28,7 +28,7 @@ pub type Backlog {
   skipped: Entry?,  // the gap that stands in for the record that was set aside most recently
   follows_crash: Bool,
   spill_failed_at: MonotonicTime? = none,  // none if the latest spill worked
-  is_progress_failing: Bool = false,
+  pub readonly is_progress_failing: Bool = false,
   dropped: Int = 0,  // the lines that there was no room for, since that was last logged
 }
   // Memory takes over where the segments or the acknowledgments end.
@@ -48,6 +48,11 @@ pub spec fn Backlog.holds(self, number: Int) -> Bool {
   @segments.covers(number) or @memory.first_number() <= number < @memory.next_number
 }
 
+// Whether a crash now would be noticed, and the next run would use no number up to this one again.
+pub spec fn Backlog.has_reserved(self, number: Int) -> Bool {
+  @file.latest.status is :running and number <= @file.latest.reserved
+}
+
 // What it means when the last run used numbers that aren't in any segment.
 table reason_for_missing(status: Status) -> Loss {
   :running                => :crash
@@ -61,6 +66,13 @@ pub fn Backlog.open(folder: Path, memory_bytes: Size) -> Backlog {
   claim before Segments.release_through(_, number) {
     any ProgressFile.open(_, _) returned file { number == file.latest.acknowledged }
   }
+
+  // After a crash, it starts above every number that was reserved.
+  claim every ProgressFile.open(_, _) returned file {
+    if succeeds and file.latest.status is :running { result.next_number() > file.latest.reserved }
+  }
+
+  claim if succeeds { result.has_reserved(result.next_number() - 1) }
 
   var segments = Segments.open("{folder}/segments")
   initial = Progress { status: if segments.last_number() > 0 { :running } else { :stopped } }
@@ -208,7 +220,9 @@ pub fn Backlog.acknowledge(edit self, through: Number) {
 // Records the progress, and removes delivered segments. Call it before showing the consumer
 // anything that was added since the last call.
 pub fn Backlog.checkpoint(edit self) {
-  claim @acknowledged == old @acknowledged
+  claim @acknowledged == old @acknowledged and @next_number() == (old self).next_number()
+  claim @has_reserved(@next_number() - 1) or @is_progress_failing
+  claim if @is_progress_failing { ProgressFile.write failed }
 
   // Without a sync, a power cut would make a delivered segment look like a lost one.
   _ = @try_write_progress(:running, durable: @segments.can_release(@acknowledged))
@@ -280,6 +294,8 @@ fn Backlog.log_dropped(edit self) {
 }
 
 fn Backlog.write_progress(edit self, status: Status, durable: Bool) {
+  claim if succeeds and status is :running { @has_reserved(@next_number() - 1) }
+
   needs_numbers = @next_number() > @file.latest.reserved or @file.latest.status is not :running
   now = Progress {
     status,

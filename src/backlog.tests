@@ -58,6 +58,16 @@ test "after a crash, what was only in memory is a gap" {
   expect backlog.deliver_all() == "1=a 2=b 3=c 4-1000:crash 1001=e"
 }
 
+test "a power cut never frees a number that the consumer may have seen" {
+  var backlog = Backlog.open("spool", 1 << 20)
+  seen = each(1, 999, 1000, 1001, 2500)
+  for _ in 0..seen { backlog.add_all("a") }
+  Disk.restart(each(0..3))
+  backlog = open()
+  expect backlog.next_number() > seen
+  expect backlog.deliver_all() == "1-{backlog.next_number() - 1}:crash"
+}
+
 test "a full disk loses the newest records, as a gap, until there's room" {
   var backlog = open()
   Fs.free_bytes = 0

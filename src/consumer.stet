@@ -230,6 +230,11 @@ fn Consumer.stop_if_hung(edit self) {
 }
 
 fn Consumer.send_entries(edit self, edit backlog: Backlog) {
+  proved require backlog.has_reserved(backlog.next_number() - 1) or backlog.is_progress_failing
+  claim before Session.send(_, entry, _) {
+    (old backlog).has_reserved(entry.last) or old backlog.is_progress_failing
+  }
+
   :running(run) = edit @state else return
   if run.is_ending { return }
   if not run.is_waiting() { run.waiting_since = Clock.monotonic() }

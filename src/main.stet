@@ -1,4 +1,5 @@
 // relay --feed PIPE --spool FOLDER [--memory SIZE] [--timeout DURATION] COMMAND...
+import children
 import cli
 import io
 import serving
@@ -6,16 +7,30 @@ import settings
 import sockets
 import tasks
 import ./backlog { Backlog }
-import ./consumer
+import ./consumer { Consumer }
 import ./evidence { Evidence }
 import ./feed { Feed, Pipe }
 import ./inbox { Inbox, Tray }
+import ./progress { ProgressFile }
 import ./relay
 
 // No record is set aside unless the evidence has just singled it out.
 claim before Backlog.set_aside(_, record) {
   last Evidence.add returned some(blamed) and blamed == record.first
 }
+
+// What the next run relies on after a power cut is never written without a sync. Within a run, the
+// reserved numbers only grow.
+claim before ProgressFile.write(file, progress, durable) {
+  durable or (progress.reserved == file.latest.reserved and progress.status == file.latest.status)
+}
+
+claim before ProgressFile.write(file, progress, _) {
+  if file.latest.status is :running { progress.reserved >= file.latest.reserved }
+}
+
+// Only one function writes to the consumer, and it requires that the numbers have been reserved.
+claim never uses children.Children.send except [Consumer.send_entries]
 
 // Buffers the lines of a named pipe, and delivers them in order to a command that may crash.
 //

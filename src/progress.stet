@@ -68,7 +68,20 @@ pub fn ProgressFile.open(path: Path, initial: Progress) -> ProgressFile {
 
 // Without `durable`, it outlasts a kill but perhaps not a power cut.
 pub fn ProgressFile.write(edit self, progress: Progress, durable: Bool) {
-  claim if succeeds and durable { io.File.sync returned _ }
+  claim @latest == if succeeds { progress } else { old @latest }
+  claim if succeeds { io.File.write_at returned _ }
+  claim if succeeds and durable {
+    after io.File.write_at(_, _, _) returned _ { io.File.sync returned _ }
+  }
+
+  // The slot that was synced last is never written, and the newer slot can be told from the older.
+  claim before io.File.write_at(_, at, stored) {
+    at == old @spare_slot * slot_bytes
+      and stored == encode(Slot { generation: old @generation + 1, progress })
+  }
+
+  claim @spare_slot == if succeeds and durable { 1 - old @spare_slot } else { old @spare_slot }
+  claim if succeeds { @generation == old @generation + 1 }
 
   file = @file.take() else io.open_to_write(@path, create: false)
   @generation += 1
