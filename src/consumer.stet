@@ -36,6 +36,10 @@ type Run {
   is_ending: Bool = false,       // it has been told to stop, and is sent nothing more
   has_strayed: Bool = false,     // it has printed something other than an acknowledgment
 }
+  // Nothing is delivered to a process until it has passed its probes.
+  claim if @comparison is some(probes) and probes.finding() is not :passed {
+    @session.finding() is :nothing and not @session.is_waiting()
+  }
 
 fn Run.is_probing(self) -> Bool {
   @comparison is some(probes) and probes.finding() is not :passed
@@ -49,6 +53,11 @@ fn Run.acknowledge(edit self, number: Number) -> Bool {
 }
 
 fn Run.finding(self) -> Finding {
+  // A process that has handled a real line shows nothing against any record.
+  claim if @session.finding() is :passed { result is :passed }
+  claim if result is :failed_alone(_) { @comparison is none and result == @session.finding() }
+  claim if @comparison is some(probes) { result == probes.finding() }
+
   if @comparison is some(probes) { probes.finding() } else { @session.finding() }
 }
 
@@ -184,6 +193,10 @@ fn Consumer.handle_replies(edit self, bytes: [u8], edit backlog: Backlog) {
 }
 
 fn Consumer.handle_exit(edit self, status: exec.ExitStatus, edit backlog: Backlog) {
+  // Each process counts once, for what it was seen to do.
+  claim Evidence.add.calls.size == if old @is_finishing { 0 } else { 1 }
+  claim before Evidence.add(_, finding) { old @state is :running(run) and finding == run.finding() }
+
   :running(run) = replace(edit @state, :resting(Clock.monotonic())) else panic("a child exits once")
 
   // The consumer has just shown that it works, so there's no call to go slowly.

@@ -26,27 +26,37 @@ pub type Comparison {
   pub readonly passed_probes: Int = 0,
   pub readonly is_waiting: Bool = false,
 }
+  claim @witness.first > @suspect.first
 
 pub fn Comparison.new(take witness: Entry, take suspect: Entry) -> Comparison {
   require witness.content is :record(_),
     suspect.content is :record(_),
     witness.first > suspect.first
-  claim result.passed_probes == 0
+  claim result.passed_probes == 0 and not result.is_waiting
+  claim result.witness == old witness and result.suspect == old suspect
 
   Comparison { witness, suspect }
 }
 
 // Adds the next probe, unless the last one hasn't been acknowledged.
 pub fn Comparison.send(edit self, edit out: List<u8>) {
-  claim @passed_probes == old @passed_probes
+  claim identical(self, Comparison { ..old self, is_waiting: true })
+  claim Entry.write_probe.calls.size == if old @is_waiting { 0 } else { 1 }
+  claim before Entry.write_probe(entry, _) {
+    entry == if old @passed_probes < 5 { old @witness } else { old @suspect }
+  }
 
   if not replace(edit @is_waiting, true) { @current().write_probe(edit out) }
 }
 
 // Returns false unless `number` is that of the probe that's awaited.
 pub fn Comparison.acknowledge(edit self, number: Number) -> Bool {
+  claim result
+    == (old @is_waiting
+      and number == if old @passed_probes < 5 { @witness.first } else { @suspect.first })
   claim @passed_probes == old @passed_probes + if result { 1 } else { 0 }
-  claim if result { old @is_waiting and not @is_waiting }
+  claim @is_waiting == (old @is_waiting and not result)
+  claim @witness == old @witness and @suspect == old @suspect
 
   if not @is_waiting or number != @current().first { return false }
   @is_waiting = false
@@ -56,7 +66,14 @@ pub fn Comparison.acknowledge(edit self, number: Number) -> Bool {
 
 // What it would show if the process ended now.
 pub fn Comparison.finding(self) -> Finding {
-  claim if result is :failed_after_witness(_) { @passed_probes == 5 and @is_waiting }
+  claim match result {
+    :failed_on_witness => @passed_probes < 5
+    :nothing => @passed_probes == 5 and not @is_waiting
+    :failed_after_witness(number) =>
+      @passed_probes == 5 and @is_waiting and number == @suspect.first
+    :passed => @passed_probes > 5
+    :failed_alone(_) => false
+  }
 
   if @passed_probes < witness_probes { return :failed_on_witness }
   if @passed_probes > witness_probes { return :passed }

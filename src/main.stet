@@ -19,6 +19,8 @@ claim before Backlog.set_aside(_, record) {
   last Evidence.add returned some(blamed) and blamed == record.first
 }
 
+claim never uses Evidence.add except [Consumer.handle_exit]
+
 // What the next run relies on after a power cut is never written without a sync. Within a run, the
 // reserved numbers only grow.
 claim before ProgressFile.write(file, progress, durable) {

@@ -25,7 +25,12 @@ pub type Session {
     @first_unacknowledged == @next_number
   }
 
+  // Until it has acknowledged something, a process has been sent at most one line.
+  claim @has_acknowledged or @awaited.size <= 1
+
 pub fn Session.new(first_unacknowledged: Number) -> Session {
+  claim result.first_unacknowledged == first_unacknowledged and result.finding() is :nothing
+
   Session { next_number: first_unacknowledged, first_unacknowledged }
 }
 
@@ -39,6 +44,11 @@ pub fn Session.can_send(self) -> Bool {
 // What it would show if the process ended now.
 pub fn Session.finding(self) -> Finding {
   claim result is :nothing | :passed | :failed_alone(_)
+  claim (result is :passed) == @has_acknowledged
+
+  // A record fails alone only if it's the one line that the process was ever sent.
+  claim (result is :failed_alone(_))
+    == (not @has_acknowledged and @awaited.size == 1 and @awaited[0].is_record)
   claim if result is :failed_alone(number) { number == @first_unacknowledged }
 
   if @has_acknowledged { return :passed }
@@ -52,6 +62,9 @@ pub fn Session.finding(self) -> Finding {
 pub fn Session.send(edit self, entry: Entry, edit out: List<u8>) {
   require entry.first == @next_number, @can_send()
   claim @first_unacknowledged == old @first_unacknowledged
+  claim @has_acknowledged == old @has_acknowledged
+  claim @next_number == entry.last + 1 and @awaited.size == old @awaited.size + 1
+  claim @awaited[@awaited.size - 1].is_record == (entry.content is :record(_))
 
   start = out.size
   entry.write(edit out)
@@ -67,6 +80,7 @@ pub fn Session.acknowledge(edit self, number: Number) -> Bool {
   claim result == ((old self).is_waiting() and number == old @first_unacknowledged)
   claim @first_unacknowledged
     == if result { (old @awaited)[0].last + 1 } else { old @first_unacknowledged }
+  claim @has_acknowledged == (result or old @has_acknowledged)
 
   oldest = @awaited.first() else return false
   if number != oldest.first { return false }
