@@ -74,6 +74,15 @@ pub type Consumer {
   is_finishing: Bool = false,  // the relay is stopping, so an exit is no record's fault
 }
 
+// Whether the backlog counts as acknowledged just what the running process has got to.
+pub spec fn Consumer.agrees_with(self, backlog: Backlog) -> Bool {
+  if @state is :running(run) {
+    run.session.first_unacknowledged == backlog.acknowledged + 1
+  } else {
+    true
+  }
+}
+
 pub fn Consumer.new(take options: Options) -> Consumer {
   Consumer { options, state: :resting(Clock.monotonic()) }
 }
@@ -94,6 +103,14 @@ pub fn Consumer.wait(edit self) {
 
 // Handles what has happened, and sends what there's room for. It never waits for the consumer.
 pub fn Consumer.step(edit self, edit backlog: Backlog) {
+  proved require @agrees_with(backlog)
+  claim @agrees_with(backlog)
+
+  // It doesn't wait for the consumer's output, its exit or room in its pipe.
+  claim never uses Children.wait
+  claim never uses Exec.wait except [Children.add]  // That only waits for a child that it refuses.
+  claim never uses Net.write except [Net.write_some]
+
   // A checkpoint reserves the numbers that the consumer is about to see.
   claim before Consumer.send_entries(_, _) { Backlog.checkpoint called }
 
@@ -106,6 +123,8 @@ pub fn Consumer.step(edit self, edit backlog: Backlog) {
 
 // Closes the consumer's input, and collects its last acknowledgments.
 pub fn Consumer.finish(edit self, edit backlog: Backlog) {
+  proved require @agrees_with(backlog)
+
   // An exit that the relay's own stop causes is no evidence against a record.
   claim Evidence.add never called
 
@@ -120,6 +139,10 @@ pub fn Consumer.finish(edit self, edit backlog: Backlog) {
 }
 
 fn Consumer.start(edit self, edit backlog: Backlog) {
+  // A new process starts at the first number that wasn't acknowledged.
+  claim backlog.acknowledged == old backlog.acknowledged
+  claim @state is :running(_) and @agrees_with(backlog)
+
   // If a segment can't be read, this is an ordinary try, and sending will report the failure.
   comparison = @plan_comparison(edit backlog) catch io.Error(_) { none }
   options = exec.Start {
@@ -166,7 +189,12 @@ fn Consumer.plan_comparison(edit self, edit backlog: Backlog) -> Comparison? {
 }
 
 fn Consumer.handle_events(edit self, edit backlog: Backlog) {
+  proved require @agrees_with(backlog)
+  claim @agrees_with(backlog)
+
   while @process.next() is some(event) {
+    invariant @agrees_with(backlog)
+
     match event {
       :output(_, bytes) => @handle_replies(bytes, edit backlog)
       :exited(_, result) => @handle_exit(result.status, edit backlog)
@@ -176,8 +204,18 @@ fn Consumer.handle_events(edit self, edit backlog: Backlog) {
 }
 
 fn Consumer.handle_replies(edit self, bytes: [u8], edit backlog: Backlog) {
+  proved require @agrees_with(backlog)
+  claim @agrees_with(backlog)
+
+  // Passing a probe acknowledges nothing.
+  claim backlog.acknowledged == old backlog.acknowledged or Session.acknowledge returned true
+
   :running(run) = edit @state else panic("a child's exit is its last event")
   for reply in run.replies.push(bytes) {
+    invariant run.session.first_unacknowledged > backlog.acknowledged
+    invariant run.session.first_unacknowledged == backlog.acknowledged + 1
+      or Session.acknowledge returned true
+
     text: [u8] = if reply is :whole(whole) { whole } else { "a long line" }
     if session.parse_ack(text) is some(number) and run.acknowledge(number) {
       run.waiting_since = Clock.monotonic()
@@ -193,6 +231,8 @@ fn Consumer.handle_replies(edit self, bytes: [u8], edit backlog: Backlog) {
 }
 
 fn Consumer.handle_exit(edit self, status: exec.ExitStatus, edit backlog: Backlog) {
+  claim backlog.acknowledged == old backlog.acknowledged
+
   // Each process counts once, for what it was seen to do.
   claim Evidence.add.calls.size == if old @is_finishing { 0 } else { 1 }
   claim before Evidence.add(_, finding) { old @state is :running(run) and finding == run.finding() }

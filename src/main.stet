@@ -19,6 +19,7 @@ claim before Backlog.set_aside(_, record) {
   last Evidence.add returned some(blamed) and blamed == record.first
 }
 
+claim never uses Backlog.acknowledge except [Consumer.handle_replies]
 claim never uses Evidence.add except [Consumer.handle_exit]
 
 // What the next run relies on after a power cut is never written without a sync. Within a run, the

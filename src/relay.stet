@@ -17,6 +17,8 @@ pub fn run(edit backlog: Backlog, take options: consumer.Options) -> Bool {
 
   var consumer = Consumer.new(options), is_feed_open = true
   while is_feed_open and not tasks.is_canceled() {
+    invariant consumer.agrees_with(backlog)
+
     (_, received) = tasks.race(() => consumer.wait(), () => inbox.receive())
     if take received is some(arrivals) {
       is_feed_open = not arrivals.is_last

@@ -24,6 +24,7 @@ pub type Session {
   } else {
     @first_unacknowledged == @next_number
   }
+  claim every line in @awaited { line.first <= line.last }
 
   // Until it has acknowledged something, a process has been sent at most one line.
   claim @has_acknowledged or @awaited.size <= 1
