@@ -10,33 +10,81 @@ pub type Splitter {
   partial: List<u8> = [],
   is_too_long: Bool = false,
   lacks_start: Bool,
+  // all that was pushed since the last line ended
+  unfinished: ProofOnly<List<u8>> = proof_only([]),
 }
+  claim not @unfinished.has('\n')
+  claim @is_too_long == (@unfinished.size > @max_line_bytes)
+  claim if @is_too_long { @partial.is_empty() } else { @partial == @unfinished }
+
+// Whether `line` is the right report of `text`. `is_cut` says that a part of it may be missing.
+pub spec fn Splitter.reports(self, line: Line, text: [u8], is_cut: Bool) -> Bool {
+  match line {
+    :whole(kept) => kept == text and text.size <= @max_line_bytes and not is_cut
+    :torn(kept) => kept == text and text.size <= @max_line_bytes and is_cut
+    :too_long => text.size > @max_line_bytes
+  }
+}
+
+// The stream from the start of the unfinished line, with `bytes` added, cut at each newline.
+pub spec fn Splitter.parts_with(self, bytes: [u8]) -> [[u8]] { (@unfinished + bytes).parts('\n') }
 
 // With `lacks_start`, the stream may begin in the middle of a line, so its first line is torn.
 pub fn Splitter.new(max_line_bytes: Size, lacks_start: Bool = false) -> Splitter {
+  claim result.unfinished.is_empty()
+  claim result.max_line_bytes == max_line_bytes and result.lacks_start == lacks_start
+
   Splitter { max_line_bytes, lacks_start }
 }
 
-pub fn Splitter.is_mid_line(self) -> Bool { not @partial.is_empty() or @is_too_long }
+pub fn Splitter.is_mid_line(self) -> Bool {
+  claim result == not @unfinished.is_empty()
+
+  not @partial.is_empty() or @is_too_long
+}
 
 // Whether the next byte is known to begin a line.
 pub fn Splitter.is_at_line_start(self) -> Bool { not @is_mid_line() and not @lacks_start }
 
 // Returns the lines that these bytes complete.
 pub fn Splitter.push(edit self, bytes: [u8]) -> List<Line> {
+  spec parts = (old self).parts_with(bytes)
+
+  // Wherever the reads end, each newline gives one line, which is all that came since the last.
+  claim result.size == parts.size - 1 and @unfinished == parts[parts.size - 1]
+  claim every at, line in result { @reports(line, parts[at], at == 0 and old @lacks_start) }
+  claim @lacks_start == (old @lacks_start and result.is_empty())
+  claim @max_line_bytes == old @max_line_bytes
+
   var lines = List<Line>(), at = 0
   while bytes[at..].find('\n') is some(size) {
+    invariant at <= bytes.size and lines.size < parts.size
+    invariant parts[lines.size..] == @parts_with(bytes[at..])
+    invariant every done, line in lines {
+      @reports(line, parts[done], done == 0 and old @lacks_start)
+    }
+
+    invariant @lacks_start == (old @lacks_start and lines.is_empty())
+
+    spec text = @unfinished + bytes[at..at + size]
+    prove @unfinished + bytes[at..] == text + ['\n'] + bytes[at + size + 1..]
+    proof parts_join(text, '\n', bytes[at + size + 1..])
     @keep(bytes[at..at + size])
     lines.push(@end_line())
     at += size + 1
   }
 
+  proof parts_one(@unfinished + bytes[at..], '\n')
   @keep(bytes[at..])
   lines
 }
 
 // Ends the stream, and returns its unfinished line. What's pushed next begins a new stream.
 pub fn Splitter.finish(edit self) -> Line? {
+  claim (result is none) == (old @unfinished).is_empty()
+  claim if result is some(line) { @reports(line, old @unfinished, true) }
+  claim @unfinished.is_empty() and not @lacks_start
+
   if not @is_mid_line() {
     @lacks_start = false
     return none
@@ -49,6 +97,9 @@ pub fn Splitter.finish(edit self) -> Line? {
 }
 
 fn Splitter.keep(edit self, bytes: [u8]) {
+  proved require not bytes.has('\n')
+
+  @unfinished = proof_only(@unfinished + bytes)
   if @is_too_long or @partial.size + bytes.size > @max_line_bytes {
     @is_too_long = true
     @partial.clear()
@@ -58,6 +109,7 @@ fn Splitter.keep(edit self, bytes: [u8]) {
 }
 
 fn Splitter.end_line(edit self) -> Line {
+  @unfinished = proof_only([])
   text = replace(edit @partial, [])
   lacks_start = replace(edit @lacks_start, false)
   if replace(edit @is_too_long, false) { return :too_long }
