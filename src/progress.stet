@@ -45,6 +45,8 @@ pub type ProgressFile {
 
 // If there's no file, it makes one that holds `initial`.
 pub fn ProgressFile.open(path: Path, initial: Progress) -> ProgressFile {
+  claim before io.File.read_all(_) { io.File.sync returned _ }
+
   if not io.exists(path) {
     var fresh = encode(Slot { generation: 0, progress: initial })
     fresh.grow_to(2 * slot_bytes, 0)

@@ -26,6 +26,45 @@ test "a power cut never goes back past a durable write" {
   expect open().latest.reserved >= durable
 }
 
+type Step = write | write_durably | kill | power_cut(seed: u8)
+
+test "over many runs, it's never behind what was synced, or what an earlier run read" (
+  steps: List<Step>,
+) {
+  Fs.garbles_torn_writes = true
+  var file = open(), written = 0, certain = 0
+  for step in steps {
+    match step {
+      :write | :write_durably => {
+        written += 1
+        file.write(Progress { acknowledged: written }, durable: step is :write_durably)
+        if step is :write_durably { certain = written }
+      }
+      :kill => {
+        latest = file.latest
+        file = open()
+        expect file.latest == latest
+        certain = latest.acknowledged
+      }
+      :power_cut(seed) => {
+        Disk.restart(Int(seed))
+        file = open()
+        expect certain <= file.latest.acknowledged <= written
+        certain = file.latest.acknowledged
+      }
+    }
+  }
+}
+
+test "a slot with a damaged byte is passed over" {
+  var file = open()
+  file.write(Progress { reserved: 1000 }, durable: true)
+  file.write(Progress { reserved: 2000 }, durable: true)
+  at = each(0..encode(Slot { generation: 2, progress: file.latest }).size)
+  Fs.files["progress"][at] ^= 1
+  expect open().latest == Progress { reserved: 1000 }
+}
+
 test "a write works again after a failed sync" {
   var file = open()
   Fs.failing_syncs = 1
