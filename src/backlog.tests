@@ -97,6 +97,40 @@ test "segments are still delivered after the progress file is removed" {
   expect backlog.deliver_all() == "1=a 2=b 3-3:crash"
 }
 
+test "a removed segment is a gap for damage, whether or not it was the last" {
+  var backlog = open()
+  backlog.add_all("a b c d e f g")
+  expect backlog.close()
+  io.remove("spool/segments/000000000001-000000000003.seg")
+  io.remove("spool/segments/000000000007-000000000007.seg")
+  backlog = open()
+  expect backlog.deliver_all() == "1-3:damaged 4=d 5=e 6=f 7-7:damaged"
+}
+
+test "a stop on a full disk makes room by removing what was just acknowledged" {
+  var backlog = open()
+  backlog.add_all("a b c d")
+  backlog.acknowledge(3)
+  Fs.free_bytes = 0
+  expect backlog.close()
+  backlog = open()
+  expect backlog.deliver_all() == "4=d"
+}
+
+test "the next run is told if a line may have been left half read" {
+  var backlog = open()
+  may_end_mid_line = each(true, false)
+  backlog.set_may_end_mid_line(may_end_mid_line)
+  if each(true, false) { expect backlog.close() } else { backlog.checkpoint() }
+  expect open().may_end_mid_line == may_end_mid_line
+}
+
+test "the search for a record passes over any number of gaps" {
+  var backlog = open()
+  for line in [Line.torn([]), :too_long, :whole([7]), :too_long] { backlog.add(line) }
+  expect backlog.record_from(1) == entries.record(3, [7]) and backlog.record_from(4) is none
+}
+
 test "a record that was set aside stays aside in the next run" {
   var backlog = open()
   backlog.add_all("a b")
@@ -115,6 +149,17 @@ test "a bad record that a full disk can't keep doesn't hold up the rest" {
   expect backlog.deliver_all() == "1-1:disk-full 2=b"
 }
 
+test "a bad record that a full disk couldn't keep isn't called set aside in the next run" {
+  var backlog = open()
+  backlog.add_all("a b c d")
+  Fs.free_bytes = 0
+  backlog.set_aside(entries.record(1, "a".bytes))
+  Fs.free_bytes = 10_000
+  expect backlog.close()
+  backlog = open()
+  expect backlog.deliver_all() == "1=a 2=b 3=c 4=d"
+}
+
 test "a power cut after a failed sync doesn't make delivered records look damaged" {
   var backlog = open()
   backlog.add_all("a b c d e f g")
@@ -125,4 +170,115 @@ test "a power cut after a failed sync doesn't make delivered records look damage
   Disk.restart(0)
   backlog = open()
   expect backlog.deliver_all() == "1-3:crash 4=d 5=e 6=f 7-1000:crash"
+}
+
+type Count = Int where 1 <= it <= 5
+
+type Step =
+  | add(Count)
+  | add_torn
+  | add_too_long
+  | acknowledge(Count)
+  | checkpoint
+  | fill_disk
+  | empty_disk
+  | stop
+  | kill
+  | power_cut(seed: u8)
+
+type Steps = List<Step> where it.size <= 40
+
+// Everything that a consumer could be sent now. It fails the test if a number is skipped.
+fn Backlog.waiting(edit self) -> List<Entry> {
+  var found = List<Entry>(), number = @acknowledged + 1
+  while @entry_at(number) is some(entry) {
+    expect entry.first == number
+    found.push(entry)
+    number = entry.last + 1
+  }
+
+  expect number == @next_number()
+  found
+}
+
+fn Backlog.records_after(edit self, number: Int) -> List<Entry> {
+  @waiting().filter(entry => entry.first > number and entry.content is :record(_))
+}
+
+// The model is a list of the records that are owed to the consumer, and a map of what each number
+// stood for when the consumer could see it.
+test "over many runs, it agrees with a plain list of the records that are owed" (steps: Steps) {
+  Fs.garbles_torn_writes = true
+  var backlog = open(), owed = List<Entry>(), shown = Map<Int, entries.Content>()
+  var lines = 0, acknowledged = 0, recorded = 0, is_full = false
+  for step in steps {
+    var may_lose_memory = false
+    match step {
+      :add(count) => for _ in 0..count {
+        lines += 1
+        record = entries.record(backlog.next_number(), "{lines}".bytes)
+        backlog.add(:whole(copy "{lines}".bytes))
+        if is_full and backlog.entry_at(record.first)?.content == :gap(:disk_full) { continue }
+        owed.push(record)
+      }
+      :add_torn | :add_too_long => {
+        number = backlog.next_number()
+        backlog.add(if step is :add_torn { :torn([]) } else { :too_long })
+        reason: Loss = if step is :add_torn { :torn } else { :too_long }
+        content = backlog.entry_at(number)?.content
+        expect content == :gap(reason) or (is_full and content == :gap(:disk_full))
+      }
+      :acknowledge(_) | :checkpoint => {
+        backlog.checkpoint()
+        recorded = backlog.acknowledged
+        waiting = backlog.waiting()
+        for entry in waiting {
+          if entry.content is :record(_) {
+            expect shown.get_or_insert(entry.first, entry.content) == entry.content
+          }
+        }
+
+        if step is :acknowledge(count) and waiting.first_items(count).last() is some(entry) {
+          backlog.acknowledge(entry.last)
+          acknowledged = max(acknowledged, entry.last)
+          owed.retain(record => record.first > acknowledged)
+        }
+      }
+      :fill_disk => {
+        Fs.free_bytes = 0
+        is_full = true
+      }
+      :empty_disk => {
+        Fs.free_bytes = 1 << 20
+        is_full = false
+        _ = tasks.sleep(1s)
+      }
+      :stop => {
+        before = (backlog.acknowledged, backlog.next_number())
+        may_lose_memory = not backlog.close()
+        expect is_full or not may_lose_memory
+        Disk.restart(0)
+        backlog = open()
+        expect (backlog.acknowledged, backlog.next_number()) == before
+      }
+      :kill | :power_cut(_) => {
+        if step is :power_cut(seed) { Disk.restart(Int(seed)) }
+        backlog = open()
+        may_lose_memory = true
+        expect backlog.waiting().last()?.content == :gap(:crash)
+        if step is :kill { expect backlog.acknowledged >= recorded }
+        recorded = backlog.acknowledged
+      }
+    }
+
+    // Only the newest records can go, and no more than the three that memory holds.
+    records = backlog.records_after(acknowledged)
+    if may_lose_memory and owed.size - 3 <= records.size <= owed.size {
+      owed.truncate(records.size)
+    }
+
+    expect records == owed
+    expect backlog.acknowledged <= acknowledged
+    expect shown.all((number, _) => number < backlog.next_number())
+  }
 }
