@@ -6,9 +6,10 @@ import server/scenarios {
 }
 import ./entries { Entry }
 import ./inbox { Arrivals, Inbox, Tray }
+import ./lines { Line }
 
 // What the consumer does with a line, besides dying on "poison" and hanging on "tar".
-type Mood = works | dies | hangs | dies_after_each | cannot_keep
+type Mood = works | slow(Duration) | dies | hangs | dies_after_each | cannot_keep
 
 // What the consumer has kept, over all of its runs.
 shared type Plot { mood: Mood = :works, kept: List<Entry> = [], starts: Int = 0 }
@@ -34,6 +35,7 @@ fn plot() -> u8 {
     mood = Plotter.mood()
     if mood is :dies or line.ends_with("poison") { return 1 }
     if mood is :hangs or line.ends_with("tar") { _ = tasks.sleep(forever) }
+    if mood is :slow(time) { _ = tasks.sleep(time) }
     if probe is none {
       if mood is :cannot_keep { return 1 }
       Plotter.keep(entry)
@@ -95,6 +97,17 @@ test "a healthy consumer gets each record once, and isn't restarted while the fe
   })
 }
 
+test "a slow consumer isn't restarted, as long as each acknowledgment comes in time"
+    with scenarios {
+  with_machine(() => {
+    Plotter.set_mood(:slow(9s))
+    _ = start_command("")
+    transmit("a b c d e f")
+    expect_plotted("1=a 2=b 3=c 4=d 5=e 6=f")
+    expect Plotter.starts() == 1
+  })
+}
+
 test "a consumer that was dead or hung is caught up" with scenarios {
   with_machine(() => {
     _ = start_command("")
@@ -114,6 +127,33 @@ test "restarts slow down while the consumer keeps dying" with scenarios {
     transmit("a")
     wait(1m)
     expect 15 <= Plotter.starts() <= 20
+  })
+}
+
+test "restarts speed up again once something is delivered" with scenarios {
+  with_machine(() => {
+    Plotter.set_mood(:dies)
+    _ = start_command("")
+    transmit("a b c d e")
+    wait(1m)
+    Plotter.set_mood(:dies_after_each)
+    expect becomes_true(1m, () => not Plotter.kept().is_empty())
+    wait(1s)
+    expect plotted() == "1=a 2=b 3=c 4=d 5=e"
+  })
+}
+
+test "a stop closes the consumer's input, and records its last acknowledgment" with scenarios {
+  with_machine(() => {
+    Plotter.set_mood(:slow(300ms))
+    relay = start_command("")
+    transmit("a")
+    inbox.send(Arrivals { is_last: true })
+    expect relay.wait_for_exit(500ms) == 0
+
+    _ = start_command("")
+    transmit("b")
+    expect_plotted("1=a 2=b")
   })
 }
 
@@ -174,6 +214,25 @@ test "records that crash or hang the consumer are set aside, and the rest arrive
     transmit("poison a poison tar b")
     expect_plotted("1-1:set-aside 2=a 3-3:set-aside 4-4:set-aside 5=b")
     expect read_file("spool/set-aside") == "record 1 poison\nrecord 3 poison\nrecord 4 tar\n"
+  })
+}
+
+test "a long run of bad records doesn't hold up the good one behind it" with scenarios {
+  with_machine(() => {
+    _ = start_command("")
+    transmit("poison ".repeat(6) + "a")
+    wait(9m)
+    expect_plotted(List.filled_by(6, at => "{at + 1}-{at + 1}:set-aside ").join("") + "7=a")
+  })
+}
+
+test "gaps after a bad record don't delay its comparison" with scenarios {
+  with_machine(() => {
+    _ = start_command("")
+    transmit("poison a")
+    inbox.send(Arrivals { lines: List.filled(50, Line.too_long) })
+    expect_plotted("1-1:set-aside 2=a 3-3:too-long 4-52:too-long")  // A spill splits the gap.
+    expect Plotter.starts() == 8
   })
 }
 
@@ -280,6 +339,28 @@ test "whatever fails during a stop, nothing is lost silently, and nothing at all
     wait(10s)
     expect_accounted_for("a b c d e last".words().list())
     if exit_code == 0 { expect plotted() == "1=a 2=b 3=c 4=d 5=e 6=last" }
+  })
+}
+
+test "a segment that can't be read holds up delivery until it can, and loses nothing"
+    with scenarios {
+  with_machine(() => {
+    Plotter.set_mood(:hangs)
+    relay = start_command("")
+    transmit("a b")
+    expect stop(relay) == 0
+
+    main_host().edit_disk(disk => {
+      disk.denied = ["spool/segments/000000000001-000000000002.seg"]
+    })
+
+    Plotter.set_mood(:works)
+    _ = start_command("")
+    transmit("c")
+    wait(1m)
+    expect plotted() == ""
+    main_host().edit_disk(disk => { disk.denied = [] })
+    expect_plotted("1=a 2=b 3=c")
   })
 }
 

@@ -115,3 +115,16 @@ test "only the oldest line can be acknowledged, and a gap by its first number" {
   expect not session.acknowledge(10) and not session.acknowledge(9)
   expect session.acknowledge(4) and session.first_unacknowledged == 10
 }
+
+test "it sends at most a window ahead, and each acknowledgment makes room" {
+  var session = Session.new(1), out = List<u8>()
+  text = List.filled(6 << 10, u8('x'))
+  for number in 1..=10 {
+    while session.can_send() and session.next_number < 100 {
+      session.send(entries.record(session.next_number, copy text), edit out)
+    }
+
+    expect session.next_number - number == if number == 1 { 1 } else { 3 }
+    expect session.acknowledge(number)
+  }
+}

@@ -227,6 +227,18 @@ def test_a_log_that_nobody_reads_blocks_nothing():
     expect_out(*(b"record %d " % n + b"x" * 100_000 for n in range(1, 11)))
 
 
+def test_a_consumer_that_floods_its_output_and_ignores_sigterm_blocks_nothing():
+    relay = start("--timeout", "100ms", "sh", "-c", "trap '' TERM; echo $$ >> pids; exec yes")
+    lines = [b"%d" % n + b"x" * 100 for n in range(100_000)]
+    transmit(b"\n".join(lines) + b"\n")
+    wait_for(lambda: len(read("pids").split()) >= 2)
+    assert stop(relay) == 0
+    assert not any(is_running(int(pid)) for pid in read("pids").split())
+
+    start(*LOGGER)
+    expect_out(*as_records(lines))
+
+
 def test_a_consumer_that_is_missing_at_first_is_caught_up():
     start("./plot", *LOGGER)
     transmit(b"a\n")
