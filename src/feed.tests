@@ -52,6 +52,26 @@ fn stop(edit feed: Feed, pause: Duration = 0s) -> Received {
   received
 }
 
+// Returns what the next run would be told if the relay crashed after reading each of these.
+fn warnings_after(edit feed: Feed, reads: [Str]) -> List<Bool> {
+  reads.map(text => {
+    feed.pass_on(Chunk { bytes: copy text.bytes, is_last: text == "" })
+    (inbox.receive() else panic("each read is passed on")).may_end_mid_line
+  })
+}
+
+test "once a writer has split a line, a crash may be in the middle of one until it leaves"
+    with Inbox = Tray.new() {
+  var (feed, _writer) = open_feed()
+  expect warnings_after(edit feed, ["a\n", "b", "\n", "c\n", "", "d\n"])
+    == [false, true, true, true, false, false]
+}
+
+test "a writer that split a line in the last run may do so again" with Inbox = Tray.new() {
+  var (feed, _writer) = open_feed(starts_mid_line: true)
+  expect warnings_after(edit feed, ["a\n", "b\n", ""]) == [true, true, false]
+}
+
 test "a stop takes what the pipe holds, and doesn't wait for a quiet writer" {
   var (feed, writer) = open_feed()
   writer.add("a\nb\n")

@@ -25,6 +25,16 @@ pub type Tray { max_bytes: Size, waiting: Arrivals? = none, bytes: Int = 0 }
 pub fn Tray.new(max_bytes: Size = max_waiting_bytes) -> Tray { Tray { max_bytes } }
 
 fn Tray.put(edit self, take arrivals: Arrivals) {
+  // No line is dropped or reordered, and the flags are the newest.
+  claim @waiting == Arrivals {
+    ..old arrivals,
+    lines: if old @waiting is some(earlier) {
+      earlier.lines + old arrivals.lines
+    } else {
+      old arrivals.lines
+    },
+  }
+
   for line in arrivals.lines {
     @bytes += bytes_per_line
     if line is :whole(text) | :torn(text) { @bytes += text.size }
@@ -36,6 +46,8 @@ fn Tray.put(edit self, take arrivals: Arrivals) {
 }
 
 fn Tray.take_all(edit self) -> Arrivals? {
+  claim result == old @waiting and @waiting is none
+
   @bytes = 0
   if @waiting is not none { changed.wake_all() }
   @waiting.take()
