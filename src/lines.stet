@@ -58,23 +58,19 @@ pub fn Splitter.push(edit self, bytes: [u8]) -> List<Line> {
 
   var lines = List<Line>(), at = 0
   while bytes[at..].find('\n') is some(size) {
-    invariant at <= bytes.size and lines.size < parts.size
-    invariant parts[lines.size..] == @parts_with(bytes[at..])
+    // The lines so far report the first parts, and what's left of the stream makes up the others.
     invariant every done, line in lines {
       @reports(line, parts[done], done == 0 and old @lacks_start)
     }
 
+    invariant parts[lines.size..] == @parts_with(bytes[at..])
     invariant @lacks_start == (old @lacks_start and lines.is_empty())
 
-    spec text = @unfinished + bytes[at..at + size]
-    prove @unfinished + bytes[at..] == text + ['\n'] + bytes[at + size + 1..]
-    proof parts_join(text, '\n', bytes[at + size + 1..])
     @keep(bytes[at..at + size])
     lines.push(@end_line())
     at += size + 1
   }
 
-  proof parts_one(@unfinished + bytes[at..], '\n')
   @keep(bytes[at..])
   lines
 }

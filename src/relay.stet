@@ -17,6 +17,7 @@ pub fn run(edit backlog: Backlog, take options: consumer.Options) -> Bool {
 
   var consumer = Consumer.new(options), is_feed_open = true
   while is_feed_open and not tasks.is_canceled() {
+    // Only the consumer's own steps move the acknowledgments on.
     invariant consumer.agrees_with(backlog)
 
     (_, received) = tasks.race(() => consumer.wait(), () => inbox.receive())
