@@ -120,8 +120,14 @@ test "a stop on a full disk makes room by removing what was just acknowledged" {
 test "the next run is told if a line may have been left half read" {
   var backlog = open()
   may_end_mid_line = each(true, false)
+  backlog.add(:torn([]))
   backlog.set_may_end_mid_line(may_end_mid_line)
-  if each(true, false) { expect backlog.close() } else { backlog.checkpoint() }
+  match each(0..3) {
+    0 => backlog.checkpoint()
+    1 => expect backlog.spill()
+    else => expect backlog.close()
+  }
+
   expect open().may_end_mid_line == may_end_mid_line
 }
 

@@ -220,7 +220,9 @@ test "records that crash or hang the consumer are set aside, and the rest arrive
 test "a long run of bad records doesn't hold up the good one behind it" with scenarios {
   with_machine(() => {
     _ = start_command("")
-    transmit("poison ".repeat(6) + "a")
+    transmit("poison ".repeat(6))
+    wait(each(0s, 1m))  // After a wait, the first witness is sure to be a bad record.
+    transmit("a")
     wait(9m)
     expect_plotted(List.filled_by(6, at => "{at + 1}-{at + 1}:set-aside ").join("") + "7=a")
   })
