@@ -61,20 +61,44 @@ set aside. Any other result starts the count again. So a consumer that dies on e
 nothing, and one that acknowledges probes without trying them stays stuck on a bad record.
 
 ## How sure it is
-Proved:
-- A record is set aside only after four failures alone, and three that each followed five passed
-  probes. A failed probe of the other record, or a pass of this one, starts the count again. Telling
-  the counters what a process did is only tested.
-- An acknowledgment counts only if it names the oldest line that's awaited, and covers just that line.
-- The entries in memory account for each number once and in order, and releasing the acknowledged
-  ones there or among the segment files never removes a later one.
-- The gap that's worked out after a crash is never empty, and covers every number that the progress
-  file has reserved. Reserving numbers before they're sent is only tested.
+Proved, and where each proof stops:
+- **Lines are whole.** Wherever the reads end, each newline gives one line with exactly the bytes
+  since the last, or a report that it's torn or too long. Only a whole line becomes a record, and it
+  does unless the latest spill failed. Reading the pipe, noticing that a writer has gone and writing a
+  record out are only tested.
+- **The backlog lets go of nothing early.** While the relay runs, each number stays in memory or in
+  a segment that was durably saved, until it's acknowledged. Looking it up gives a record or a gap
+  that starts at that number, unless its file can't be read. That a segment reads back as it was
+  saved, and that the next run finds it, is only tested.
+- **Delivery resumes in the right place.** A process starts at the first unacknowledged number, and
+  only its acknowledgments move that on. One counts only if it names the oldest line that's awaited,
+  and it covers just that line. Reading the replies, and carrying the place over to the relay's next
+  run, are only tested.
+- **Numbers are reserved before they're used.** No record or gap is sent until its numbers have been
+  written to the progress file and synced, unless writing that file is failing. A run that reads of
+  a crash there starts above all that it shows as reserved. The numbers in probes, and reading the
+  right slot of the file back, are only tested.
+- **A record is set aside only on evidence.** That takes four processes that were sent just that
+  record and didn't acknowledge it, and three that passed five probes of a later record and then
+  didn't pass its probe. A process that fails on the later record, or passes this one, starts the
+  count again. Each exit counts once, and none counts once a stop has closed the consumer's input.
+  Noticing a hang, and getting a bad record set aside in the end, are only tested.
+- **A stop saves first.** It tries to spill memory before it waits for the consumer, and reports
+  success only if every unacknowledged number is in a segment. That it succeeds on a working disk,
+  and all that it does with the pipe, are only tested.
+
+The compiler checks that the step which feeds the consumer makes no blocking write to it, and doesn't
+wait for its output or its exit. That the feed is never blocked is only tested.
 
 Checked as it runs: each delivered line starts at the number after the one before it, and what's
 read from the disk matches its checksum.
 
-Only tested: everything else, including that the feed isn't blocked, that lines are whole, that a
-stop saves everything and that every loss is reported. src/relay.tests kills the relay, cuts the
-power and fails the disk on a simulated machine. test/relay.py uses real pipes, processes and
-signals, and a backlog of a million lines.
+Only tested: everything else, including that each loss is reported with the right reason.
+- src/relay.tests kills the relay, cuts the power and fails the disk on a simulated machine.
+- src/backlog.tests compares the backlog with a plain list, over many stops and crashes.
+- src/feed.tests stops the feed at exact moments, while a writer is writing.
+- test/relay.py uses real pipes, processes and signals, and a backlog of a million lines. A disk
+  that's really full is only simulated.
+
+Not guaranteed: a pipe can accept a line in the few microseconds between a stop's last read and its
+close, and that line is lost. It's reported as a gap only if the writer was busy (see NOTES.md).
