@@ -75,17 +75,17 @@ Proved, and where each proof stops:
   and it covers just that line. Reading the replies, and carrying the place over to the relay's next
   run, are only tested.
 - **Numbers are reserved before they're used.** No record or gap is sent until its numbers have been
-  written to the progress file and synced, unless writing that file is failing. A run that reads of
-  a crash there starts above all that it shows as reserved. The numbers in probes, and reading the
-  right slot of the file back, are only tested.
+  written to the progress file and synced, unless writing that file is failing. After a crash, the next
+  run starts above every number that the file shows as reserved. The numbers in probes, and reading
+  the right slot of the file back, are only tested.
 - **A record is set aside only on evidence.** That takes four processes that were sent just that
   record and didn't acknowledge it, and three that passed five probes of a later record and then
   didn't pass its probe. A process that fails on the later record, or passes this one, starts the
   count again. Each exit counts once, and none counts once a stop has closed the consumer's input.
   Noticing a hang, and getting a bad record set aside in the end, are only tested.
 - **A stop saves first.** It tries to spill memory before it waits for the consumer, and reports
-  success only if every unacknowledged number is in a segment. That it succeeds on a working disk,
-  and all that it does with the pipe, are only tested.
+  success only if every unacknowledged number that it held is in a segment. That it succeeds on a
+  working disk, and all that it does with the pipe, are only tested.
 
 The compiler checks that the step which feeds the consumer makes no blocking write to it, and doesn't
 wait for its output or its exit. That the feed is never blocked is only tested.

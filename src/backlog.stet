@@ -122,6 +122,8 @@ fn count_missing(last_run: Progress, first: Number) -> Int {
 pub fn Backlog.next_number(self) -> Number { @memory.next_number }
 
 pub fn Backlog.set_may_end_mid_line(edit self, may_end_mid_line: Bool) {
+  claim @acknowledged == old @acknowledged
+
   @may_end_mid_line = may_end_mid_line
 }
 

@@ -13,14 +13,19 @@ import ./feed { Feed, Pipe }
 import ./inbox { Inbox, Tray }
 import ./progress { ProgressFile }
 import ./relay
+import ./segments { Segments }
 
 // No record is set aside unless the evidence has just singled it out.
 claim before Backlog.set_aside(_, record) {
   last Evidence.add returned some(blamed) and blamed == record.first
 }
 
-claim never uses Backlog.acknowledge except [Consumer.handle_replies]
+// Each of these has claims on when it's called, and no new caller can get around them.
 claim never uses Evidence.add except [Consumer.handle_exit]
+claim never uses Backlog.acknowledge except [Consumer.handle_replies]
+
+// Once the segments are open, a file is only removed by releasing it.
+claim never uses io.remove except [Segments.open, Segments.release_through]
 
 // What the next run relies on after a power cut is never written without a sync. Within a run, the
 // reserved numbers only grow.
