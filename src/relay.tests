@@ -2,7 +2,7 @@
 // straight into the inbox, since it has no named pipes. The scripts in test/ use real ones.
 import io
 import server/scenarios {
-  HostProcess, becomes_true, main_host, power_loss, read_file, start_command, wait,
+  HostProcess, becomes_true, main_host, power_loss, read_file, set_disk_fault, start_command, wait,
 }
 import ./entries { Entry }
 import ./inbox { Arrivals, Inbox, Tray }
@@ -105,6 +105,28 @@ test "a slow consumer isn't restarted, as long as each acknowledgment comes in t
     transmit("a b c d e f")
     expect_plotted("1=a 2=b 3=c 4=d 5=e 6=f")
     expect Plotter.starts() == 1
+  })
+}
+
+// Sends enough to spill, again and again, so that the relay spends its time on the disk.
+fn keep_the_disk_busy(time: Duration) {
+  for _ in 0..time.seconds() {
+    transmit("a b c d")
+    wait(900ms)
+  }
+}
+
+test "a long record isn't held against the consumer when the relay is too busy to send it"
+    with scenarios {
+  with_machine(() => {
+    _ = start_command("")
+    transmit("a")
+    set_disk_fault(:slow(1s))
+    transmit("x".repeat(1 << 20))
+    keep_the_disk_busy(1m)
+    set_disk_fault(:ok)
+    wait(1m)
+    expect Plotter.starts() == 1 and read_file("spool/set-aside") is none
   })
 }
 
