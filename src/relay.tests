@@ -110,7 +110,8 @@ test "a slow consumer isn't restarted, as long as each acknowledgment comes in t
 
 // Sends enough to spill, again and again, so that the relay spends its time on the disk.
 fn keep_the_disk_busy(time: Duration) {
-  for _ in 0..time.seconds() {
+  end = Clock.monotonic() + time
+  while Clock.monotonic() < end {
     transmit("a b c d")
     wait(900ms)
   }
@@ -127,6 +128,36 @@ test "a long record isn't held against the consumer when the relay is too busy t
     set_disk_fault(:ok)
     wait(1m)
     expect Plotter.starts() == 1 and read_file("spool/set-aside") is none
+  })
+}
+
+test "however busy the relay is, it restarts a consumer if and only if that hangs" with scenarios {
+  set_time_limit(120s)
+  with_machine(() => {
+    _ = start_command("")
+    transmit("a")
+    mood = each(Mood.works, :slow(100ms), :hangs)
+    Plotter.set_mood(mood)
+    set_disk_fault(:slow(each(100ms, 1s, 15s)))
+    transmit("x".repeat(each(1, 100 << 10, 1 << 20)) + " b c d")
+    keep_the_disk_busy(1m)
+    set_disk_fault(:ok)
+    wait(1m)
+    expect (Plotter.starts() > 1) == (mood is :hangs)
+    expect read_file("spool/set-aside") is none
+  })
+}
+
+// With so little room in the inbox, the feed goes just as fast as the disk.
+test "a hung consumer is restarted while the relay is still busy"
+    with scenarios, Inbox = Tray.new(max_bytes: 1) {
+  with_machine(() => {
+    Plotter.set_mood(:hangs)
+    _ = start_command("")
+    transmit("a")
+    set_disk_fault(:slow(1s))
+    keep_the_disk_busy(1m)
+    expect Plotter.starts() > 1
   })
 }
 
