@@ -42,6 +42,9 @@
 - A stop reads the feed for up to 500 ms more, saves, and closes the consumer's input. The consumer
   gets SIGTERM a second later. A hung one gets it at once. SIGKILL follows after another second.
 - Whatever the consumer started is killed when it exits, and when the relay does.
+- While the relay is busy storing lines, it neither writes to the consumer nor reads from it. Each
+  such spell counts for at most an eighth of `--timeout`, and for less if the line is a long one. So a
+  relay that's overloaded takes longer to notice a hang.
 - The pause before a restart doubles from 50 ms to 5 s while nothing is delivered. The relay never
   gives up, even if the command is missing or exits with 0.
 - A bad record isn't set aside until a later one has arrived that the consumer can handle. If the

@@ -9,6 +9,7 @@ import ./entries { Number }
 import ./evidence { Comparison, Evidence, Finding }
 import ./lines { Splitter }
 import ./session { Session }
+import ./stopwatch { Stopwatch }
 
 // The pause before a restart doubles for as long as nothing is delivered.
 const shortest_pause = 50ms
@@ -32,9 +33,9 @@ type Run {
   comparison: Comparison?,  // the probes that come before anything is delivered
   session: Session,
   replies: Splitter = Splitter.new(max_reply_bytes),
-  waiting_since: MonotonicTime,  // for the next acknowledgment, if one is owed
-  is_ending: Bool = false,       // it has been told to stop, and is sent nothing more
-  has_strayed: Bool = false,     // it has printed something other than an acknowledgment
+  stopwatch: Stopwatch,       // for the next acknowledgment, if one is owed
+  is_ending: Bool = false,    // it has been told to stop, and is sent nothing more
+  has_strayed: Bool = false,  // it has printed something other than an acknowledgment
 }
   // Nothing is delivered to a process until it has passed its probes.
   claim if @comparison is some(probes) and probes.finding() is not :passed {
@@ -46,6 +47,10 @@ fn Run.is_probing(self) -> Bool {
 }
 
 fn Run.is_waiting(self) -> Bool { @comparison?.is_waiting == true or @session.is_waiting() }
+
+fn Run.awaited_bytes(self) -> Int {
+  @session.awaited_bytes + (@comparison?.awaited_bytes() else 0)
+}
 
 fn Run.acknowledge(edit self, number: Number) -> Bool {
   if edit @comparison is some(probes) and probes.is_waiting { return probes.acknowledge(number) }
@@ -89,16 +94,20 @@ pub fn Consumer.new(take options: Options) -> Consumer {
 
 // Waits until `step` has something to do. Canceling it loses nothing.
 pub fn Consumer.wait(edit self) {
-  now = Clock.monotonic()
+  if edit @state is :running(run) {
+    run.stopwatch.count_absence(@options.timeout, run.awaited_bytes())
+  }
+
   var limit = match @state {
-    :resting(until) => until - now
+    :resting(until) => until - Clock.monotonic()
     :running(run) if run.is_waiting() and not run.is_ending =>
-      run.waiting_since + @options.timeout - now
+      @options.timeout - run.stopwatch.elapsed
     :running(_) => forever
   }
 
   if @is_backlog_unreadable { limit = min(limit, read_retry_interval) }
   tasks.limit_waits(max(limit, 1ms), () => @process.wait())
+  if edit @state is :running(run) { run.stopwatch.count_wait() }
 }
 
 // Handles what has happened, and sends what there's room for. It never waits for the consumer.
@@ -162,7 +171,7 @@ fn Consumer.start(edit self, edit backlog: Backlog) {
   }
 
   session = Session.new(backlog.acknowledged + 1)
-  @state = :running(Run { comparison, session, waiting_since: Clock.monotonic() })
+  @state = :running(Run { comparison, session, stopwatch: Stopwatch.start() })
 }
 
 // Returns none if no comparison is due, or no later record has arrived to be the witness.
@@ -218,7 +227,7 @@ fn Consumer.handle_replies(edit self, bytes: [u8], edit backlog: Backlog) {
 
     text: [u8] = if reply is :whole(whole) { whole } else { "a long line" }
     if session.parse_ack(text) is some(number) and run.acknowledge(number) {
-      run.waiting_since = Clock.monotonic()
+      run.stopwatch = Stopwatch.start()
     } else if not replace(edit run.has_strayed, true) {
       Log.line("ignoring output that isn't the next acknowledgment, such as {text.utf8_lossy()}")
     }
@@ -275,7 +284,7 @@ fn describe(status: exec.ExitStatus) -> LogLine {
 fn Consumer.stop_if_hung(edit self) {
   :running(run) = edit @state else return
   if run.is_ending or not run.is_waiting() { return }
-  if Clock.monotonic() - run.waiting_since < @options.timeout { return }
+  if run.stopwatch.elapsed < @options.timeout { return }
 
   Log.line("the consumer has acknowledged nothing for {@options.timeout}, so it will be restarted")
   run.is_ending = true
@@ -290,8 +299,8 @@ fn Consumer.send_entries(edit self, edit backlog: Backlog) {
 
   :running(run) = edit @state else return
   if run.is_ending { return }
-  if not run.is_waiting() { run.waiting_since = Clock.monotonic() }
 
+  was_idle = not run.is_waiting()
   var out = List<u8>()
   if run.is_probing() and edit run.comparison is some(probes) { probes.send(edit out) }
   while not run.is_probing() and run.session.can_send() {
@@ -308,6 +317,8 @@ fn Consumer.send_entries(edit self, edit backlog: Backlog) {
     entry = next else break
     run.session.send(entry, edit out)
   }
+
+  if was_idle { run.stopwatch = Stopwatch.start() }
 
   // If its input is closed, it will soon be found dead or hung.
   if not out.is_empty() { _ = @process.send(key, out) }

@@ -64,6 +64,11 @@ pub fn Comparison.acknowledge(edit self, number: Number) -> Bool {
   true
 }
 
+// The size of the record whose probe is awaited, if one is.
+pub fn Comparison.awaited_bytes(self) -> Int {
+  if @is_waiting and @current().content is :record(text) { text.size } else { 0 }
+}
+
 // What it would show if the process ended now.
 pub fn Comparison.finding(self) -> Finding {
   claim match result {

@@ -12,7 +12,7 @@ data Awaited { first: Number, last: Number, is_record: Bool, bytes: Int }
 pub type Session {
   pub readonly next_number: Number,
   awaited: Deque<Awaited> = Deque(),
-  awaited_bytes: Int = 0,
+  pub readonly awaited_bytes: Int = 0,
   pub readonly first_unacknowledged: Number,
   has_acknowledged: Bool = false,
 }
