@@ -268,6 +268,24 @@ def test_it_refuses_to_start_on_a_mistake():
     expect_refusal(1, b"another relay", "cat")
 
 
+def test_a_relay_that_cannot_start_takes_no_line():
+    assert stop(start(*HUNG)) == 0
+    with open("spool/progress", "wb") as progress:
+        progress.write(b"damaged")
+    writer = subprocess.Popen(["sh", "-c", "echo opening; echo a > feed"], stdout=subprocess.PIPE)
+    relays.append(writer)
+    writer.stdout.readline()
+    time.sleep(0.2)
+    assert subprocess.run(command(*LOGGER), capture_output=True, timeout=60).returncode == 1
+
+    os.remove("spool/progress")
+    start(*LOGGER)
+    assert writer.wait(60) == 0
+    transmit(b"b\n")
+    wait_for(lambda: read("out").endswith(b" b\n"))
+    assert read("out") == b"record 1 a\nrecord 2 b\n", read("out")
+
+
 def main():
     signal.signal(signal.SIGALRM, lambda *_: sys.exit("a write to the feed is blocked"))
     top = os.getcwd()
