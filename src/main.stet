@@ -78,6 +78,12 @@ fn serve(
   options: consumer.Options,
   signals: sockets.SignalQueue,
 ) -> Bool {
+  // Opening the pipe lets writers in, so by then a crash has to be noticed by the next run.
+  claim before Pipe.open(_) { Backlog.open returned _ }
+
+  // Once they're in, it doesn't give up, which would throw their lines away.
+  claim every Pipe.open(_) returned _ { succeeds }
+
   io.make_folders(spool)
 
   // The system releases the lock however this process ends, so it's never left stale.
