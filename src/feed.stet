@@ -21,14 +21,20 @@ pub data NotAPipe {}
 // Otherwise a line that it left unfinished would be joined to the next writer's first.
 pub type Pipe { stream: net.Conn, stat: io.Stat }
 
-// Makes the pipe if it's missing. It doesn't wait for a writer.
-pub fn Pipe.open(path: Path) -> Pipe {
+// Makes the pipe if it's missing, but lets no writer in.
+pub fn Pipe.make(path: Path) -> io.Stat {
   if not io.exists(path) {
     file_details.make_pipe(path, 0o666) catch io.Error { reason: :exists, .. } {}
   }
 
   stat = io.stat(path) else fail io.error(path, :missing)
   if stat.kind is not :pipe { fail NotAPipe {} }
+  stat
+}
+
+// Makes the pipe if it's missing. It doesn't wait for a writer.
+pub fn Pipe.open(path: Path) -> Pipe {
+  stat = Pipe.make(path)
   match take Exec.open_stream(path, :reads) {
     :ok(stream) => Pipe { stream, stat }
     :failed(reason) => fail io.error(path, reason)

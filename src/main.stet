@@ -89,9 +89,14 @@ fn serve(
   // The system releases the lock however this process ends, so it's never left stale.
   _lock = io.lock("{spool}/", 0s) catch io.Error { reason: :busy, .. } { fail AlreadyRunning {} }
 
-  // Opening the backlog comes last, since a run that fails after that counts as a crash.
-  pipe = Pipe.open(feed_path)
+  // A writer that comes while the backlog is being opened has to find a pipe to wait at.
+  _ = Pipe.make(feed_path)
   var backlog = Backlog.open(spool, memory_bytes)
+  pipe = Pipe.open(feed_path) catch e {
+    _ = backlog.close()  // Otherwise the next run would report a crash.
+    fail e
+  }
+
   var feed = Feed.new(pipe, memory_bytes, starts_mid_line: backlog.may_end_mid_line)
 
   // From here on, a log that nobody reads is dropped, so that it can't hold up the feed.
