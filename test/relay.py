@@ -173,12 +173,7 @@ def as_records(lines):
     return [b"record %d %s" % (n + 1, line) for n, line in enumerate(lines)]
 
 
-def test_a_stop_that_cuts_a_writer_off_loses_nothing_silently():
-    relay = start(*HUNG)
-    feed = os.open("feed", os.O_WRONLY)
-    accepted = as_records(write_through_a_stop(relay, feed))
-    os.close(feed)
-
+def expect_delivered_or_reported(accepted):
     start(*LOGGER)
     transmit(b"end\n")
     wait_for(lambda: read("out").endswith(b" end\n"))
@@ -189,6 +184,40 @@ def test_a_stop_that_cuts_a_writer_off_loses_nothing_silently():
         *records, gap = arrived
         assert gap == b"gap %d %d torn" % (len(arrived), len(arrived)), (gap, len(accepted))
         assert len(records) >= 1000 and records == accepted[:len(records)]
+
+
+def test_a_stop_that_cuts_a_writer_off_loses_nothing_silently():
+    relay = start(*HUNG)
+    feed = os.open("feed", os.O_WRONLY)
+    accepted = as_records(write_through_a_stop(relay, feed))
+    os.close(feed)
+    expect_delivered_or_reported(accepted)
+
+
+def come_and_go_through_a_stop(relay):
+    """Like write_through_a_stop, but opens the pipe for each line, as `echo > feed` does."""
+    lines = []
+    while True:
+        try:
+            feed = os.open("feed", os.O_WRONLY | os.O_NONBLOCK)
+        except OSError:
+            break
+        line = b"line %d" % len(lines)
+        try:
+            os.write(feed, line + b"\n")
+        except (BlockingIOError, BrokenPipeError):
+            continue
+        finally:
+            os.close(feed)
+        lines.append(line)
+        if len(lines) == 1000:
+            relay.send_signal(signal.SIGTERM)
+    assert relay.wait(60) == 0
+    return lines
+
+
+def test_a_stop_that_cuts_off_writers_who_come_and_go_loses_nothing_silently():
+    expect_delivered_or_reported(as_records(come_and_go_through_a_stop(start(*HUNG))))
 
 
 def test_a_writer_that_keeps_the_pipe_open_loses_nothing_across_a_stop():
