@@ -1,5 +1,7 @@
 #!/usr/bin/env python3
 """Runs the built relay, $PROGRAM, with real pipes, processes and signals."""
+import contextlib
+import itertools
 import os
 import resource
 import signal
@@ -24,6 +26,21 @@ with open("out", "ab", buffering=0) as out:
 HUNG = ["sleep", "300"]
 
 relays = []
+
+
+@contextlib.contextmanager
+def in_new_folder(name):
+    """Runs one case in a folder of its own, and then kills what it started."""
+    print(name, flush=True)
+    os.mkdir(name)
+    os.chdir(name)
+    try:
+        yield
+    finally:
+        os.chdir("..")
+        for relay in relays:
+            relay.kill()
+            relay.wait()
 
 
 def wait_for(condition, seconds=60):
@@ -194,30 +211,36 @@ def test_a_stop_that_cuts_a_writer_off_loses_nothing_silently():
     expect_delivered_or_reported(accepted)
 
 
-def come_and_go_through_a_stop(relay):
-    """Like write_through_a_stop, but opens the pipe for each line, as `echo > feed` does."""
-    lines = []
+def come_and_go_through_a_stop(relay, lines_per_visit, pause):
+    """Like write_through_a_stop, but opens the pipe again and again, as `echo > feed` does."""
+    lines, is_stopping = [], False
     while True:
         try:
             feed = os.open("feed", os.O_WRONLY | os.O_NONBLOCK)
-        except OSError:
+        except OSError:  # It has no reader any more.
             break
-        line = b"line %d" % len(lines)
         try:
-            os.write(feed, line + b"\n")
+            for _ in range(lines_per_visit):
+                line = b"line %d" % len(lines)
+                os.write(feed, line + b"\n")
+                lines.append(line)
         except (BlockingIOError, BrokenPipeError):
-            continue
-        finally:
-            os.close(feed)
-        lines.append(line)
-        if len(lines) == 1000:
+            pass
+        os.close(feed)
+        if pause:
+            time.sleep(pause)
+        if len(lines) >= 1000 and not is_stopping:
             relay.send_signal(signal.SIGTERM)
+            is_stopping = True
     assert relay.wait(60) == 0
     return lines
 
 
 def test_a_stop_that_cuts_off_writers_who_come_and_go_loses_nothing_silently():
-    expect_delivered_or_reported(as_records(come_and_go_through_a_stop(start(*HUNG))))
+    for lines_per_visit, pause in itertools.product([1, 2, 10, 100], [0, 0.0001]):
+        with in_new_folder(f"{lines_per_visit} lines, then {pause}s"):
+            accepted = come_and_go_through_a_stop(start(*HUNG), lines_per_visit, pause)
+            expect_delivered_or_reported(as_records(accepted))
 
 
 def test_a_writer_that_keeps_the_pipe_open_loses_nothing_across_a_stop():
@@ -317,20 +340,12 @@ def test_a_relay_that_cannot_start_takes_no_line():
 
 def main():
     signal.signal(signal.SIGALRM, lambda *_: sys.exit("a write to the feed is blocked"))
-    top = os.getcwd()
     for name, test in list(globals().items()):
         if not name.startswith("test_"):
             continue
-        print(name, flush=True)
-        os.mkdir(f"{top}/{name}")
-        os.chdir(f"{top}/{name}")
         signal.alarm(180)
-        try:
+        with in_new_folder(name):
             test()
-        finally:
-            for relay in relays:
-                relay.kill()
-                relay.wait()
 
 
 main()
