@@ -15,6 +15,9 @@ const check_interval = 1s
 // How long the feed is still read after a stop signal, to empty the pipe and finish a line.
 const closing_time = 500ms
 
+// A stop doesn't wait any longer for a feed that has sent nothing for this long.
+const quiet_time = 10ms
+
 pub data NotAPipe {}
 
 // The pipe is open only for reading, so that a writer's exit shows as the end of a stream.
@@ -103,22 +106,26 @@ pub fn Feed.drain(edit self, path: Path) {
     var chunk = @pipe.read(check_interval)
     if chunk.bytes.is_empty() and @is_replaced(path) { chunk.is_last = true }
     @pass_on(chunk)
-    if chunk.is_last { @reopen(path) }
+    if chunk.is_last { @reopen(path, retry_pause: check_interval) }
   }
 }
 
 // Reads what the pipe still holds, and tells the inbox that nothing more will come.
 pub fn Feed.close(edit self, path: Path) {
   deadline = Clock.monotonic() + closing_time
-  var is_quiet = false
+  var is_quiet = false, heard_at = Clock.monotonic()
   while not is_quiet and Clock.monotonic() < deadline {
-    chunk = @pipe.read(10ms)
-    is_quiet = chunk.is_last or (chunk.bytes.is_empty() and not @splitter.is_mid_line())
+    chunk = @pipe.read(quiet_time)
+    if not chunk.bytes.is_empty() { heard_at = Clock.monotonic() }
+    is_quiet = Clock.monotonic() - heard_at >= quiet_time and not @splitter.is_mid_line()
     @pass_on(chunk)
+
+    // A writer's exit doesn't mean that the feed is quiet, since the next may be right behind it.
+    if chunk.is_last { @reopen(path, retry_pause: quiet_time) }
   }
 
   rest = @pipe.close()
-  is_still_writing = not rest.is_last and not (is_quiet and rest.bytes.is_empty())
+  is_still_writing = not (is_quiet and rest.bytes.is_empty())
   may_have_lost_lines = is_still_writing and not has_reader(path)
   @pass_on(rest)
 
@@ -155,10 +162,10 @@ fn Feed.is_replaced(self, path: Path) -> Bool {
 }
 
 // The old stream stays open until there's a new one, so a writer never finds that nobody reads.
-fn Feed.reopen(edit self, path: Path) {
+fn Feed.reopen(edit self, path: Path, retry_pause: Duration) {
   @pipe = Pipe.open(path) catch e {
     Log.line("can't open the feed again: {e}")
-    _ = tasks.sleep(check_interval)
+    _ = tasks.sleep(retry_pause)
     return
   }
 }
