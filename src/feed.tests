@@ -159,3 +159,32 @@ test "a writer isn't cut off if another reader keeps the pipe for the next run" 
   (received, accepted) = tasks.all(() => stop(edit feed), () => write_until_refused(writer, 3ms))
   expect received.lines == accepted and not received.may_end_mid_line
 }
+
+// Puts a new pipe at the feed's path, and returns its writer's end.
+fn replace_pipe() -> net.Conn {
+  file_details.make_pipe("new", 0o666)
+  io.rename("new", "feed")
+  :ok(stream, writer) = take Exec.pipe() else panic("a simulated pipe can always be made")
+  Exec.open_stream.answer_next(:ok(stream))
+  writer
+}
+
+// Drains the feed for as long as `write` runs, and then stops. It returns what was received.
+fn drain_during(edit feed: Feed, write: concurrent fn()) -> Text {
+  tasks.cancel_when(() => feed.drain("feed"), write)
+  stop(edit feed).lines
+}
+
+test "a line that arrives just as the pipe is found to be replaced is still read"
+    with Inbox = Tray.new() {
+  var (feed, writer) = open_feed()
+  new_writer = replace_pipe()
+  lines = drain_during(edit feed, () => {
+    _ = tasks.sleep(check_interval)
+    expect Net.write(writer, "a\n") is :sent
+    expect Net.write(new_writer, "b\n") is :sent
+    _ = tasks.sleep(1s)
+  })
+
+  expect lines == "a b"
+}
