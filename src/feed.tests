@@ -169,22 +169,35 @@ fn replace_pipe() -> net.Conn {
   writer
 }
 
-// Drains the feed for as long as `write` runs, and then stops. It returns what was received.
-fn drain_during(edit feed: Feed, write: concurrent fn()) -> Text {
-  tasks.cancel_when(() => feed.drain("feed"), write)
-  stop(edit feed).lines
+// Drains the feed for as long as `write` runs, and then stops. It returns the lines in brief, and
+// what `write` returned.
+fn drain_during(edit feed: Feed, write: concurrent fn() -> Bool, pause: Duration) -> (Text, Bool) {
+  (written, received) = tasks.all(
+    () => {
+      (_, result) = tasks.race(() => feed.drain("feed"), write)
+      feed.close("feed")
+      result
+    },
+    () => receive_all(pause),
+  )
+
+  (received.lines, written)
 }
 
-test "a line that arrives just as the pipe is found to be replaced is still read"
-    with Inbox = Tray.new() {
+test "whatever a replaced pipe accepted is passed on, and isn't joined to the new pipe's lines" {
   var (feed, writer) = open_feed()
   new_writer = replace_pipe()
-  lines = drain_during(edit feed, () => {
-    _ = tasks.sleep(check_interval)
-    expect Net.write(writer, "a\n") is :sent
-    expect Net.write(new_writer, "b\n") is :sent
-    _ = tasks.sleep(1s)
-  })
+  delay = each(0s, 999ms, 1s, 1001ms, 2s, 3s)
+  (sent, shown) = each(("b\n", "b"), ("b", "torn:b"))
+  writer.add("a\n")
+  (lines, is_accepted) = drain_during(edit feed, () => {
+    _ = tasks.sleep(delay)
+    result = Net.write(writer, sent)
+    expect Net.write(new_writer, "c\n") is :sent
+    _ = tasks.sleep(10s)
+    result is :sent
+  }, pause: each(0s, 40ms, 2s))
 
-  expect lines == "a b"
+  expect is_accepted or delay > 1s
+  expect lines == if is_accepted { "a {shown} c" } else { "a c" }
 }
