@@ -103,10 +103,11 @@ pub fn Feed.new(take pipe: Pipe, max_line_bytes: Size, starts_mid_line: Bool) ->
 // Reads from one writer after another until the task is canceled.
 pub fn Feed.drain(edit self, path: Path) {
   while not tasks.is_canceled() {
-    var chunk = @pipe.read(check_interval)
-    if chunk.bytes.is_empty() and @is_replaced(path) { chunk.is_last = true }
+    chunk = @pipe.read(check_interval)
     @pass_on(chunk)
-    if chunk.is_last { @reopen(path, retry_pause: check_interval) }
+    if chunk.is_last or (chunk.bytes.is_empty() and @is_replaced(path)) {
+      @reopen(path, retry_pause: check_interval)
+    }
   }
 }
 
@@ -163,9 +164,15 @@ fn Feed.is_replaced(self, path: Path) -> Bool {
 
 // The old stream stays open until there's a new one, so a writer never finds that nobody reads.
 fn Feed.reopen(edit self, path: Path, retry_pause: Duration) {
-  @pipe = Pipe.open(path) catch e {
+  next = Pipe.open(path) catch e {
     Log.line("can't open the feed again: {e}")
     _ = tasks.sleep(retry_pause)
     return
+  }
+
+  // If the pipe was replaced, only the old stream can read what has arrived in the meantime.
+  previous = replace(edit @pipe, next)
+  if not previous.stat.is_same_file(@pipe.stat) {
+    @pass_on(Chunk { ..previous.close(), is_last: true })
   }
 }
