@@ -4,6 +4,7 @@ import contextlib
 import itertools
 import os
 import resource
+import select
 import signal
 import subprocess
 import sys
@@ -139,6 +140,28 @@ def test_a_crash_is_a_gap_and_leaves_no_half_line_and_no_consumer():
     expect_out(
         b"record 1 a", b"record 2 b", b"gap 3 1000 crash", b"gap 1001 1001 torn", b"record 1002 d"
     )
+    os.close(holder)
+
+
+def crash_just_after_reading(relay, holder, data):
+    """Kills the relay as if it had read `data`, but been too busy with the disk to record that."""
+    progress = read("spool/progress")
+    os.write(holder, data)
+    wait_for(lambda: not select.select([holder], [], [], 0)[0])
+    stop(relay, signal.SIGKILL)
+    with open("spool/progress", "wb") as file:
+        file.write(progress)
+
+
+def test_a_crash_during_the_first_split_of_a_line_leaves_no_half_line():
+    relay = start(*HUNG)
+    holder = os.open("feed", os.O_RDWR)
+    crash_just_after_reading(relay, holder, b"alt=31")
+
+    os.write(holder, b"450\nend\n")
+    start(*LOGGER)
+    wait_for(lambda: read("out").endswith(b" end\n"))
+    assert read("out") == b"gap 1 1000 crash\ngap 1001 1001 torn\nrecord 1002 end\n", read("out")
     os.close(holder)
 
 
