@@ -165,6 +165,30 @@ def test_a_crash_during_the_first_split_of_a_line_leaves_no_half_line():
     os.close(holder)
 
 
+def test_wherever_a_crash_cuts_the_feed_each_record_is_a_line_that_was_sent():
+    stream = b"ab\ncd\n"
+    for cut, between in itertools.product(range(len(stream) + 1), [None, "SIGTERM", "SIGKILL"]):
+        with in_new_folder(f"cut at {cut}, then {between}"):
+            relay = start(*HUNG)
+            holder = os.open("feed", os.O_RDWR)
+            crash_just_after_reading(relay, holder, stream[:cut])
+            if between:  # A run that reads nothing has to pass the warning on.
+                stop(start(*HUNG), signal.Signals[between])
+
+            rest = stream[cut:] + b"ef\nend\n"
+            os.write(holder, rest)
+            start(*LOGGER)
+            wait_for(lambda: read("out").endswith(b" end\n"))
+            entries = [line.split() for line in read("out").splitlines()]
+            texts = [b"".join(entry[2:]) for entry in entries if entry[0] == b"record"]
+
+            assert set(texts) <= {b"ab", b"cd", b"ef", b"end"}, read("out")
+
+            # Only the line that the crash may have cut can be missing.
+            assert texts in (rest.splitlines(), rest.splitlines()[1:]), read("out")
+            os.close(holder)
+
+
 def test_a_crash_after_the_writer_has_gone_costs_no_later_line():
     relay = start(*LOGGER)
     transmit(b"x" * 1_000_000 + b"\nunfinished")
