@@ -36,8 +36,8 @@
 - Lines that are sent while no relay runs are the writer's to notice, by SIGPIPE or a blocked open.
 - The feed waits only if 8 MB arrives while the relay is busy with the disk.
 - If a run may have ended in the middle of a line, the next run reports its first line as torn,
-  though that may be whole. After a crash that goes by whether the writer had been seen to split
-  lines, so a crash during its very first split can leave the tail of that line as a record.
+  though that may be whole. After a crash, that's so if the writer had been seen to split lines, or
+  if something still has the pipe open for reading.
 - A writer that opens the pipe before the relay has seen the last one leave continues that one's line.
 - A stop reads the feed for up to 500 ms more, saves, and closes the consumer's input. The consumer
   gets SIGTERM a second later. A hung one gets it at once. SIGKILL follows after another second.

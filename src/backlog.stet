@@ -26,7 +26,7 @@ pub type Backlog {
   pub readonly acknowledged: Int,
   pub readonly may_end_mid_line: Bool,
   skipped: Entry?,  // the gap that stands in for the record that was set aside most recently
-  follows_crash: Bool,
+  pub readonly follows_crash: Bool,
   spill_failed_at: MonotonicTime? = none,  // none if the latest spill worked
   pub readonly is_progress_failing: Bool = false,
   dropped: Int = 0,  // the lines that there was no room for, since that was last logged

@@ -85,7 +85,7 @@ fn Pipe.close(self) -> Chunk {
 }
 
 // A pipe can only be opened for writing while it has a reader.
-fn has_reader(path: Path) -> Bool { Exec.open_stream(path, :writes) is :ok(_) }
+pub fn has_reader(path: Path) -> Bool { Exec.open_stream(path, :writes) is :ok(_) }
 
 pub type Feed {
   pipe: Pipe,

@@ -92,12 +92,16 @@ fn serve(
   // A writer that comes while the backlog is being opened has to find a pipe to wait at.
   _ = Pipe.make(feed_path)
   var backlog = Backlog.open(spool, memory_bytes)
+
+  // A crash can come before a split line is recorded, and a pipe that was kept open has the rest.
+  if backlog.follows_crash and feed.has_reader(feed_path) { backlog.set_may_end_mid_line(true) }
+
   pipe = Pipe.open(feed_path) catch e {
     _ = backlog.close()  // Otherwise the next run would report a crash.
     fail e
   }
 
-  var feed = Feed.new(pipe, memory_bytes, starts_mid_line: backlog.may_end_mid_line)
+  var source = Feed.new(pipe, memory_bytes, starts_mid_line: backlog.may_end_mid_line)
 
   // From here on, a log that nobody reads is dropped, so that it can't hold up the feed.
   _serving = serving.begin()
@@ -105,7 +109,7 @@ fn serve(
 
   with Inbox = Tray.new() {
     tasks.cancel_when_with(
-      edit feed,
+      edit source,
       () => relay.run(edit backlog, options),
       (edit reader) => {
         tasks.cancel_when(() => reader.drain(feed_path), () => { _ = signals.next() })
