@@ -166,6 +166,14 @@ test "a bad record that a full disk couldn't keep isn't called set aside in the 
   expect backlog.deliver_all() == "1=a 2=b 3=c 4=d"
 }
 
+test "a bad record isn't lost because someone has locked the file that it goes in" {
+  var backlog = open()
+  backlog.add_all("a b")
+  _lock = io.lock("spool/set-aside")
+  backlog.set_aside(entries.record(1, "a".bytes))
+  expect backlog.deliver_all() == "1=a 2=b"
+}
+
 test "a power cut after a failed sync doesn't make delivered records look damaged" {
   var backlog = open()
   backlog.add_all("a b c d e f g")
