@@ -196,6 +196,11 @@ pub fn Backlog.record_from(edit self, number: Number) -> Entry? {
 pub fn Backlog.set_aside(edit self, record: Entry) {
   require record.first == @acknowledged + 1, record.content is :record(_)
 
+  // A record is only given up once its copy has been kept, or the disk is full or failing.
+  claim @skipped == old @skipped
+    or io.append_lines returned _
+    or io.append_lines failed io.Error { reason: :full | :too_large | :read_only | :other, .. }
+
   var line = List<u8>(), reason = Loss.set_aside
   record.write(edit line)
   Log.line("setting record {record.first} aside, since the consumer fails on it and handles others")
