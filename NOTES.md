@@ -48,7 +48,8 @@
 - The pause before a restart doubles from 50 ms to 5 s while nothing is delivered. The relay never
   gives up, even if the command is missing or exits with 0.
 - A bad record isn't set aside until a later one has arrived that the consumer can handle. If the
-  disk can't take its copy, it goes to the log, and its gap says `disk-full`.
+  disk is full or failing, it goes to the log, and its gap says `disk-full`. If the file `set-aside`
+  is locked or not writable, the record holds up delivery until that's put right.
 - A segment that can't be read holds up delivery until it can, or until someone removes it.
 - The relay refuses to start if the progress file is damaged. Removing it keeps what the segments
   hold, but numbers may then be reused.

@@ -192,7 +192,8 @@ pub fn Backlog.record_from(edit self, number: Number) -> Entry? {
   entry
 }
 
-// Keeps a copy of the record for the crew, and puts a gap in its place.
+// Keeps a copy of the record for the crew, and puts a gap in its place. If the disk works but the
+// file can't be written, as when it's locked, the record stays where it is.
 pub fn Backlog.set_aside(edit self, record: Entry) {
   require record.first == @acknowledged + 1, record.content is :record(_)
 
@@ -205,9 +206,13 @@ pub fn Backlog.set_aside(edit self, record: Entry) {
   record.write(edit line)
   Log.line("setting record {record.first} aside, since the consumer fails on it and handles others")
 
-  // Waiting for room would never end, since the segments behind this record are what fills the
-  // disk.
   io.append_lines("{@folder}/set-aside", line, wait: 0s) catch e {
+    if e.reason is not :full | :too_large | :read_only | :other {
+      return Log.line("can't keep it ({e}), so it stays in the backlog")
+    }
+
+    // Waiting for room would never end, since the segments behind this record are what fills the
+    // disk.
     Log.line("can't keep it ({e}), so it's lost: {line.utf8_lossy()}")
     reason = :disk_full
   }

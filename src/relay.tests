@@ -291,6 +291,19 @@ test "gaps after a bad record don't delay its comparison" with scenarios {
   })
 }
 
+test "a bad record stays until its copy can be written" with scenarios {
+  with_machine(() => {
+    _ = start_command("")
+    main_host().edit_disk(disk => { disk.denied = ["spool/set-aside"] })
+    transmit("poison a")
+    wait(1m)
+    expect plotted() == ""
+    main_host().edit_disk(disk => { disk.denied = [] })
+    expect_plotted("1-1:set-aside 2=a")
+    expect read_file("spool/set-aside") == "record 1 poison\n"
+  })
+}
+
 test "a bad record stays until there's another to compare it with" with scenarios {
   with_machine(() => {
     _ = start_command("")
