@@ -291,6 +291,21 @@ test "gaps after a bad record don't delay its comparison" with scenarios {
   })
 }
 
+test "a crash's gap doesn't hide the good record in front of it" with scenarios {
+  with_machine(() => {
+    Plotter.set_mood(:hangs)
+    relay = start_command("")
+    transmit("poison a poison poison")
+    relay.signal(:kill)
+    expect relay.wait_for_exit(1s) is not none
+
+    Plotter.set_mood(:works)
+    transmit("poison")
+    _ = start_command("")
+    expect_plotted("1-1:set-aside 2=a")
+  })
+}
+
 test "a bad record stays until its copy can be written" with scenarios {
   with_machine(() => {
     _ = start_command("")
