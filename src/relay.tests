@@ -306,6 +306,25 @@ test "a crash's gap doesn't hide the good record in front of it" with scenarios 
   })
 }
 
+test "one good record is found in time, wherever it is among bad records and wide gaps"
+    with scenarios {
+  set_time_limit(120s)
+  with_machine(() => {
+    good = each(0..5)
+    transmit("poison")
+    for at in 0..5 {
+      if at % 2 == 0 {
+        inbox.send(Arrivals { lines: List.filled(300, Line.too_long) })
+      }
+
+      transmit(if at == good { "a" } else { "poison" })
+    }
+
+    _ = start_command("")
+    expect becomes_true(5m, () => plotted().starts_with("1-1:set-aside"))
+  })
+}
+
 test "a bad record stays until its copy can be written" with scenarios {
   with_machine(() => {
     _ = start_command("")
