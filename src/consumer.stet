@@ -75,6 +75,8 @@ pub type Consumer {
   pause: Duration = shortest_pause,
   evidence: Evidence = Evidence.new(),
   witness: Number? = none,  // the record that the suspect is compared with, until that fails too
+  next_in_turn: Number = 1,  // where the search for a witness goes on, when it isn't drawing one
+  draws_witness: Bool = false,  // whether the latest witness was drawn at random
   is_backlog_unreadable: Bool = false,
   is_finishing: Bool = false,  // the relay is stopping, so an exit is no record's fault
 }
@@ -185,15 +187,22 @@ fn Consumer.plan_comparison(edit self, edit backlog: Backlog) -> Comparison? {
   suspect = try backlog.entry_at(first)
   if suspect.content is :gap(_) { return none }
 
-  // A random choice gets past a whole run of bad records.
+  // New witnesses are drawn at random and taken in turn, alternately. A draw gets past a whole run
+  // of bad records, but it mostly lands just after a wide gap if there is one.
   choice = if @witness is some(kept) and kept > first {
     kept
   } else {
-    first + 1 + Random.below(later_numbers)
+    @draws_witness = not @draws_witness
+    if @draws_witness {
+      first + 1 + Random.below(later_numbers)
+    } else {
+      max(@next_in_turn, first + 1)
+    }
   }
 
   witness = try (backlog.record_from(choice) else backlog.record_from(first + 1))
   @witness = witness.first
+  if not @draws_witness { @next_in_turn = witness.first + 1 }
   Comparison.new(witness, suspect)
 }
 
