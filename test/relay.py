@@ -354,6 +354,25 @@ def test_a_pipe_that_is_made_again_is_followed():
     expect_out(b"record 1 a")
 
 
+def expect_idle(relay):
+    def cpu_seconds():
+        user, system = read(f"/proc/{relay.pid}/stat").split()[13:15]
+        return (int(user) + int(system)) / os.sysconf("SC_CLK_TCK")
+
+    before = cpu_seconds()
+    time.sleep(1)
+    assert cpu_seconds() - before < 0.2, cpu_seconds() - before
+    assert stop(relay) == 0
+
+
+def test_it_idles_once_a_feed_on_its_standard_input_has_ended():
+    relay = start("--feed", "/dev/stdin", *LOGGER, stdin=subprocess.PIPE)
+    relay.stdin.write(b"a\n")
+    relay.stdin.close()
+    expect_out(b"record 1 a")
+    expect_idle(relay)
+
+
 def test_it_refuses_to_start_on_a_mistake():
     def expect_refusal(code, message, *arguments):
         result = subprocess.run(command(*arguments), capture_output=True, timeout=60)
