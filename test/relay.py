@@ -365,12 +365,21 @@ def expect_idle(relay):
     assert stop(relay) == 0
 
 
-def test_it_idles_once_a_feed_on_its_standard_input_has_ended():
-    relay = start("--feed", "/dev/stdin", *LOGGER, stdin=subprocess.PIPE)
-    relay.stdin.write(b"a\n")
-    relay.stdin.close()
-    expect_out(b"record 1 a")
-    expect_idle(relay)
+def test_it_idles_whenever_there_is_nothing_to_do():
+    consumers = {"hung": HUNG, "dying": ["false"], "deaf": ["sh", "-c", "exec sleep 300 <&- >&-"]}
+    cases = [(writer, "hung") for writer in ["quiet", "gone", "gone with its pipe", "on stdin"]]
+    for writer, consumer in cases + [("gone", "dying"), ("gone", "deaf")]:
+        with in_new_folder(f"the writer is {writer}, and the consumer is {consumer}"):
+            path = "/dev/stdin" if writer == "on stdin" else "feed"
+            relay = start("--feed", path, *consumers[consumer], stdin=subprocess.PIPE)
+            with relay.stdin if writer == "on stdin" else open("feed", "wb") as feed:
+                os.write(feed.fileno(), b"a\n")
+                if writer == "gone with its pipe":
+                    os.remove("feed")
+                    os.mkdir("feed")
+                if writer != "quiet":
+                    feed.close()
+                expect_idle(relay)
 
 
 def test_it_refuses_to_start_on_a_mistake():
