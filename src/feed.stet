@@ -102,9 +102,15 @@ pub fn Feed.new(take pipe: Pipe, max_line_bytes: Size, starts_mid_line: Bool) ->
 
 // Reads from one writer after another until the task is canceled.
 pub fn Feed.drain(edit self, path: Path) {
+  var empty_ends = 0
   while not tasks.is_canceled() {
     chunk = @pipe.read(check_interval)
     @pass_on(chunk)
+
+    // A pipe with no name, such as /dev/stdin, has ended again as soon as it's reopened.
+    empty_ends = if chunk.is_last and chunk.bytes.is_empty() { empty_ends + 1 } else { 0 }
+    if empty_ends > 2 { _ = tasks.sleep(quiet_time) }
+
     if chunk.is_last or (chunk.bytes.is_empty() and @is_replaced(path)) {
       @reopen(path, retry_pause: check_interval)
     }
