@@ -1,6 +1,7 @@
 // These tests run the relay and a consumer as processes of a simulated machine. They put lines
 // straight into the inbox, since it has no named pipes. The scripts in test/ use real ones.
 import io
+import sim
 import server/scenarios {
   HostProcess, becomes_true, main_host, power_loss, read_file, set_disk_fault, start_command, wait,
 }
@@ -145,6 +146,20 @@ test "however busy the relay is, it restarts a consumer if and only if that hang
     wait(1m)
     expect (Plotter.starts() > 1) == (mood is :hangs)
     expect read_file("spool/set-aside") is none
+  })
+}
+
+test "a busy relay leaves time for the probe of a long record too"
+    with scenarios, Inbox = Tray.new(max_bytes: 1) {
+  // A simulated sync stops the whole machine, so a consumer whose calls took time would never run.
+  sim.set_max_delay(0ms)
+  with_machine(() => {
+    Plotter.set_mood(:cannot_keep)
+    relay = start_command("")
+    set_disk_fault(:slow(1s))
+    transmit("x".repeat(1 << 20))
+    keep_the_disk_busy(20m)
+    expect Plotter.starts() > 3 and not relay.stderr().contains("acknowledged nothing")
   })
 }
 
