@@ -1,12 +1,30 @@
 # Notes
 
 ## Open questions
+- **Should there be a limit on how many records are set aside in a row?** One later record that the
+  consumer handles is evidence enough, however many others it fails on. So a broken consumer that
+  still passes blank lines or heartbeats has its good records set aside, one after another: 12 in
+  100 s, in a trial. They're kept in `set-aside`, but aren't delivered. A limit would leave the relay
+  stuck on a long run of garbled lines instead.
 - **What should a stop do about a writer that's still sending?** A pipe can't be read and closed in
   one step, and what it accepts in between is lost. So if the writer hasn't paused for 10 ms, the
   stop ends with a `torn` gap, which may stand for several lines or for none. If it has paused, no
   gap is reported, though a line in those few microseconds would be lost too. Reporting that would
-  put a gap after nearly every stop. A writer that opens the pipe for reading as well loses nothing,
-  and gets no such gap.
+  put a gap after nearly every stop. A writer that opens the pipe for reading as well gets no such
+  gap, and loses a line only if it leaves that unfinished for the 500 ms that a stop waits.
+- **Should every crash cost the next line?** Here it doesn't, so that a new writer's first line is
+  kept. But if a crash comes during a writer's very first split of a line, and that writer has the
+  pipe open only for writing and outlives the crash, the tail of the line arrives as a record.
+- **Should delivery stop while the progress file can't be written?** Here it goes on with a warning,
+  and a crash during that time may reuse numbers. A consumer that skips the numbers it already has
+  would then drop new records. A full disk doesn't cause that, unless its file system needs new space
+  to overwrite a block.
+- **Does the feed have to be read while the disk stalls?** It is during a sync, until 8 MB has
+  arrived. But a stall in a write, a rename or a removal holds up the whole relay, and then the feed
+  has only the pipe's 64 KB. Curing that would take a thread for the feed.
+- **What should the relay do if its files are removed under it?** If the pipe goes while no writer has
+  it open, it isn't made again and nothing is logged, so `echo > feed` writes to a plain file. If the
+  folder `segments` goes, nothing can be saved until the next run, and the gaps say `disk-full`.
 - **What is evidence that singles a record out?** Repeated crashes on one record aren't, since a
   consumer that dies on everything gives those too. Delivering the next record as a test would break
   the order, or blame a good record if the consumer had just recovered. So the relay asks the
@@ -29,12 +47,12 @@
 6. A stop signal saves everything that's waiting, and the next run delivers it.
 
 ## Other rules
-- Rules 3 and 6 have one exception, at the moment when a stop closes the pipe. See the first question.
-- Rule 4 has one exception. If the spool's progress file can't be written, delivery goes on with a
-  warning, and a crash during that time may reuse numbers. A full disk doesn't cause that, unless its
-  file system needs new space to overwrite a block.
+- The open questions give the exceptions to rule 2 (a first split), rules 3 and 6 (the moment when a
+  pipe is closed) and rule 4 (a progress file that can't be written).
 - Lines that are sent while no relay runs are the writer's to notice, by SIGPIPE or a blocked open.
-- The feed waits only if 8 MB arrives while the relay is busy with the disk.
+  A relay that refuses to start takes none.
+- If the pipe is replaced, the relay moves to the new one once the old one's writer has left or has
+  been quiet for a second. Until then the new pipe's writers wait. The old pipe is then closed.
 - If a run may have ended in the middle of a line, the next run reports its first line as torn,
   though that may be whole. After a crash, that's so if the writer had been seen to split lines, or
   if something still has the pipe open for reading.
@@ -53,4 +71,6 @@
 - A segment that can't be read holds up delivery until it can, or until someone removes it.
 - The relay refuses to start if the progress file is damaged. Removing it keeps what the segments
   hold, but numbers may then be reused.
-- Log lines are dropped if nobody reads standard error.
+- Log lines are dropped if nobody reads standard error. The log shows at most 1,000 bytes of a line,
+  and replaces those that aren't UTF-8.
+- Under `nohup`, SIGHUP doesn't stop the relay.

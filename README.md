@@ -24,7 +24,7 @@ The logger crashes on the garbled line, so that's set aside:
 |-|-|
 | `--feed PIPE` | The named pipe, which is made if it's missing. Writers may come and go |
 | `--spool FOLDER` | Where the backlog is kept. One relay uses it at a time |
-| `--memory SIZE` | How much backlog to hold before it spills to disk (4M). A crash of the relay can lose that much. It's also the longest line |
+| `--memory SIZE` | How much backlog to hold before it spills to disk (4M). A crash of the relay can lose that much, and up to 8M more while the disk is behind. It's also the longest line |
 | `--timeout DURATION` | How long the consumer may owe an acknowledgment before it's restarted (10s) |
 
 SIGTERM, SIGINT or SIGHUP saves what's waiting, and the next run delivers it. The relay exits with
@@ -34,6 +34,8 @@ SIGTERM, SIGINT or SIGHUP saves what's waiting, and the next run delivers it. Th
 The consumer reads lines from its standard input. When it has dealt with one, it prints `ack N` on
 its standard output and flushes that, where N is the line's second word. Every line needs its own
 acknowledgment, in order. Other output is ignored, so print messages on standard error.
+If the input ends without a newline, don't keep that last part: the relay was killed while it was
+writing a long line.
 
 | Line | What to do |
 |-|-|
@@ -64,8 +66,10 @@ nothing, and one that acknowledges probes without trying them stays stuck on a b
 Proved, and where each proof stops:
 - **Lines are whole.** Wherever the reads end, each newline gives one line with exactly the bytes
   since the last, or a report that it's torn or too long. Only a whole line becomes a record, and it
-  does unless the latest spill failed. Reading the pipe, noticing that a writer has gone and writing a
-  record out are only tested.
+  does unless the latest spill failed. Reading the pipe, noticing that a writer has gone or that a run
+  starts in the middle of a line, and writing a record out are only tested.
+- **A relay that can't start takes no lines.** It opens the pipe for reading only once the spool is
+  open, and doesn't refuse to start after that.
 - **The backlog lets go of nothing early.** While the relay runs, each number stays in memory or in
   a segment that was durably saved, until it's acknowledged. Looking it up gives a record or a gap
   that starts at that number, unless its file can't be read. That a segment reads back as it was
@@ -82,7 +86,9 @@ Proved, and where each proof stops:
   record and didn't acknowledge it, and three that passed five probes of a later record and then
   didn't pass its probe. A process that fails on the later record, or passes this one, starts the
   count again. Each exit counts once, and none counts once a stop has closed the consumer's input.
-  Noticing a hang, and getting a bad record set aside in the end, are only tested.
+  The record is given up only once a copy has been written, or the disk is full or failing. That the
+  consumer had its full time before it was called hung, what the copy holds, and that a bad record is
+  set aside in the end are only tested.
 - **A stop saves first.** It tries to spill memory before it waits for the consumer, and reports
   success only if every unacknowledged number that it held is in a segment. That it succeeds on a
   working disk, and all that it does with the pipe, are only tested.
@@ -94,11 +100,15 @@ Checked as it runs: each delivered line starts at the number after the one befor
 read from the disk matches its checksum.
 
 Only tested: everything else, including that each loss is reported with the right reason.
-- src/relay.tests kills the relay, cuts the power and fails the disk on a simulated machine.
+- src/relay.tests kills the relay, cuts the power, and slows or fails the disk on a simulated machine.
 - src/backlog.tests compares the backlog with a plain list, over many stops and crashes.
-- src/feed.tests stops the feed at exact moments, while a writer is writing.
+- src/feed.tests stops the feed or replaces its pipe at exact moments, while a writer is writing.
 - test/relay.py uses real pipes, processes and signals, and a backlog of a million lines. A disk
   that's really full is only simulated.
 
-Not guaranteed: a pipe can accept a line in the few microseconds between a stop's last read and its
-close, and that line is lost. It's reported as a gap only if the writer was busy (see NOTES.md).
+Not guaranteed (NOTES.md has more on each):
+- A pipe can accept a line in the few microseconds between the relay's last read and its close, and
+  that line is lost. It's reported as a gap only at a stop, and only if the feed was busy.
+- A consumer that fails on nearly everything, but handles some later line such as a blank one, has
+  good records set aside.
+- After a crash during a writer's first split of a line, the line's tail can arrive as a record.
