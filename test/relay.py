@@ -25,6 +25,7 @@ with open("out", "ab", buffering=0) as out:
             os.write(1, b"ack " + line.split(b" ", 2)[1] + b"\\n")
 """]
 HUNG = ["sleep", "300"]
+MUTE = ["sh", "-c", "exec cat > /dev/null"]  # Unlike a hung one, it doesn't hold up a stop.
 
 relays = []
 
@@ -173,7 +174,7 @@ def test_wherever_a_crash_cuts_the_feed_each_record_is_a_line_that_was_sent():
             holder = os.open("feed", os.O_RDWR)
             crash_just_after_reading(relay, holder, stream[:cut])
             if between:  # A run that reads nothing has to pass the warning on.
-                stop(start(*HUNG), signal.Signals[between])
+                stop(start(*MUTE), signal.Signals[between])
 
             rest = stream[cut:] + b"ef\nend\n"
             os.write(holder, rest)
@@ -286,7 +287,7 @@ def come_and_go_through_a_stop(relay, lines_per_visit, pause):
 def test_a_stop_that_cuts_off_writers_who_come_and_go_loses_nothing_silently():
     for lines_per_visit, pause in itertools.product([1, 2, 10, 100], [0, 0.0001]):
         with in_new_folder(f"{lines_per_visit} lines, then {pause}s"):
-            accepted = come_and_go_through_a_stop(start(*HUNG), lines_per_visit, pause)
+            accepted = come_and_go_through_a_stop(start(*MUTE), lines_per_visit, pause)
             expect_delivered_or_reported(as_records(accepted))
 
 
