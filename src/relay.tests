@@ -10,7 +10,14 @@ import ./inbox { Arrivals, Inbox, Tray }
 import ./lines { Line }
 
 // What the consumer does with a line, besides dying on "poison" and hanging on "tar".
-type Mood = works | slow(Duration) | dies | hangs | dies_after_each | cannot_keep
+type Mood =
+  | works
+  | slow(Duration)
+  | dies
+  | hangs
+  | dies_after_each
+  | cannot_keep
+  | broken  // it dies on every record and probe but "hb" and blank ones
 
 // What the consumer has kept, over all of its runs.
 shared type Plot { mood: Mood = :works, kept: List<Entry> = [], starts: Int = 0 }
@@ -26,15 +33,21 @@ fn Plot.starts(self) -> Int { @starts }
 
 with Inbox = Tray.new(), Plotter = Plot {}
 
+const blanks = ascii_set(" \t\r")
+
 fn plot() -> u8 {
   Plotter.note_start()
   var input = io.stdin()
-  while (input.read_line() catch _ { return 2 }) is some(line) {
+  while (input.read_until('\n') catch _ { return 2 }) is some(line) {
     probe = line.strip_prefix("probe ")
     entry = entries.parse(if probe is some(rest) { concat(["record ", rest]) } else { line })
       else panic("the relay sent a broken line")
     mood = Plotter.mood()
     if mood is :dies or line.ends_with("poison") { return 1 }
+    if mood is :broken and entry.content is :record(text) {
+      if text != "hb".bytes and not text.trim_chars(blanks).is_empty() { return 1 }
+    }
+
     if mood is :hangs or line.ends_with("tar") { _ = tasks.sleep(forever) }
     if mood is :slow(time) { _ = tasks.sleep(time) }
     if probe is none {
@@ -60,8 +73,10 @@ fn with_machine(scene: fn()) {
   scenarios.run(relay_main, autostart: false, other_programs: _ => plot(), scene)
 }
 
-fn transmit(texts: Str) {
-  inbox.send(Arrivals { lines: texts.words().map(text => :whole(copy text.bytes)) })
+fn transmit(texts: Str) { transmit_lines(texts.words().list()) }
+
+fn transmit_lines(texts: [Str]) {
+  inbox.send(Arrivals { lines: texts.map(text => :whole(copy text.bytes)) })
   wait(100ms)
 }
 
@@ -385,6 +400,43 @@ test "records that all crash the consumer aren't set aside, though earlier ones 
     transmit("a poison poison poison")
     wait(3m)
     expect plotted() == "1=a" and read_file("spool/set-aside") is none
+  })
+}
+
+test "a consumer that breaks in mid-flight costs no data, though it still passes heartbeats"
+    with scenarios {
+  with_machine(() => {
+    _ = start_command("")
+    transmit("alt=1 alt=2 alt=3 hb")
+    expect_plotted("1=alt=1 2=alt=2 3=alt=3 4=hb")
+    Plotter.set_mood(:broken)
+    transmit("alt=4 hb alt=5 hb")
+    wait(5m)
+    expect read_file("spool/set-aside") is none
+    Plotter.set_mood(:works)
+    expect_plotted("1=alt=1 2=alt=2 3=alt=3 4=hb 5=alt=4 6=hb 7=alt=5 8=hb")
+  })
+}
+
+test "a consumer that passes only blank lines costs no data" with scenarios {
+  with_machine(() => {
+    Plotter.set_mood(:broken)
+    _ = start_command("")
+    transmit_lines(["alt=1", "", "alt=2", " \r"])
+    wait(5m)
+    expect read_file("spool/set-aside") is none
+    Plotter.set_mood(:works)
+    expect_plotted("1=alt=1 2= 3=alt=2 4= \r")
+  })
+}
+
+test "bad records in a row are set aside by a consumer that still handles the earlier ones"
+    with scenarios {
+  with_machine(() => {
+    _ = start_command("")
+    transmit("alt=1 alt=2 poison poison alt=3")
+    expect_plotted("1=alt=1 2=alt=2 3-3:set-aside 4-4:set-aside 5=alt=3")
+    expect read_file("spool/set-aside") == "record 3 poison\nrecord 4 poison\n"
   })
 }
 
