@@ -19,6 +19,11 @@ pub type Finding =
   | failed_on_witness             // so it may fail on everything
   | failed_after_witness(Number)  // on the suspect, having passed each probe of the witness
 
+// Whether it's a record with something in it besides spaces, tabs and carriage returns.
+pub spec fn has_substance(entry: Entry) -> Bool {
+  entry.content is :record(text) and any byte in text { byte is not ' ' | '\t' | '\r' }
+}
+
 // The probes for one process, which are sent one at a time.
 pub type Comparison {
   witness: Entry,
@@ -26,7 +31,7 @@ pub type Comparison {
   pub readonly passed_probes: Int = 0,
   pub readonly is_waiting: Bool = false,
 }
-  claim @witness.first > @suspect.first
+  claim @witness.first > @suspect.first and has_substance(@witness)
 
 pub fn Comparison.new(take witness: Entry, take suspect: Entry) -> Comparison {
   require witness.content is :record(_),

@@ -440,6 +440,49 @@ test "bad records in a row are set aside by a consumer that still handles the ea
   })
 }
 
+test "a record is set aside just if the consumer handles the last five that weren't blank"
+    with scenarios {
+  set_time_limit(120s)
+  with_machine(() => {
+    _ = start_command("")
+    transmit("hb ".repeat(each(0, 5)) + "alt=1")
+
+    // Neither blank lines, gaps nor restarts make the relay forget a record.
+    Plotter.set_mood(each(Mood.works, :dies_after_each))
+    heartbeats = each(0, 1, 4, 5)
+    for _ in 0..heartbeats {
+      transmit_lines(["hb", "", "\t \r"])
+      inbox.send(Arrivals { lines: [:too_long] })
+    }
+
+    wait(10s)
+    Plotter.set_mood(:broken)
+    transmit("alt=2 hb")
+    wait(1m)
+    expect (read_file("spool/set-aside") is not none) == (heartbeats == 5)
+  })
+}
+
+test "a later line is evidence against a record just if it isn't blank" with scenarios {
+  with_machine(() => {
+    (later, is_blank) = each(
+      ("", true),
+      (" ", true),
+      ("\t", true),
+      ("\r", true),
+      ("\r\t  ", true),
+      (" . ", false),
+      ("\u{c}", false),
+      ("\u{0}", false),
+      ("\u{a0}", false),
+    )
+    transmit_lines(["poison", " ", later, ""])
+    _ = start_command("")
+    wait(1m)
+    expect (read_file("spool/set-aside") is none) == is_blank
+  })
+}
+
 // Checks what the consumer kept against the lines that were sent, which are all different. Lines
 // may be repeated after a crash, or lost in a gap, but not skipped, reordered or renumbered.
 fn expect_accounted_for(sent: [Str]) {
