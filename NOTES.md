@@ -1,11 +1,6 @@
 # Notes
 
 ## Open questions
-- **Should there be a limit on how many records are set aside in a row?** One later record that the
-  consumer handles is evidence enough, however many others it fails on. So a broken consumer that
-  still passes blank lines or heartbeats has its good records set aside, one after another: 12 in
-  100 s, in a trial. They're kept in `set-aside`, but aren't delivered. A limit would leave the relay
-  stuck on a long run of garbled lines instead.
 - **What should a stop do about a writer that's still sending?** A pipe can't be read and closed in
   one step, and what it accepts in between is lost. So if the writer hasn't paused for 10 ms, the
   stop ends with a `torn` gap, which may stand for several lines or for none. If it has paused, no
@@ -43,7 +38,7 @@
 3. Nothing is lost silently. Every number reaches the consumer, as a record or in a gap.
 4. A number never stands for two different records, even after a crash or a power cut.
 5. A record is set aside only if the consumer fails on it again and again while it handles another.
-   A consumer that dies on everything costs no data.
+   A consumer that dies on everything, or on what it has just been handling, costs no data.
 6. A stop signal saves everything that's waiting, and the next run delivers it.
 
 ## Other rules
@@ -65,9 +60,9 @@
   relay that's overloaded takes longer to notice a hang.
 - The pause before a restart doubles from 50 ms to 5 s while nothing is delivered. The relay never
   gives up, even if the command is missing or exits with 0.
-- A bad record isn't set aside until a later one has arrived that the consumer can handle. If the
-  disk is full or failing, it goes to the log, and its gap says `disk-full`. If the file `set-aside`
-  is locked or not writable, the record holds up delivery until that's put right.
+- A bad record isn't set aside until a later one has arrived that isn't blank and that the consumer
+  can handle. If the disk is full or failing, it goes to the log, and its gap says `disk-full`. If the
+  file `set-aside` is locked or not writable, the record holds up delivery until that's put right.
 - A segment that can't be read holds up delivery until it can, or until someone removes it.
 - The relay refuses to start if the progress file is damaged. Removing it keeps what the segments
   hold, but numbers may then be reused.

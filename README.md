@@ -41,11 +41,11 @@ writing a long line.
 |-|-|
 | `record N TEXT` | Keep it. TEXT is the feed's line, byte for byte |
 | `gap N LAST REASON` | Note that the numbers from N to LAST won't be coming as records |
-| `probe N TEXT` | Handle it as a record, failing if that would, but don't keep it or remember its number |
+| `probe N TEXT` | Handle it as a record, failing if that would, but don't keep it or remember its number. N may be an old number that you already have, and the probe must still be tried |
 
 After either side restarts, a line whose acknowledgment didn't arrive or wasn't yet recorded is sent
-again, or is covered by a gap if the relay lost it. To keep each record once, skip the numbers that
-you already have.
+again, or is covered by a gap if the relay lost it. To keep each record once, skip the records whose
+numbers you already have, but never a probe.
 
 | REASON | What happened |
 |-|-|
@@ -57,10 +57,13 @@ you already have.
 | `damaged` | A segment file was corrupted or removed |
 
 **Probes** tell a bad record from a broken consumer. Once two new processes have failed on the same
-record, the next is probed with a later record five times, and then with the suspect. If it passes
-the five and fails on the suspect, three times over with a failed real try between, the suspect is
-set aside. Any other result starts the count again. So a consumer that dies on everything loses
-nothing, and one that acknowledges probes without trying them stays stuck on a bad record.
+record, the next is probed with the last five records that were acknowledged in this run of the
+relay, or as many as there are, then five times with a later record, and then with the suspect. If it
+passes the others and fails on the suspect, three times over with a failed real try between, the
+suspect is set aside. Any other result starts the count again. A blank line, which has nothing but
+spaces, tabs and carriage returns, is never one of those others. So a consumer that dies on
+everything, or on what it has just been handling, loses nothing. One that acknowledges probes without
+trying them stays stuck on a bad record. There's no limit on how many records are set aside.
 
 ## How sure it is
 Proved, and where each proof stops:
@@ -83,12 +86,14 @@ Proved, and where each proof stops:
   run starts above every number that the file shows as reserved. The numbers in probes, and reading
   the right slot of the file back, are only tested.
 - **A record is set aside only on evidence.** That takes four processes that were sent just that
-  record and didn't acknowledge it, and three that passed five probes of a later record and then
-  didn't pass its probe. A process that fails on the later record, or passes this one, starts the
-  count again. Each exit counts once, and none counts once a stop has closed the consumer's input.
+  record and didn't acknowledge it, and three that passed a probe of each recent record and five of a
+  later one that isn't blank, and then didn't pass its probe. Each acknowledged record that isn't
+  blank joins the recent ones, which are the last five. A process that fails on any of those others,
+  or passes this one, starts the count again. Each exit counts once, and none counts once a stop has
+  closed the consumer's input.
   The record is given up only once a copy has been written, or the disk is full or failing. That the
-  consumer had its full time before it was called hung, what the copy holds, and that a bad record is
-  set aside in the end are only tested.
+  recent records outlast a restart of the consumer, that it had its full time before it was called
+  hung, what the copy holds, and that a bad record is set aside in the end are only tested.
 - **A stop saves first.** It tries to spill memory before it waits for the consumer, and reports
   success only if every unacknowledged number that it held is in a segment. That it succeeds on a
   working disk, and all that it does with the pipe, are only tested.
@@ -109,6 +114,6 @@ Only tested: everything else, including that each loss is reported with the righ
 Not guaranteed (NOTES.md has more on each):
 - A pipe can accept a line in the few microseconds between the relay's last read and its close, and
   that line is lost. It's reported as a gap only at a stop, and only if the feed was busy.
-- A consumer that fails on nearly everything, but handles some later line such as a blank one, has
-  good records set aside.
+- A consumer that has passed only heartbeats in this run of the relay, or as its last five records,
+  can still have good records set aside if it fails on everything else.
 - After a crash during a writer's first split of a line, the line's tail can arrive as a record.

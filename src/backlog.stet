@@ -185,10 +185,10 @@ pub fn Backlog.entry_at(edit self, number: Number) -> Entry? {
   Entry { ..entry, first: number }
 }
 
-// Returns the first record at or after `number`, passing over gaps.
+// Returns the first record at or after `number`, passing over gaps and blank lines.
 pub fn Backlog.record_from(edit self, number: Number) -> Entry? {
   var entry = try @entry_at(number)
-  while entry.content is :gap(_) { entry = try @entry_at(entry.last + 1) }
+  while not entry.has_text() { entry = try @entry_at(entry.last + 1) }
   entry
 }
 

@@ -6,7 +6,7 @@ import system
 import tasks
 import ./backlog { Backlog }
 import ./entries { Number }
-import ./evidence { Comparison, Evidence, Finding }
+import ./evidence { Comparison, Evidence, Finding, Recent }
 import ./lines { Splitter }
 import ./session { Session }
 import ./stopwatch { Stopwatch }
@@ -52,9 +52,9 @@ fn Run.awaited_bytes(self) -> Int {
   @session.awaited_bytes + (@comparison?.awaited_bytes() else 0)
 }
 
-fn Run.acknowledge(edit self, number: Number) -> Bool {
+fn Run.acknowledge(edit self, number: Number, edit recent: Recent) -> Bool {
   if edit @comparison is some(probes) and probes.is_waiting { return probes.acknowledge(number) }
-  @session.acknowledge(number)
+  @session.acknowledge(number, edit recent)
 }
 
 fn Run.finding(self) -> Finding {
@@ -74,6 +74,7 @@ pub type Consumer {
   state: State,
   pause: Duration = shortest_pause,
   evidence: Evidence = Evidence.new(),
+  recent: Recent = Recent.new(),
   witness: Number? = none,  // the record that the suspect is compared with, until that fails too
   next_in_turn: Number = 1,  // where the search for a witness goes on, when it isn't drawing one
   draws_witness: Bool = false,  // whether the latest witness was drawn at random
@@ -176,8 +177,10 @@ fn Consumer.start(edit self, edit backlog: Backlog) {
   @state = :running(Run { comparison, session, stopwatch: Stopwatch.start() })
 }
 
-// Returns none if no comparison is due, or no later record has arrived to be the witness.
+// Returns none if no comparison is due, or no later record has arrived that can be the witness.
 fn Consumer.plan_comparison(edit self, edit backlog: Backlog) -> Comparison? {
+  claim if succeeds and result is some(probes) { probes.recent == old @recent.records }
+
   first = backlog.acknowledged + 1
   later_numbers = backlog.next_number() - first - 1
   if not @evidence.needs_comparison() or @evidence.suspect != first or later_numbers < 1 {
@@ -203,7 +206,7 @@ fn Consumer.plan_comparison(edit self, edit backlog: Backlog) -> Comparison? {
   witness = try (backlog.record_from(choice) else backlog.record_from(first + 1))
   @witness = witness.first
   if not @draws_witness { @next_in_turn = witness.first + 1 }
-  Comparison.new(witness, suspect)
+  Comparison.new(@recent, witness, suspect)
 }
 
 fn Consumer.handle_events(edit self, edit backlog: Backlog) {
@@ -235,7 +238,7 @@ fn Consumer.handle_replies(edit self, bytes: [u8], edit backlog: Backlog) {
       or Session.acknowledge returned true
 
     text: [u8] = if reply is :whole(whole) { whole } else { "a long line" }
-    if session.parse_ack(text) is some(number) and run.acknowledge(number) {
+    if session.parse_ack(text) is some(number) and run.acknowledge(number, edit @recent) {
       run.stopwatch = Stopwatch.start()
     } else if not replace(edit run.has_strayed, true) {
       Log.line("ignoring output that isn't the next acknowledgment, such as {text.utf8_lossy()}")

@@ -29,6 +29,11 @@ pub fn gap(first: Number, last: Number, reason: Loss) -> Entry {
   Entry { first, last, content: :gap(reason) }
 }
 
+// Whether it's a record that isn't blank.
+pub fn Entry.has_text(self) -> Bool {
+  @content is :record(text) and text.any(byte => byte is not ' ' | '\t' | '\r')
+}
+
 // Adds the entry's line, with its newline.
 pub fn Entry.write(self, edit out: List<u8>) {
   match @content {

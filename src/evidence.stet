@@ -2,8 +2,10 @@
 //
 // Failing on the same record again and again proves nothing, since a consumer that dies on
 // everything does that too. So the record, the suspect, is compared with a later one, the witness.
-// One process is probed with the witness several times and then with the suspect. A probe isn't a
-// delivery, so nothing gets out of order if the suspect turns out to be fine.
+// A broken consumer may still pass a witness, such as a heartbeat, so it also has to pass what it
+// has lately been handling. One process is probed with those records, then with the witness several
+// times, and then with the suspect. A probe isn't a delivery, so nothing gets out of order if the
+// suspect turns out to be fine.
 import ./entries { Entry, Number }
 
 // A consumer that dies at random is very unlikely to get through this many probes of the witness,
@@ -11,57 +13,82 @@ import ./entries { Entry, Number }
 const witness_probes = 5
 const comparisons_needed = 3
 
+const max_recent_records = 5
+
 // What the end of one consumer process shows. Hanging counts as failing.
 pub type Finding =
   | nothing                       // it was sent no record
   | passed                        // it handled the first unacknowledged line
   | failed_alone(Number)          // on the only record that it was sent
-  | failed_on_witness             // so it may fail on everything
-  | failed_after_witness(Number)  // on the suspect, having passed each probe of the witness
+  | failed_on_witness             // or on a recent record, so it may fail on everything
+  | failed_after_witness(Number)  // on the suspect, having passed every other probe
 
 // Whether it's a record with something in it besides spaces, tabs and carriage returns.
 pub spec fn has_substance(entry: Entry) -> Bool {
   entry.content is :record(text) and any byte in text { byte is not ' ' | '\t' | '\r' }
 }
 
+// The last records that were acknowledged in this run of the relay, leaving out blank ones.
+pub type Recent { pub readonly records: List<Entry> = [] }
+  claim @records.size <= 5
+
+pub fn Recent.new() -> Recent { Recent {} }
+
+pub fn Recent.add(edit self, take acknowledged: Entry) {
+  claim @records
+    == if has_substance(old acknowledged) {
+      (old @records).last_items(4) + [old acknowledged]
+    } else {
+      old @records
+    }
+
+  if not acknowledged.has_text() { return }
+  if @records.size == max_recent_records { _ = @records.remove(0) }
+  @records.push(acknowledged)
+}
+
 // The probes for one process, which are sent one at a time.
 pub type Comparison {
+  pub readonly recent: List<Entry>,
   witness: Entry,
   pub readonly suspect: Entry,
-  pub readonly passed_probes: Int = 0,
+  pub readonly passed_probes: Size = 0,
   pub readonly is_waiting: Bool = false,
 }
   claim @witness.first > @suspect.first and has_substance(@witness)
 
-pub fn Comparison.new(take witness: Entry, take suspect: Entry) -> Comparison {
-  require witness.content is :record(_),
-    suspect.content is :record(_),
-    witness.first > suspect.first
+// How many probes come before the suspect's.
+spec fn Comparison.controls(self) -> Int { @recent.size + 5 }
+
+spec fn Comparison.probe(self, at: Int) -> Entry {
+  if 0 <= at < @recent.size { return @recent[at] }
+  if at < @controls() { @witness } else { @suspect }
+}
+
+pub fn Comparison.new(recent: Recent, take witness: Entry, take suspect: Entry) -> Comparison {
+  require witness.has_text(), suspect.content is :record(_), witness.first > suspect.first
   claim result.passed_probes == 0 and not result.is_waiting
+  claim result.recent == recent.records
   claim result.witness == old witness and result.suspect == old suspect
 
-  Comparison { witness, suspect }
+  Comparison { recent: recent.records, witness, suspect }
 }
 
 // Adds the next probe, unless the last one hasn't been acknowledged.
 pub fn Comparison.send(edit self, edit out: List<u8>) {
   claim identical(self, Comparison { ..old self, is_waiting: true })
   claim Entry.write_probe.calls.size == if old @is_waiting { 0 } else { 1 }
-  claim before Entry.write_probe(entry, _) {
-    entry == if old @passed_probes < 5 { old @witness } else { old @suspect }
-  }
+  claim before Entry.write_probe(entry, _) { entry == (old self).probe(old @passed_probes) }
 
   if not replace(edit @is_waiting, true) { @current().write_probe(edit out) }
 }
 
 // Returns false unless `number` is that of the probe that's awaited.
 pub fn Comparison.acknowledge(edit self, number: Number) -> Bool {
-  claim result
-    == (old @is_waiting
-      and number == if old @passed_probes < 5 { @witness.first } else { @suspect.first })
+  claim result == (old @is_waiting and number == @probe(old @passed_probes).first)
   claim @passed_probes == old @passed_probes + if result { 1 } else { 0 }
   claim @is_waiting == (old @is_waiting and not result)
-  claim @witness == old @witness and @suspect == old @suspect
+  claim @recent == old @recent and @witness == old @witness and @suspect == old @suspect
 
   if not @is_waiting or number != @current().first { return false }
   @is_waiting = false
@@ -77,24 +104,26 @@ pub fn Comparison.awaited_bytes(self) -> Int {
 // What it would show if the process ended now.
 pub fn Comparison.finding(self) -> Finding {
   claim match result {
-    :failed_on_witness => @passed_probes < 5
-    :nothing => @passed_probes == 5 and not @is_waiting
+    :failed_on_witness => @passed_probes < @controls()
+    :nothing => @passed_probes == @controls() and not @is_waiting
     :failed_after_witness(number) =>
-      @passed_probes == 5 and @is_waiting and number == @suspect.first
-    :passed => @passed_probes > 5
+      @passed_probes == @controls() and @is_waiting and number == @suspect.first
+    :passed => @passed_probes > @controls()
     :failed_alone(_) => false
   }
 
-  if @passed_probes < witness_probes { return :failed_on_witness }
-  if @passed_probes > witness_probes { return :passed }
+  before_suspect = @recent.size + witness_probes
+  if @passed_probes < before_suspect { return :failed_on_witness }
+  if @passed_probes > before_suspect { return :passed }
   if @is_waiting { :failed_after_witness(@suspect.first) } else { :nothing }
 }
 
 fn Comparison.current(self) -> read Entry {
-  if @passed_probes < witness_probes { @witness } else { @suspect }
+  if @passed_probes < @recent.size { return @recent[@passed_probes] }
+  if @passed_probes < @recent.size + witness_probes { @witness } else { @suspect }
 }
 
-// The failures of one record, since the consumer last passed it or failed on a witness.
+// The failures of one record, since the consumer last passed it or failed on another's probe.
 pub type Evidence {
   pub readonly suspect: Number = 1,
   pub readonly lone_failures: Size = 0,

@@ -1,5 +1,5 @@
-fn comparison() -> Comparison {
-  Comparison.new(entries.record(9, "good".bytes), entries.record(7, "bad".bytes))
+fn comparison(recent: Recent = Recent.new()) -> Comparison {
+  Comparison.new(recent, entries.record(9, "good".bytes), entries.record(7, "bad".bytes))
 }
 
 // Runs one process of a consumer that fails on the lines for which `fails_on` is true.
@@ -28,6 +28,20 @@ test "probes go one at a time, the witness's first" {
 
   probes.send(edit out)
   expect out == ("probe 9 good\n".repeat(5) + "probe 7 bad\n").bytes
+}
+
+test "the recent records are probed before the witness, and failing one shows nothing else" {
+  var recent = Recent.new(), out = List<u8>()
+  for number in 1..=6 { recent.add(entries.record(number, "old".bytes)) }
+  var probes = comparison(recent)
+  for number in [2, 3, 4, 5, 6, 9, 9, 9, 9, 9] {
+    probes.send(edit out)
+    expect probes.finding() == :failed_on_witness and probes.acknowledge(number)
+  }
+
+  probes.send(edit out)
+  expect probes.finding() == :failed_after_witness(7)
+  expect out.starts_with("probe 2 old\nprobe 3 old\n") and out.ends_with("probe 7 bad\n")
 }
 
 test "a record that always fails while another passes is blamed at its seventh failure" {

@@ -8,12 +8,13 @@ import sockets
 import tasks
 import ./backlog { Backlog }
 import ./consumer { Consumer }
-import ./evidence { Evidence }
+import ./evidence { Evidence, Recent }
 import ./feed { Feed, Pipe }
 import ./inbox { Inbox, Tray }
 import ./progress { ProgressFile }
 import ./relay
 import ./segments { Segments }
+import ./session { Session }
 
 // No record is set aside unless the evidence has just singled it out.
 claim before Backlog.set_aside(_, record) {
@@ -23,6 +24,7 @@ claim before Backlog.set_aside(_, record) {
 // Each of these has claims on when it's called, and no new caller can get around them.
 claim never uses Evidence.add except [Consumer.handle_exit]
 claim never uses Backlog.acknowledge except [Consumer.handle_replies]
+claim never uses Recent.add except [Session.acknowledge]
 
 // Once the segments are open, a file is only removed by releasing it.
 claim never uses io.remove except [Segments.open, Segments.release_through]
