@@ -107,6 +107,19 @@ test "a removed segment is a gap for damage, whether or not it was the last" {
   expect backlog.deliver_all() == "1-3:damaged 4=d 5=e 6=f 7-7:damaged"
 }
 
+test "a removed folder of segments costs only the records that went with it" {
+  var backlog = open()
+  backlog.add_all("a b c d")
+  io.remove_tree("spool/segments")
+  backlog.add_all("e f g h")
+  if each(false, true) {
+    expect backlog.close()
+    backlog = open()
+  }
+
+  expect backlog.deliver_all() == "1-3:damaged 4=d 5=e 6=f 7=g 8=h"
+}
+
 test "a stop on a full disk makes room by removing what was just acknowledged" {
   var backlog = open()
   backlog.add_all("a b c d")

@@ -1,5 +1,8 @@
 #!/usr/bin/env python3
-"""Runs the built relay, $PROGRAM, with real pipes, processes and signals."""
+"""Runs the built relay, $PROGRAM, with real pipes, processes and signals.
+
+With arguments, it runs just the tests that have those words in their names.
+"""
 import contextlib
 import itertools
 import os
@@ -314,6 +317,18 @@ def test_a_disk_that_takes_no_segment_loses_only_what_it_reports():
     expect_out(b"gap 1 1000 disk-full", b"record 1001 a")
 
 
+def test_a_segments_folder_that_is_removed_while_empty_costs_nothing():
+    relay = start("--memory", "1K", "false")
+    os.rmdir("spool/segments")
+    lines = [b"alt=%d" % n for n in range(1, 501)]
+    transmit(b"\n".join(lines) + b"\n")
+    assert stop(relay) == 0
+    assert read("log").count(b"made it again") == 1
+
+    start(*LOGGER)
+    expect_out(*as_records(lines))
+
+
 def test_a_log_that_nobody_reads_blocks_nothing():
     os.mkfifo("feed")
     noisy = ["--timeout", "50ms", "sh", "-c", "yes >&2"]
@@ -417,7 +432,7 @@ def test_a_relay_that_cannot_start_takes_no_line():
 def main():
     signal.signal(signal.SIGALRM, lambda *_: sys.exit("a write to the feed is blocked"))
     for name, test in list(globals().items()):
-        if not name.startswith("test_"):
+        if not name.startswith("test_") or not all(word in name for word in sys.argv[1:]):
             continue
         signal.alarm(180)
         with in_new_folder(name):
