@@ -199,6 +199,42 @@ test "a power cut after a failed sync doesn't make delivered records look damage
   expect backlog.deliver_all() == "1-3:crash 4=d 5=e 6=f 7-1000:crash"
 }
 
+type Mishap = add_lines | deliver | remove_files | remove_folder | stop
+
+// On a working disk, what's removed is reported as damage, and nothing else is lost.
+test "whatever is removed from the segments and whenever, only that is lost" (steps: List<Mishap>) {
+  var backlog = open(), removed = Set<Int>()
+  for step in steps + [:deliver] {
+    match step {
+      :add_lines => backlog.add_all("a b")
+      :deliver => {
+        for entry in backlog.waiting() {
+          if entry.content is :record(_) { continue }
+          expect entry.content is :gap(:damaged)
+          for number in entry.first..=entry.last { expect removed.has(number) }
+        }
+
+        _ = backlog.deliver_all()
+      }
+      :remove_files | :remove_folder => if io.exists("spool/segments") {
+        for name in io.list_names("spool/segments") {
+          [some(first), some(last)] = name.trim_suffix(".seg").split('-').map(part => part.to_int())
+            else panic("a segment is named for its numbers")
+          for number in first..=last { removed.add(number) }
+          io.remove("spool/segments/{name}")
+        }
+
+        if step is :remove_folder { io.remove("spool/segments") }
+      }
+      :stop => {
+        expect backlog.close()
+        Disk.restart(0)
+        backlog = open()
+      }
+    }
+  }
+}
+
 type Count = Int where 1 <= it <= 5
 
 type Step =
