@@ -18,8 +18,7 @@
   arrived. But a stall in a write, a rename or a removal holds up the whole relay, and then the feed
   has only the pipe's 64 KB. Curing that would take a thread for the feed.
 - **What should the relay do if its files are removed under it?** If the pipe goes while no writer has
-  it open, it isn't made again and nothing is logged, so `echo > feed` writes to a plain file. If the
-  folder `segments` goes, nothing can be saved until the next run, and the gaps say `disk-full`.
+  it open, it isn't made again and nothing is logged, so `echo > feed` writes to a plain file.
 - **What is evidence that singles a record out?** Repeated crashes on one record aren't, since a
   consumer that dies on everything gives those too. Delivering the next record as a test would break
   the order, or blame a good record if the consumer had just recovered. So the relay asks the
@@ -64,6 +63,8 @@
   can handle. If the disk is full or failing, it goes to the log, and its gap says `disk-full`. If the
   file `set-aside` is locked or not writable, the record holds up delivery until that's put right.
 - A segment that can't be read holds up delivery until it can, or until someone removes it.
+- If the folder `segments` is removed, it's made again at the next save, and that's logged. The
+  records that went with it are a `damaged` gap.
 - The relay refuses to start if the progress file is damaged. Removing it keeps what the segments
   hold, but numbers may then be reused.
 - Log lines are dropped if nobody reads standard error. The log shows at most 1,000 bytes of a line,

@@ -54,7 +54,7 @@ numbers you already have, but never a probe.
 | `set-aside` | The record makes the consumer fail. It's kept in the spool's file `set-aside` |
 | `torn` | The line's start or end may be missing, and the log shows what arrived. Or a stop cut off a busy writer, whose last lines may be missing |
 | `too-long` | The line was longer than `--memory` |
-| `damaged` | A segment file was corrupted or removed |
+| `damaged` | A segment file was corrupted or removed, alone or with its folder |
 
 **Probes** tell a bad record from a broken consumer. Once two new processes have failed on the same
 record, the next is probed with the last five records that were acknowledged in this run of the

@@ -13,8 +13,9 @@ data Loaded { span: Span, contents: List<Entry> }
 
 pub type Segments {
   folder: Path,
-  spans: List<Span> = [],  // in order of both their first and their last numbers
-  loaded: Loaded? = none,  // the file that was read most recently
+  spans: List<Span> = [],      // in order of both their first and their last numbers
+  loaded: Loaded? = none,      // the file that was read most recently
+  lacks_folder: Bool = false,  // it was found missing, and hasn't been made again durably
 }
   claim every later in 0..@spans.size {
     every at in 0..later { @spans[at].last < @spans[later].last }
@@ -50,7 +51,7 @@ pub fn Segments.open(folder: Path) -> Segments {
 // Returns 0 if there are no files.
 pub fn Segments.last_number(self) -> Int { @spans.last()?.last else 0 }
 
-// Saves the entries durably, as one file.
+// Saves the entries durably, as one file. It makes the folder again if that has been removed.
 pub fn Segments.save(edit self, batch: [Entry]) {
   require batch.size > 0, @last_number() < batch[0].first
   proved require every at in 1..batch.size { batch[at].first == batch[at - 1].last + 1 }
@@ -67,7 +68,18 @@ pub fn Segments.save(edit self, batch: [Entry]) {
     == if succeeds { batch[batch.size - 1].last } else { (old self).last_number() }
 
   span = Span { first: batch[0].first, last: batch[batch.size - 1].last }
-  io.save(@path_of(span), encode(batch))
+  bytes = encode(batch)
+  if not @lacks_folder {
+    io.save(@path_of(span), bytes) catch io.Error { reason: :missing, .. } { @lacks_folder = true }
+  }
+
+  if @lacks_folder {
+    io.make_folders(@folder)
+    @lacks_folder = false
+    Log.line("the spool's folder of segments was removed, so the relay made it again")
+    io.save(@path_of(span), bytes)
+  }
+
   @spans.push(span)
 }
 

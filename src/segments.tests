@@ -56,6 +56,17 @@ test "a missing file is a gap, whenever it went" {
   expect segments.find(9) == record(9)
 }
 
+test "what's saved in a folder that was made again outlasts a power cut, whichever step failed" {
+  var segments = Segments.open("s")
+  io.remove("s")
+  Fs.failing_changes = [each(0..12)]
+  segments.save(records(1, 3)) catch _ { segments.save(records(1, 3)) }
+  Fs.failing_changes = []
+  Disk.restart(0)
+  segments = Segments.open("s")
+  expect segments.last_number() == 3 and segments.find(1) == record(1)
+}
+
 test "a file that can't be read just now isn't a gap" {
   var segments = with_two_files()
   Fs.denied = [first_file]
