@@ -108,7 +108,7 @@ Only tested: everything else, including that each loss is reported with the righ
 - src/relay.tests kills the relay, cuts the power, and slows or fails the disk on a simulated machine.
 - src/backlog.tests compares the backlog with a plain list, over many stops and crashes.
 - src/feed.tests stops the feed or replaces its pipe at exact moments, while a writer is writing.
-- test/relay.py uses real pipes, processes and signals, and a backlog of a million lines. A disk
+- The scripts in test/ use real pipes, processes and signals, and a backlog of a million lines. A disk
   that's really full is only simulated.
 
 Not guaranteed (NOTES.md has more on each):

@@ -1,5 +1,5 @@
 // These tests use a simulated pipe, so that a write can come at an exact moment of a stop.
-// test/relay.py uses real ones.
+// The scripts in test/ use real ones.
 import exec { FakeExec, FakeStreams, Scripts }
 import system { FakeDisk, FakeLog }
 import ./inbox { Inbox, Tray }

@@ -1,0 +1,87 @@
+#!/usr/bin/env python3
+"""Kills the built relay, and checks what the next run delivers."""
+import itertools
+import os
+import select
+import signal
+
+from harness import *
+
+
+def test_a_crash_is_a_gap_and_leaves_no_half_line_and_no_consumer():
+    relay = start("--memory", "140", "sh", "-c", "sleep 300 & echo $! > pid; wait")
+    holder = os.open("feed", os.O_RDWR)  # This keeps the pipe's contents while no relay runs.
+    os.write(holder, b"a\nb\nc\nfirst half")
+    wait_for(lambda: os.listdir("spool/segments") == ["000000000001-000000000002.seg"])
+    wait_for(lambda: read("pid").endswith(b"\n"))
+    stop(relay, signal.SIGKILL)
+    wait_for(lambda: not is_running(int(read("pid"))))
+
+    os.write(holder, b" second half\nd\n")
+    start(*LOGGER)
+    expect_out(
+        b"record 1 a", b"record 2 b", b"gap 3 1000 crash", b"gap 1001 1001 torn", b"record 1002 d"
+    )
+    os.close(holder)
+
+
+def crash_just_after_reading(relay, holder, data):
+    """Kills the relay as if it had read `data`, but been too busy with the disk to record that."""
+    progress = read("spool/progress")
+    os.write(holder, data)
+    wait_for(lambda: not select.select([holder], [], [], 0)[0])
+    stop(relay, signal.SIGKILL)
+    with open("spool/progress", "wb") as file:
+        file.write(progress)
+
+
+def test_a_crash_during_the_first_split_of_a_line_leaves_no_half_line():
+    relay = start(*HUNG)
+    holder = os.open("feed", os.O_RDWR)
+    crash_just_after_reading(relay, holder, b"alt=31")
+
+    os.write(holder, b"450\nend\n")
+    start(*LOGGER)
+    wait_for(lambda: read("out").endswith(b" end\n"))
+    assert read("out") == b"gap 1 1000 crash\ngap 1001 1001 torn\nrecord 1002 end\n", read("out")
+    os.close(holder)
+
+
+def test_wherever_a_crash_cuts_the_feed_each_record_is_a_line_that_was_sent():
+    stream = b"ab\ncd\n"
+    for cut, between in itertools.product(range(len(stream) + 1), [None, "SIGTERM", "SIGKILL"]):
+        with in_new_folder(f"cut at {cut}, then {between}"):
+            relay = start(*HUNG)
+            holder = os.open("feed", os.O_RDWR)
+            crash_just_after_reading(relay, holder, stream[:cut])
+            if between:  # A run that reads nothing has to pass the warning on.
+                stop(start(*MUTE), signal.Signals[between])
+
+            rest = stream[cut:] + b"ef\nend\n"
+            os.write(holder, rest)
+            start(*LOGGER)
+            wait_for(lambda: read("out").endswith(b" end\n"))
+            entries = [line.split() for line in read("out").splitlines()]
+            texts = [b"".join(entry[2:]) for entry in entries if entry[0] == b"record"]
+
+            assert set(texts) <= {b"ab", b"cd", b"ef", b"end"}, read("out")
+
+            # Only the line that the crash may have cut can be missing.
+            assert texts in (rest.splitlines(), rest.splitlines()[1:]), read("out")
+            os.close(holder)
+
+
+def test_a_crash_after_the_writer_has_gone_costs_no_later_line():
+    relay = start(*LOGGER)
+    transmit(b"x" * 1_000_000 + b"\nunfinished")
+    wait_for(lambda: b"torn" in read("out"))
+    transmit(b"a\n")
+    wait_for(lambda: b"record 3 a" in read("out"))
+    stop(relay, signal.SIGKILL)
+
+    start(*LOGGER)
+    transmit(b"b\n")
+    wait_for(lambda: read("out").endswith(b" 1000 crash\nrecord 1001 b\n"))
+
+
+run_tests(globals())

@@ -1,0 +1,102 @@
+"""What the scripts share. They run the built relay, $PROGRAM, with real pipes and signals."""
+import contextlib
+import os
+import signal
+import subprocess
+import sys
+import time
+
+PROGRAM = os.environ["PROGRAM"]
+
+# Appends what it's delivered to the file out, and dies on any line that says "poison".
+LOGGER = [sys.executable, "-c", """
+import os
+with open("out", "ab", buffering=0) as out:
+    rest = b""
+    while chunk := os.read(0, 1 << 16):
+        *lines, rest = (rest + chunk).split(b"\\n")
+        for line in lines:
+            if line.endswith(b"poison"): os._exit(1)
+            if not line.startswith(b"probe"): out.write(line + b"\\n")
+            os.write(1, b"ack " + line.split(b" ", 2)[1] + b"\\n")
+"""]
+HUNG = ["sleep", "300"]
+MUTE = ["sh", "-c", "exec cat > /dev/null"]  # Unlike a hung one, it doesn't hold up a stop.
+
+relays = []
+
+
+@contextlib.contextmanager
+def in_new_folder(name):
+    """Runs one case in a folder of its own, and then kills what it started."""
+    print(name, flush=True)
+    os.mkdir(name)
+    os.chdir(name)
+    try:
+        yield
+    finally:
+        os.chdir("..")
+        for relay in relays:
+            relay.kill()
+            relay.wait()
+
+
+def wait_for(condition, seconds=60):
+    deadline = time.monotonic() + seconds
+    while not condition():
+        assert time.monotonic() < deadline, f"timed out, with this log: {read('log')[-2000:]}"
+        time.sleep(0.01)
+
+
+def read(path):
+    if not os.path.exists(path):
+        return b""
+    with open(path, "rb") as file:
+        return file.read()
+
+
+def command(*arguments):
+    return [PROGRAM, "--feed", "feed", "--spool", "spool", *arguments]
+
+
+def start(*arguments, **options):
+    with open("log", "wb") as log:
+        relays.append(subprocess.Popen(command(*arguments), stderr=log, **options))
+    wait_for(lambda: b"reading the feed" in read("log"))
+    return relays[-1]
+
+
+def stop(relay, how=signal.SIGTERM):
+    relay.send_signal(how)
+    return relay.wait(60)
+
+
+def transmit(data):
+    with open("feed", "wb") as feed:
+        feed.write(data)
+
+
+def expect_out(*lines):
+    expected = b"".join(line + b"\n" for line in lines)
+    wait_for(lambda: os.path.exists("out") and os.path.getsize("out") >= len(expected))
+    assert read("out") == expected, read("out")[:2000]
+
+
+def as_records(lines):
+    return [b"record %d %s" % (n + 1, line) for n, line in enumerate(lines)]
+
+
+def is_running(pid):
+    stat = read(f"/proc/{pid}/stat")
+    return stat != b"" and b") Z " not in stat
+
+
+def run_tests(names):
+    """Runs the tests among `names`, or just those that have the script's arguments in their names."""
+    signal.signal(signal.SIGALRM, lambda *_: sys.exit("a write to the feed is blocked"))
+    for name, test in list(names.items()):
+        if not name.startswith("test_") or not all(word in name for word in sys.argv[1:]):
+            continue
+        signal.alarm(180)
+        with in_new_folder(name):
+            test()
