@@ -1,9 +1,11 @@
 #!/usr/bin/env python3
 """Kills the built relay, and checks what the next run delivers."""
+import fcntl
 import itertools
 import os
-import select
 import signal
+import termios
+import time
 
 from harness import *
 
@@ -29,7 +31,7 @@ def crash_just_after_reading(relay, holder, data):
     """Kills the relay as if it had read `data`, but been too busy with the disk to record that."""
     progress = read("spool/progress")
     os.write(holder, data)
-    wait_for(lambda: not select.select([holder], [], [], 0)[0])
+    wait_for(lambda: fcntl.ioctl(holder, termios.FIONREAD, bytes(4)) == bytes(4))
     stop(relay, signal.SIGKILL)
     with open("spool/progress", "wb") as file:
         file.write(progress)
@@ -45,6 +47,27 @@ def test_a_crash_during_the_first_split_of_a_line_leaves_no_half_line():
     wait_for(lambda: read("out").endswith(b" end\n"))
     assert read("out") == b"gap 1 1000 crash\ngap 1001 1001 torn\nrecord 1002 end\n", read("out")
     os.close(holder)
+
+
+def test_a_writer_that_only_writes_and_outlives_a_crash_leaves_no_half_line():
+    for moment in ["before the read", "just after the read", "once that is recorded"]:
+        with in_new_folder(moment):
+            relay = start(*HUNG)
+            writer = os.open("feed", os.O_WRONLY)
+            if moment == "just after the read":
+                crash_just_after_reading(relay, writer, b"alt=31")
+            else:
+                if moment == "before the read":
+                    relay.send_signal(signal.SIGSTOP)
+                os.write(writer, b"alt=31")
+                time.sleep(0.2)
+                stop(relay, signal.SIGKILL)
+
+            start(*LOGGER)
+            os.write(writer, b"450\nalt=5\n")
+            expect_out(b"gap 1 1000 crash", b"gap 1001 1001 torn", b"record 1002 alt=5")
+            assert b"450" in read("log")
+            os.close(writer)
 
 
 def test_wherever_a_crash_cuts_the_feed_each_record_is_a_line_that_was_sent():
@@ -69,6 +92,17 @@ def test_wherever_a_crash_cuts_the_feed_each_record_is_a_line_that_was_sent():
             # Only the line that the crash may have cut can be missing.
             assert texts in (rest.splitlines(), rest.splitlines()[1:]), read("out")
             os.close(holder)
+
+
+def test_a_new_writer_loses_no_line_to_a_crash():
+    relay = start(*LOGGER)
+    transmit(b"alt=1\n")
+    expect_out(b"record 1 alt=1")
+    stop(relay, signal.SIGKILL)
+
+    start(*LOGGER)
+    transmit(b"alt=2\n")
+    wait_for(lambda: read("out").endswith(b" 1000 crash\nrecord 1001 alt=2\n"))
 
 
 def test_a_crash_after_the_writer_has_gone_costs_no_later_line():
