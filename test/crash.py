@@ -3,7 +3,9 @@
 import fcntl
 import itertools
 import os
+import resource
 import signal
+import subprocess
 import termios
 import time
 
@@ -92,6 +94,78 @@ def test_wherever_a_crash_cuts_the_feed_each_record_is_a_line_that_was_sent():
             # Only the line that the crash may have cut can be missing.
             assert texts in (rest.splitlines(), rest.splitlines()[1:]), read("out")
             os.close(holder)
+
+
+def wait_at_the_pipe(data):
+    """Starts a writer that blocks until the pipe has a reader, and then sends `data` and leaves."""
+    script = 'echo opening; printf %s "$0" > feed'
+    relays.append(subprocess.Popen(["sh", "-c", script, data], stdout=subprocess.PIPE))
+    relays[-1].stdout.readline()
+    time.sleep(0.2)
+
+
+def test_after_a_crash_the_first_line_is_torn_just_if_a_writer_was_there():
+    writers = ["stays", "stays, and then leaves it to another", "waits", "comes later"]
+    for writer, first in itertools.product(writers, [b"alt=31", b"alt=31\n", b""]):
+        with in_new_folder(f"the writer sends {first} and {writer}"):
+            relay = start(*HUNG)
+            feed = os.open("feed", os.O_WRONLY)
+            crash_just_after_reading(relay, feed, first)
+            if not writer.startswith("stays"):
+                os.close(feed)
+            if writer == "waits":
+                wait_at_the_pipe("450\nend\n")
+
+            start(*LOGGER)
+            if writer == "stays":
+                os.write(feed, b"450\nend\n")
+            if writer.startswith("stays"):
+                os.close(feed)
+                time.sleep(0.1)
+            if writer not in ["stays", "waits"]:
+                transmit(b"450\nend\n")
+
+            second = b"record 1001 450" if writer == "comes later" else b"gap 1001 1001 torn"
+            expect_out(b"gap 1 1000 crash", second, b"record 1002 end")
+
+
+def fail_to_open_the_feed():
+    """Lets the relay open one more file each time, until it's the feed that it can't open."""
+    for limit in itertools.count(4):
+        def limit_files():
+            resource.setrlimit(resource.RLIMIT_NOFILE, (limit, limit))
+
+        result = subprocess.run(command(*MUTE), capture_output=True, preexec_fn=limit_files, timeout=60)
+        if b'"feed"' in result.stderr:
+            return
+
+
+def test_a_run_that_reads_nothing_passes_on_its_doubt_about_a_writer():
+    for between in ["a refusal", "SIGTERM", "SIGKILL"]:
+        with in_new_folder(between):
+            relay = start(*HUNG)
+            writer = os.open("feed", os.O_WRONLY)
+            crash_just_after_reading(relay, writer, b"alt=31")
+            if between == "a refusal":
+                fail_to_open_the_feed()
+            else:
+                stop(start(*MUTE), signal.Signals[between])
+
+            start(*LOGGER)
+            os.write(writer, b"450\nend\n")
+            wait_for(lambda: read("out").endswith(b" end\n"))
+            *_, torn, _ = read("out").splitlines()
+            assert torn.endswith(b" torn") and b" 450" not in read("out"), read("out")
+            os.close(writer)
+
+
+def test_a_writer_that_waits_and_leaves_a_line_unfinished_is_not_joined_to_the_next():
+    os.mkfifo("feed")
+    wait_at_the_pipe("tw")
+    start(*LOGGER)
+    expect_out(b"gap 1 1 torn")
+    transmit(b"three\n")
+    expect_out(b"gap 1 1 torn", b"record 2 three")
 
 
 def test_a_new_writer_loses_no_line_to_a_crash():
