@@ -7,9 +7,6 @@
   gap is reported, though a line in those few microseconds would be lost too. Reporting that would
   put a gap after nearly every stop. A writer that opens the pipe for reading as well gets no such
   gap, and loses a line only if it leaves that unfinished for the 500 ms that a stop waits.
-- **Should every crash cost the next line?** Here it doesn't, so that a new writer's first line is
-  kept. But if a crash comes during a writer's very first split of a line, and that writer has the
-  pipe open only for writing and outlives the crash, the tail of the line arrives as a record.
 - **Should delivery stop while the progress file can't be written?** Here it goes on with a warning,
   and a crash during that time may reuse numbers. A consumer that skips the numbers it already has
   would then drop new records. A full disk doesn't cause that, unless its file system needs new space
@@ -39,17 +36,20 @@
 5. A record is set aside only if the consumer fails on it again and again while it handles another.
    A consumer that dies on everything, or on what it has just been handling, costs no data.
 6. A stop signal saves everything that's waiting, and the next run delivers it.
+7. Half a line is never delivered as a record after a crash.
 
 ## Other rules
-- The open questions give the exceptions to rule 2 (a first split), rules 3 and 6 (the moment when a
+- The open questions give the exceptions to rules 3 and 6 (the moment when a
   pipe is closed) and rule 4 (a progress file that can't be written).
 - Lines that are sent while no relay runs are the writer's to notice, by SIGPIPE or a blocked open.
   A relay that refuses to start takes none.
 - If the pipe is replaced, the relay moves to the new one once the old one's writer has left or has
   been quiet for a second. Until then the new pipe's writers wait. The old pipe is then closed.
 - If a run may have ended in the middle of a line, the next run reports its first line as torn,
-  though that may be whole. After a crash, that's so if the writer had been seen to split lines, or
-  if something still has the pipe open for reading.
+  though that may be whole. After a crash, that's so if a writer already has the pipe open or is
+  waiting at it, whoever then sends the line. It's also so if the writer had been seen to split lines,
+  if something still has the pipe open for reading, or if the relay may not write to the pipe, which
+  is how it looks for a writer.
 - A writer that opens the pipe before the relay has seen the last one leave continues that one's line.
 - A stop reads the feed for up to 500 ms more, saves, and closes the consumer's input. The consumer
   gets SIGTERM a second later. A hung one gets it at once. SIGKILL follows after another second.

@@ -52,7 +52,7 @@ numbers you already have, but never a probe.
 | `crash` | The relay was killed or lost power. The range is generous, and isn't a count of lost lines |
 | `disk-full` | Memory was full or the relay was stopping, and the disk was full or failing |
 | `set-aside` | The record makes the consumer fail. It's kept in the spool's file `set-aside` |
-| `torn` | The line's start or end may be missing, and the log shows what arrived. Or a stop cut off a busy writer, whose last lines may be missing |
+| `torn` | The line's start or end may be missing, and the log shows what arrived. That goes for the first line after a crash, if a writer was already at the pipe. Or a stop cut off a busy writer, whose last lines may be missing |
 | `too-long` | The line was longer than `--memory` |
 | `damaged` | A segment file was corrupted or removed, alone or with its folder |
 
@@ -116,4 +116,3 @@ Not guaranteed (NOTES.md has more on each):
   that line is lost. It's reported as a gap only at a stop, and only if the feed was busy.
 - A consumer that has passed only heartbeats in this run of the relay, or as its last five records,
   can still have good records set aside if it fails on everything else.
-- After a crash during a writer's first split of a line, the line's tail can arrive as a record.

@@ -22,7 +22,13 @@ pub data NotAPipe {}
 
 // The pipe is open only for reading, so that a writer's exit shows as the end of a stream.
 // Otherwise a line that it left unfinished would be joined to the next writer's first.
-pub type Pipe { stream: net.Conn, stat: io.Stat }
+pub type Pipe {
+  stream: net.Conn,
+  stat: io.Stat,
+  // A reader is only told that a pipe has no writer once it has seen one. This one has, so it tells
+  // whether there's a writer now. Nothing is read from it.
+  lookout: net.Conn? = none,
+}
 
 // Makes the pipe if it's missing, but lets no writer in.
 pub fn Pipe.make(path: Path) -> io.Stat {
@@ -38,10 +44,36 @@ pub fn Pipe.make(path: Path) -> io.Stat {
 // Makes the pipe if it's missing. It doesn't wait for a writer.
 pub fn Pipe.open(path: Path) -> Pipe {
   stat = Pipe.make(path)
-  match take Exec.open_stream(path, :reads) {
-    :ok(stream) => Pipe { stream, stat }
+  first = open_end(path, stat, :reads)
+
+  // Writers are in by now, so this doesn't give up. It just can't tell that there are none.
+  fresh = Pipe.open_with_lookout(path, stat) catch _ { return Pipe { stream: first, stat } }
+
+  // The first stream saw the lookout's writer leave, but only it is sure to have seen the others.
+  if fresh.is_unused() { fresh } else { Pipe { ..fresh, stream: first } }
+}
+
+fn Pipe.open_with_lookout(path: Path, stat: io.Stat) -> Pipe {
+  lookout = open_end(path, stat, :reads)
+  Net.close(open_end(path, stat, :writes))
+  Pipe { stream: open_end(path, stat, :reads), stat, lookout }
+}
+
+// Fails unless `path` still names the pipe that `stat` describes.
+fn open_end(path: Path, stat: io.Stat, way: exec.Direction) -> net.Conn {
+  end = match take Exec.open_stream(path, way) {
+    :ok(stream) => stream
     :failed(reason) => fail io.error(path, reason)
   }
+
+  if io.stat(path)?.is_same_file(stat) != true { fail io.error(path, :changed) }
+  end
+}
+
+// Whether it's certain that no writer has the pipe open, and that there's nothing to read.
+fn Pipe.is_unused(self) -> Bool {
+  // The lookout's input is either bytes, which the stream then has too, or the lack of a writer.
+  @lookout is some(lookout) and Net.peek(lookout) is :has_input and Net.peek(@stream) is :quiet
 }
 
 NotAPipe is Shown {
@@ -81,6 +113,7 @@ fn Pipe.read_waiting(self, take bytes: List<u8>) -> Chunk {
 fn Pipe.close(self) -> Chunk {
   rest = @read_waiting([])
   Net.close(@stream)
+  if @lookout is some(lookout) { Net.close(lookout) }
   rest
 }
 
@@ -92,12 +125,21 @@ pub type Feed {
   splitter: Splitter,
   // Whether a read from this writer has ended in the middle of a line. A crash then may do so too.
   splits_lines: Bool,
+  // A writer may have outlived a crash, and nothing has been read since.
+  doubts_first_line: Bool,
 }
 
 // `starts_mid_line` says that the last run may have left part of a line in the pipe.
-pub fn Feed.new(take pipe: Pipe, max_line_bytes: Size, starts_mid_line: Bool) -> Feed {
-  splitter = Splitter.new(max_line_bytes, lacks_start: starts_mid_line)
-  Feed { pipe, splitter, splits_lines: starts_mid_line }
+pub fn Feed.new(
+  take pipe: Pipe,
+  max_line_bytes: Size,
+  starts_mid_line: Bool,
+  follows_crash: Bool,
+) -> Feed {
+  // A crash can come before a split line is recorded, and a writer that outlived it has the rest.
+  doubts_first_line = follows_crash and not pipe.is_unused()
+  splitter = Splitter.new(max_line_bytes, lacks_start: starts_mid_line or doubts_first_line)
+  Feed { pipe, splitter, splits_lines: starts_mid_line, doubts_first_line }
 }
 
 // Reads from one writer after another until the task is canceled.
@@ -147,7 +189,8 @@ pub fn Feed.close(edit self, path: Path) {
 }
 
 fn Feed.pass_on(edit self, chunk: Chunk) {
-  if chunk.bytes.is_empty() and not chunk.is_last { return }
+  if chunk.bytes.is_empty() and (@doubts_first_line or not chunk.is_last) { return }
+  @doubts_first_line = false
   var lines = @splitter.push(chunk.bytes)
   if @splitter.is_mid_line() { @splits_lines = true }
   if chunk.is_last {

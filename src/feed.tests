@@ -15,7 +15,7 @@ fn open_feed(starts_mid_line: Bool = false) -> (Feed, net.Conn) {
   file_details.make_pipe("feed", 0o666)
   stat = io.stat("feed") else panic("the pipe was just made")
   :ok(stream, writer) = take Exec.pipe() else panic("a simulated pipe can always be made")
-  (Feed.new(Pipe { stream, stat }, 100, starts_mid_line), writer)
+  (Feed.new(Pipe { stream, stat }, 100, starts_mid_line, follows_crash: false), writer)
 }
 
 // What reached the inbox, in brief, as in "a b torn:c", and how long that took.

@@ -99,11 +99,12 @@ fn serve(
   if backlog.follows_crash and feed.has_reader(feed_path) { backlog.set_may_end_mid_line(true) }
 
   pipe = Pipe.open(feed_path) catch e {
-    _ = backlog.close()  // Otherwise the next run would report a crash.
+    // The next run has to hear of a crash just if this one did.
+    if not backlog.follows_crash { _ = backlog.close() }
     fail e
   }
 
-  var source = Feed.new(pipe, memory_bytes, starts_mid_line: backlog.may_end_mid_line)
+  var source = Feed.new(pipe, memory_bytes, backlog.may_end_mid_line, backlog.follows_crash)
 
   // From here on, a log that nobody reads is dropped, so that it can't hold up the feed.
   _serving = serving.begin()
