@@ -14,8 +14,6 @@
 - **Does the feed have to be read while the disk stalls?** It is during a sync, until 8 MB has
   arrived. But a stall in a write, a rename or a removal holds up the whole relay, and then the feed
   has only the pipe's 64 KB. Curing that would take a thread for the feed.
-- **What should the relay do if its files are removed under it?** If the pipe goes while no writer has
-  it open, it isn't made again and nothing is logged, so `echo > feed` writes to a plain file.
 - **What is evidence that singles a record out?** Repeated crashes on one record aren't, since a
   consumer that dies on everything gives those too. Delivering the next record as a test would break
   the order, or blame a good record if the consumer had just recovered. So the relay asks the
@@ -43,8 +41,11 @@
   pipe is closed) and rule 4 (a progress file that can't be written).
 - Lines that are sent while no relay runs are the writer's to notice, by SIGPIPE or a blocked open.
   A relay that refuses to start takes none.
-- If the pipe is replaced, the relay moves to the new one once the old one's writer has left or has
-  been quiet for a second. Until then the new pipe's writers wait. The old pipe is then closed.
+- A pipe that's removed is made again within two seconds, and that's logged. If something else has
+  its name, or it can't be made or opened, that's left alone and logged once, and the relay keeps
+  trying.
+- A pipe that's removed, renamed or replaced is read for as long as it has a writer, beside the new
+  one. Lines from different pipes are numbered as they're read, and are never joined.
 - If a run may have ended in the middle of a line, the next run reports its first line as torn,
   though that may be whole. After a crash, that's so if a writer already has the pipe open or is
   waiting at it, whoever then sends the line. It's also so if the writer had been seen to split lines,

@@ -22,7 +22,7 @@ The logger crashes on the garbled line, so that's set aside:
 
 | Option | Meaning |
 |-|-|
-| `--feed PIPE` | The named pipe, which is made if it's missing. Writers may come and go |
+| `--feed PIPE` | The named pipe, which is made if it's missing, or is removed later. Writers may come and go |
 | `--spool FOLDER` | Where the backlog is kept. One relay uses it at a time |
 | `--memory SIZE` | How much backlog to hold before it spills to disk (4M). A crash of the relay can lose that much, and up to 8M more while the disk is behind. It's also the longest line |
 | `--timeout DURATION` | How long the consumer may owe an acknowledgment before it's restarted (10s) |

@@ -9,7 +9,7 @@ import ./lines { Line, Splitter }
 
 const max_chunk_bytes = 256 << 10
 
-// How often a quiet pipe is checked for having been replaced, and a failed open is tried again.
+// How often the feed's path is checked for having lost its pipe.
 const check_interval = 1s
 
 // How long the feed is still read after a stop signal, to empty the pipe and finish a line.
@@ -83,21 +83,10 @@ NotAPipe is Shown {
 // `is_last` says that the last writer has closed the pipe.
 data Chunk { bytes: List<u8> = [], is_last: Bool = false }
 
-// Returns no bytes if none come in that time.
-fn Pipe.read(self, wait: Duration) -> Chunk {
-  var bytes = List<u8>()
-  match tasks.limit_waits(wait, () => Net.read(@stream, edit bytes, max_chunk_bytes)) {
-    :ok(_) => {}
-    :timed_out | :canceled => return Chunk {}
-    :closed | :malformed => return Chunk { is_last: true }
-  }
-
+// Returns what the pipe holds. It never waits, so no other task runs in the meantime.
+fn Pipe.read(self) -> Chunk {
   // A first read may be short. Emptying the pipe keeps lines that were written whole in one piece.
-  @read_waiting(bytes)
-}
-
-// Adds what the pipe holds to `bytes`. It never waits, so no other task runs in the meantime.
-fn Pipe.read_waiting(self, take bytes: List<u8>) -> Chunk {
+  var bytes = List<u8>()
   while bytes.size < max_chunk_bytes {
     :ok(size) = Net.read_some(@stream, edit bytes, max_chunk_bytes)
       else return Chunk { bytes, is_last: true }
@@ -111,7 +100,7 @@ fn Pipe.read_waiting(self, take bytes: List<u8>) -> Chunk {
 // Returns what the pipe still held. What a writer adds between that read and the close is lost,
 // unless another process has the pipe open for reading.
 fn Pipe.close(self) -> Chunk {
-  rest = @read_waiting([])
+  rest = @read()
   Net.close(@stream)
   if @lookout is some(lookout) { Net.close(lookout) }
   rest
@@ -120,13 +109,56 @@ fn Pipe.close(self) -> Chunk {
 // A pipe can only be opened for writing while it has a reader.
 pub fn has_reader(path: Path) -> Bool { Exec.open_stream(path, :writes) is :ok(_) }
 
-pub type Feed {
+// Whether `path` still leads to this pipe. If that can't be found out, it's taken to.
+fn Pipe.is_at(self, path: Path) -> Bool {
+  (io.stat(path) catch _ { return true })?.is_same_file(@stat) == true
+}
+
+// One pipe, and how far its writer has got.
+type Source {
   pipe: Pipe,
   splitter: Splitter,
   // Whether a read from this writer has ended in the middle of a line. A crash then may do so too.
-  splits_lines: Bool,
+  splits_lines: Bool = false,
   // A writer may have outlived a crash, and nothing has been read since.
-  doubts_first_line: Bool,
+  doubts_first_line: Bool = false,
+  heard_at: MonotonicTime? = none,
+  has_ended: Bool = false,  // the stream has seen its writers leave, and can't wait for the next
+  is_named: Bool = true,    // the feed's path leads to it, so it's what the next run would read
+}
+
+fn Source.split(edit self, chunk: Chunk) -> List<Line> {
+  @has_ended = chunk.is_last
+  if not chunk.bytes.is_empty() {
+    @heard_at = Clock.monotonic()
+    @doubts_first_line = false
+  }
+
+  var lines = @splitter.push(chunk.bytes)
+  if @splitter.is_mid_line() { @splits_lines = true }
+  if chunk.is_last and not @doubts_first_line {
+    lines.append(@finish_line())
+    @splits_lines = false
+  }
+
+  lines
+}
+
+fn Source.finish_line(edit self) -> List<Line> {
+  if @splitter.finish() is some(line) { [line] } else { [] }
+}
+
+fn Source.is_quiet(self) -> Bool {
+  heard_at = @heard_at else return true
+  Clock.monotonic() - heard_at >= quiet_time
+}
+
+pub type Feed {
+  // The pipe that has the feed's name, and those that have lost it but may still have a writer.
+  sources: List<Source>,
+  max_line_bytes: Size,
+  empty_ends: Int = 0,    // how many reads in a row have found nothing but the end of a stream
+  warning: Text? = none,  // why the feed's path can't be read, once that has been logged
 }
 
 // `starts_mid_line` says that the last run may have left part of a line in the pipe.
@@ -139,89 +171,118 @@ pub fn Feed.new(
   // A crash can come before a split line is recorded, and a writer that outlived it has the rest.
   doubts_first_line = follows_crash and not pipe.is_unused()
   splitter = Splitter.new(max_line_bytes, lacks_start: starts_mid_line or doubts_first_line)
-  Feed { pipe, splitter, splits_lines: starts_mid_line, doubts_first_line }
+  source = Source { pipe, splitter, splits_lines: starts_mid_line, doubts_first_line }
+  Feed { sources: [source], max_line_bytes }
 }
 
 // Reads from one writer after another until the task is canceled.
 pub fn Feed.drain(edit self, path: Path) {
-  var empty_ends = 0
   while not tasks.is_canceled() {
-    chunk = @pipe.read(check_interval)
-    @pass_on(chunk)
+    // The path is checked on time, even if the feed is busy or the inbox is full.
+    tasks.limit_waits(check_interval, () => {
+      @follow(path)
+      while inbox.wait_for_room() and tasks.yield_now() { _ = @read(path, forever) }
+    })
+  }
+}
 
-    // A pipe with no name, such as /dev/stdin, has ended again as soon as it's reopened.
-    empty_ends = if chunk.is_last and chunk.bytes.is_empty() { empty_ends + 1 } else { 0 }
-    if empty_ends > 2 { _ = tasks.sleep(quiet_time) }
+// Reads what the pipes still hold, and tells the inbox that nothing more will come.
+pub fn Feed.close(edit self, path: Path) {
+  @read_until_quiet(path)
+  @close_pipes(path)
+}
 
-    if chunk.is_last or (chunk.bytes.is_empty() and @is_replaced(path)) {
-      @reopen(path, retry_pause: check_interval)
+fn Feed.read_until_quiet(edit self, path: Path) {
+  deadline = Clock.monotonic() + closing_time
+  while Clock.monotonic() < deadline {
+    // A writer's exit doesn't mean that the feed is quiet, since the next may be right behind it.
+    if not @read(path, quiet_time)
+        and @sources.all(source => source.is_quiet() and not source.splitter.is_mid_line()) {
+      return
     }
   }
 }
 
-// Reads what the pipe still holds, and tells the inbox that nothing more will come.
-pub fn Feed.close(edit self, path: Path) {
-  deadline = Clock.monotonic() + closing_time
-  var is_quiet = false, heard_at = Clock.monotonic()
-  while not is_quiet and Clock.monotonic() < deadline {
-    chunk = @pipe.read(quiet_time)
-    if not chunk.bytes.is_empty() { heard_at = Clock.monotonic() }
-    is_quiet = Clock.monotonic() - heard_at >= quiet_time and not @splitter.is_mid_line()
-    @pass_on(chunk)
+fn Feed.close_pipes(edit self, path: Path) {
+  var lines = List<Line>(), may_end_mid_line = false
+  for edit source in @sources {
+    rest = source.pipe.close()
+    is_still_writing = not (source.is_quiet() and rest.bytes.is_empty())
+    is_named = source.pipe.is_at(path)
+    may_have_lost_lines = is_still_writing and not (is_named and has_reader(path))
+    lines.append(source.split(rest))
 
-    // A writer's exit doesn't mean that the feed is quiet, since the next may be right behind it.
-    if chunk.is_last { @reopen(path, retry_pause: quiet_time) }
-  }
+    if is_named { may_end_mid_line = not source.splitter.is_at_line_start() }
+    var last = source.finish_line()
+    if may_have_lost_lines {
+      Log.line("the stop cut off a writer, so its last lines may be lost")
+      if last.is_empty() { last.push(:torn([])) }  // An unfinished line is a gap already.
+    }
 
-  rest = @pipe.close()
-  is_still_writing = not (is_quiet and rest.bytes.is_empty())
-  may_have_lost_lines = is_still_writing and not has_reader(path)
-  @pass_on(rest)
-
-  may_end_mid_line = not @splitter.is_at_line_start()
-  var lines = @finish_line()
-  if may_have_lost_lines {
-    Log.line("the stop cut off a writer, so its last lines may be lost")
-    if lines.is_empty() { lines.push(:torn([])) }  // An unfinished line is a gap already.
+    lines.append(last)
   }
 
   inbox.send(Arrivals { lines, may_end_mid_line, is_last: true })
 }
 
-fn Feed.pass_on(edit self, chunk: Chunk) {
-  if chunk.bytes.is_empty() and (@doubts_first_line or not chunk.is_last) { return }
-  @doubts_first_line = false
-  var lines = @splitter.push(chunk.bytes)
-  if @splitter.is_mid_line() { @splits_lines = true }
-  if chunk.is_last {
-    lines.append(@finish_line())
-    @splits_lines = false
+// Passes on what the pipes hold, after waiting for one to have something. Returns whether any did.
+fn Feed.read(edit self, path: Path, wait: Duration) -> Bool {
+  streams = @sources.map(source => source.pipe.stream.id())
+  _ = tasks.limit_waits(wait, () => Net.wait_for_any(streams, []))
+
+  var lines = List<Line>(), has_bytes = false
+  for edit source in @sources {
+    chunk = source.pipe.read()
+    if not chunk.bytes.is_empty() { has_bytes = true }
+    lines.append(source.split(chunk))
   }
 
-  inbox.send(Arrivals { lines, may_end_mid_line: @splits_lines })
+  has_ended = @sources.any(source => source.has_ended)
+  if has_bytes or has_ended { @pass_on(lines) }
+
+  // A pipe with no name, such as /dev/stdin, has ended again as soon as it's reopened.
+  @empty_ends = if has_ended and not has_bytes { @empty_ends + 1 } else { 0 }
+  if @empty_ends > 2 { _ = tasks.sleep(quiet_time) }
+  if has_ended and not tasks.is_canceled() { @follow(path) }
+  has_bytes
 }
 
-fn Feed.finish_line(edit self) -> List<Line> {
-  if @splitter.finish() is some(line) { [line] } else { [] }
+fn Feed.pass_on(self, take lines: List<Line>) {
+  may_end_mid_line = @sources.any(source => source.is_named and source.splits_lines)
+  inbox.send(Arrivals { lines, may_end_mid_line })
 }
 
-// A launch script may remove the pipe and make it again.
-fn Feed.is_replaced(self, path: Path) -> Bool {
-  current = io.stat(path) catch _ { return false }
-  current is some(stat) and stat.kind is :pipe and not stat.is_same_file(@pipe.stat)
-}
-
-// The old stream stays open until there's a new one, so a writer never finds that nobody reads.
-fn Feed.reopen(edit self, path: Path, retry_pause: Duration) {
-  next = Pipe.open(path) catch e {
-    Log.line("can't open the feed again: {e}")
-    _ = tasks.sleep(retry_pause)
-    return
+// Keeps a pipe open at `path`, and closes those that have lost both that name and their writers.
+fn Feed.follow(edit self, path: Path) {
+  @open(path) catch e {
+    if replace(edit @warning, "{e}") != "{e}" {
+      Log.line("lines written to the feed's path aren't relayed for now: {e}")
+    }
   }
 
-  // If the pipe was replaced, only the old stream can read what has arrived in the meantime.
-  previous = replace(edit @pipe, next)
-  if not previous.stat.is_same_file(@pipe.stat) {
-    @pass_on(Chunk { ..previous.close(), is_last: true })
+  for edit source in @sources { source.is_named = source.pipe.is_at(path) }
+  while @sources.find_where(source => source.is_abandoned()) is some(at) {
+    var source = @sources.remove(at)
+    @pass_on(source.split(Chunk { ..source.pipe.close(), is_last: true }))
   }
+}
+
+fn Source.is_abandoned(self) -> Bool { not @is_named and (@has_ended or @pipe.is_unused()) }
+
+fn Feed.open(edit self, path: Path) {
+  was_removed = not io.exists(path)
+  stat = Pipe.make(path)
+  if edit @sources.first_where(source => source.pipe.stat.is_same_file(stat)) is some(source) {
+    // The old stream stays open until there's a new one, so a writer never finds that nobody reads.
+    if source.has_ended { source.pipe.stream = open_end(path, stat, :reads) }
+    source.has_ended = false
+  } else {
+    @sources.push(Source { pipe: Pipe.open(path), splitter: Splitter.new(@max_line_bytes) })
+  }
+
+  if was_removed {
+    Log.line("the feed's pipe was removed, so the relay made it again")
+  }
+
+  @warning = none
 }

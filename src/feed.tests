@@ -55,7 +55,8 @@ fn stop(edit feed: Feed, pause: Duration = 0s) -> Received {
 // Returns what the next run would be told if the relay crashed after reading each of these.
 fn warnings_after(edit feed: Feed, reads: [Str]) -> List<Bool> {
   reads.map(text => {
-    feed.pass_on(Chunk { bytes: copy text.bytes, is_last: text == "" })
+    lines = feed.sources[0].split(Chunk { bytes: copy text.bytes, is_last: text == "" })
+    feed.pass_on(lines)
     (inbox.receive() else panic("each read is passed on")).may_end_mid_line
   })
 }
@@ -150,6 +151,13 @@ test "a line that arrives just as a stop finds the pipe quiet is still read" {
     },
   )
 
+  expect received.lines == "a"
+}
+
+test "a line that arrives between a stop's last two reads shows that the writer isn't quiet" {
+  var (feed, writer) = open_feed()
+  writer.add("a\n")
+  (_, received) = tasks.all(() => feed.close_pipes("feed"), () => receive_all(0s))
   expect received.lines == "a torn:"
 }
 
@@ -187,8 +195,8 @@ fn drain_during(edit feed: Feed, write: concurrent fn() -> Bool, pause: Duration
 test "whatever a replaced pipe accepted is passed on, and isn't joined to the new pipe's lines" {
   var (feed, writer) = open_feed()
   new_writer = replace_pipe()
-  delay = each(0s, 999ms, 1s, 1001ms, 2s, 3s)
-  (sent, shown) = each(("b\n", "b"), ("b", "torn:b"))
+  delay = each(0s, 999ms, 1s, 1001ms, 2s, 3s, 1m)
+  (sent, expected) = each(("b\n", "a b c"), ("b", "a c torn:b"))
   writer.add("a\n")
   (lines, is_accepted) = drain_during(edit feed, () => {
     _ = tasks.sleep(delay)
@@ -198,6 +206,5 @@ test "whatever a replaced pipe accepted is passed on, and isn't joined to the ne
     result is :sent
   }, pause: each(0s, 40ms, 2s))
 
-  expect is_accepted or delay > 1s
-  expect lines == if is_accepted { "a {shown} c" } else { "a c" }
+  expect is_accepted and lines == expected
 }

@@ -58,8 +58,11 @@ fn Tray.has_room(self) -> Bool { @bytes < @max_bytes }
 // Never drops anything, even in a canceled task.
 pub fn send(take arrivals: Arrivals) {
   Inbox.put(arrivals)
-  _ = changed.wait_until(forever, () => Inbox.has_room())
+  _ = wait_for_room()
 }
+
+// Returns false if it's canceled first.
+pub fn wait_for_room() -> Bool { changed.wait_until(forever, () => Inbox.has_room()) }
 
 // Waits for lines, and returns all that have arrived. If it's canceled, it takes none.
 pub fn receive() -> Arrivals? {
