@@ -60,6 +60,65 @@ def test_a_stop_that_cuts_a_writer_off_loses_nothing_silently():
     expect_delivered_or_reported(accepted)
 
 
+def write_lines_through_a_stop(relay, feed, pause=0, retries=False):
+    """Writes numbered lines, and sends SIGTERM meanwhile. Returns those that the pipe accepted.
+
+    The writer leaves at its first broken pipe, unless it `retries`.
+    """
+    lines, stop_at = [], time.monotonic() + 0.1
+    for number in itertools.count():
+        line = b"<line %d>" % number
+        try:
+            os.write(feed, line + b"\n")
+            lines.append(line)
+        except BrokenPipeError:
+            if not retries or relay.poll() is not None:
+                os.close(feed)
+                return lines
+        if stop_at and time.monotonic() > stop_at:
+            relay.send_signal(signal.SIGTERM)
+            stop_at = None
+        if pause:
+            time.sleep(pause)
+
+
+def deliver():
+    """Returns what the next run delivers."""
+    start(*LOGGER)
+    transmit(b"next\nend\n")  # The first may be reported as torn.
+    wait_for(lambda: read("out").endswith(b" end\n"))
+    return read("out").splitlines()[:-2]
+
+
+def expect_all_saved(relay, accepted):
+    assert relay.wait(60) == 0, read("log")
+    arrived = deliver()
+    assert arrived == as_records(accepted), (arrived[-3:], len(accepted))
+
+
+def expect_all_saved_or_a_gap_and_a_failure(relay, accepted):
+    if relay.wait(60) == 0:
+        return expect_all_saved(relay, accepted)
+
+    *records, gap = arrived = deliver()
+    assert relay.wait() == 1 and gap == b"gap %d %d torn" % (len(arrived), len(arrived)), gap
+    assert records and records == as_records(accepted[:len(records)]), records[-3:]
+
+
+def test_a_stop_saves_every_line_of_a_writer_that_leaves_at_a_broken_pipe():
+    for pause in [0, 0.005]:
+        with in_new_folder(f"{pause}s between lines"):
+            relay = start(*MUTE)
+            accepted = write_lines_through_a_stop(relay, os.open("feed", os.O_WRONLY), pause)
+            expect_all_saved(relay, accepted)
+
+
+def test_a_stop_does_not_report_success_over_the_lost_lines_of_a_writer_that_keeps_trying():
+    relay = start(*MUTE)
+    accepted = write_lines_through_a_stop(relay, os.open("feed", os.O_WRONLY), retries=True)
+    expect_all_saved_or_a_gap_and_a_failure(relay, accepted)
+
+
 def come_and_go_through_a_stop(relay, lines_per_visit, pause):
     """Like write_through_a_stop, but opens the pipe again and again, as `echo > feed` does."""
     lines, is_stopping = [], False
