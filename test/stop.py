@@ -1,8 +1,10 @@
 #!/usr/bin/env python3
 """Stops the built relay while writers are writing."""
+import contextlib
 import itertools
 import os
 import signal
+import subprocess
 import time
 
 from harness import *
@@ -20,60 +22,19 @@ def test_a_stop_in_the_middle_of_a_line_delivers_neither_half():
     os.close(holder)
 
 
-def write_through_a_stop(relay, feed):
-    """Writes lines flat out until the relay has gone, and returns those that the pipe accepted."""
-    lines = []
-    os.set_blocking(feed, False)
-    while relay.poll() is None:
-        line = b"line %d" % len(lines)
-        try:
-            os.write(feed, line + b"\n")
-        except BlockingIOError:
-            continue
-        except BrokenPipeError:
-            break
-        lines.append(line)
-        if len(lines) == 1000:
-            relay.send_signal(signal.SIGTERM)
-    assert relay.wait(60) == 0
-    return lines
-
-
-def expect_delivered_or_reported(accepted):
-    start(*LOGGER)
-    transmit(b"end\n")
-    wait_for(lambda: read("out").endswith(b" end\n"))
-    *arrived, _ = read("out").splitlines()
-
-    # The pipe may accept a few lines between the relay's last read and its close.
-    if arrived != accepted:
-        *records, gap = arrived
-        assert gap == b"gap %d %d torn" % (len(arrived), len(arrived)), (gap, len(accepted))
-        assert len(records) >= 1000 and records == accepted[:len(records)]
-
-
-def test_a_stop_that_cuts_a_writer_off_loses_nothing_silently():
-    relay = start(*HUNG)
-    feed = os.open("feed", os.O_WRONLY)
-    accepted = as_records(write_through_a_stop(relay, feed))
-    os.close(feed)
-    expect_delivered_or_reported(accepted)
-
-
-def write_lines_through_a_stop(relay, feed, pause=0, retries=False):
+def write_through_a_stop(relay, feed, pause=0, retries=False, padding=b""):
     """Writes numbered lines, and sends SIGTERM meanwhile. Returns those that the pipe accepted.
 
-    The writer leaves at its first broken pipe, unless it `retries`.
+    It ends at the first broken pipe, unless it `retries`, and in any case once the relay has gone.
     """
     lines, stop_at = [], time.monotonic() + 0.1
     for number in itertools.count():
-        line = b"<line %d>" % number
+        line = b"<line %d>" % number + padding
         try:
             os.write(feed, line + b"\n")
             lines.append(line)
-        except BrokenPipeError:
-            if not retries or relay.poll() is not None:
-                os.close(feed)
+        except (BlockingIOError, BrokenPipeError) as error:
+            if relay.poll() is not None or (isinstance(error, BrokenPipeError) and not retries):
                 return lines
         if stop_at and time.monotonic() > stop_at:
             relay.send_signal(signal.SIGTERM)
@@ -96,27 +57,78 @@ def expect_all_saved(relay, accepted):
     assert arrived == as_records(accepted), (arrived[-3:], len(accepted))
 
 
-def expect_all_saved_or_a_gap_and_a_failure(relay, accepted):
+def expect_all_saved_or_a_gap_and_a_failure(relay, accepted, at_least=1):
     if relay.wait(60) == 0:
         return expect_all_saved(relay, accepted)
 
     *records, gap = arrived = deliver()
     assert relay.wait() == 1 and gap == b"gap %d %d torn" % (len(arrived), len(arrived)), gap
-    assert records and records == as_records(accepted[:len(records)]), records[-3:]
+    assert len(records) >= at_least
+    assert records == as_records(accepted[:len(records)]), records[-3:]
 
 
 def test_a_stop_saves_every_line_of_a_writer_that_leaves_at_a_broken_pipe():
-    for pause in [0, 0.005]:
+    for pause in [0, 0.001, 0.005, 0.01, 0.011, 0.05]:
         with in_new_folder(f"{pause}s between lines"):
             relay = start(*MUTE)
-            accepted = write_lines_through_a_stop(relay, os.open("feed", os.O_WRONLY), pause)
+            with open("feed", "wb") as feed:
+                accepted = write_through_a_stop(relay, feed.fileno(), pause)
             expect_all_saved(relay, accepted)
 
 
+def test_a_stop_saves_every_line_of_a_writer_that_gives_up_but_keeps_the_pipe_open():
+    relay = start(*HUNG)
+    with open("feed", "wb") as feed:
+        os.set_blocking(feed.fileno(), False)
+        expect_all_saved(relay, write_through_a_stop(relay, feed.fileno()))
+
+
+def test_a_stop_saves_every_line_of_a_writer_that_is_faster_than_the_disk():
+    relay = start("--memory", "64K", *MUTE)
+    with open("feed", "wb") as feed:
+        accepted = write_through_a_stop(relay, feed.fileno(), padding=b"x" * 2000)
+    expect_all_saved(relay, accepted)
+
+
 def test_a_stop_does_not_report_success_over_the_lost_lines_of_a_writer_that_keeps_trying():
-    relay = start(*MUTE)
-    accepted = write_lines_through_a_stop(relay, os.open("feed", os.O_WRONLY), retries=True)
-    expect_all_saved_or_a_gap_and_a_failure(relay, accepted)
+    for pause in [0, 0.01]:
+        with in_new_folder(f"{pause}s between lines"):
+            relay = start(*MUTE)
+            with open("feed", "wb") as feed:
+                accepted = write_through_a_stop(relay, feed.fileno(), pause, retries=True)
+            expect_all_saved_or_a_gap_and_a_failure(relay, accepted)
+
+
+def test_a_stop_does_not_report_success_over_lines_that_were_left_in_a_pipe_with_no_name():
+    for path in ["/dev/stdin", "/dev/fd/0", "feed"]:
+        with in_new_folder(path.replace("/", " ")):
+            relay = start("--feed", path, *MUTE, stdin=subprocess.PIPE)
+            with open("feed", "wb") if path == "feed" else relay.stdin as feed:
+                if path == "feed":
+                    os.remove("feed")
+                accepted = write_through_a_stop(relay, feed.fileno())
+            expect_all_saved_or_a_gap_and_a_failure(relay, accepted)
+
+
+def test_a_stop_never_joins_what_a_writer_sent_before_and_after_a_broken_pipe():
+    for attempt in range(3):
+        with in_new_folder(f"attempt {attempt}"):
+            relay = start(*MUTE)
+            with open("feed", "wb") as feed:
+                for number in itertools.count():
+                    if relay.poll() is not None:
+                        break
+                    # Each write ends one line and begins the next.
+                    with contextlib.suppress(BrokenPipeError):
+                        os.write(feed.fileno(), b"%d\n%d=" % (number, number + 1))
+                    if number == 100:
+                        relay.send_signal(signal.SIGTERM)
+                    time.sleep(0.001)
+
+            assert relay.wait() == 1
+            _, *records, gap = deliver()
+            lines = [b"record %d %d=%d" % (n + 1, n, n) for n in range(1, len(records) + 1)]
+            assert records == lines and gap.endswith(b" torn"), (records[-3:], gap)
 
 
 def come_and_go_through_a_stop(relay, lines_per_visit, pause):
@@ -140,21 +152,35 @@ def come_and_go_through_a_stop(relay, lines_per_visit, pause):
         if len(lines) >= 1000 and not is_stopping:
             relay.send_signal(signal.SIGTERM)
             is_stopping = True
-    assert relay.wait(60) == 0
     return lines
 
 
 def test_a_stop_that_cuts_off_writers_who_come_and_go_loses_nothing_silently():
     for lines_per_visit, pause in itertools.product([1, 2, 10, 100], [0, 0.0001]):
         with in_new_folder(f"{lines_per_visit} lines, then {pause}s"):
-            accepted = come_and_go_through_a_stop(start(*MUTE), lines_per_visit, pause)
-            expect_delivered_or_reported(as_records(accepted))
+            relay = start(*MUTE)
+            accepted = come_and_go_through_a_stop(relay, lines_per_visit, pause)
+            expect_all_saved_or_a_gap_and_a_failure(relay, accepted, at_least=1000)
+
+
+def test_a_stop_that_cuts_off_a_writer_who_waits_for_the_pipe_loses_nothing_silently():
+    relay = start(*MUTE)
+    script = 'trap "" PIPE; n=0; while :; do echo $n > feed && echo $n; n=$((n + 1)); done'
+    with open("accepted", "wb") as accepted:
+        writer = subprocess.Popen(["sh", "-c", script], stdout=accepted, stderr=subprocess.DEVNULL)
+    relays.append(writer)
+    wait_for(lambda: len(read("accepted")) > 100)
+    stop(relay)
+    writer.kill()
+    writer.wait()
+    expect_all_saved_or_a_gap_and_a_failure(relay, read("accepted").split())
 
 
 def test_a_writer_that_keeps_the_pipe_open_loses_nothing_across_a_stop():
     relay = start(*HUNG)
-    holder = os.open("feed", os.O_RDWR)
+    holder = os.open("feed", os.O_RDWR | os.O_NONBLOCK)
     accepted = as_records(write_through_a_stop(relay, holder))
+    assert relay.wait(60) == 0
 
     start(*LOGGER)
     expect_out(*accepted)
