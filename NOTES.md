@@ -1,12 +1,6 @@
 # Notes
 
 ## Open questions
-- **What should a stop do about a writer that's still sending?** A pipe can't be read and closed in
-  one step, and what it accepts in between is lost. So if the writer hasn't paused for 10 ms, the
-  stop ends with a `torn` gap, which may stand for several lines or for none. If it has paused, no
-  gap is reported, though a line in those few microseconds would be lost too. Reporting that would
-  put a gap after nearly every stop. A writer that opens the pipe for reading as well gets no such
-  gap, and loses a line only if it leaves that unfinished for the 500 ms that a stop waits.
 - **Should delivery stop while the progress file can't be written?** Here it goes on with a warning,
   and a crash during that time may reuse numbers. A consumer that skips the numbers it already has
   would then drop new records. A full disk doesn't cause that, unless its file system needs new space
@@ -33,7 +27,8 @@
 4. A number never stands for two different records, even after a crash or a power cut.
 5. A record is set aside only if the consumer fails on it again and again while it handles another.
    A consumer that dies on everything, or on what it has just been handling, costs no data.
-6. A stop signal saves everything that's waiting, and the next run delivers it.
+6. A stop signal saves everything that's waiting, and the next run delivers it. A stop that can't be
+   sure of that exits with 1.
 7. Half a line is never delivered as a record after a crash.
 
 ## Other rules
@@ -54,6 +49,16 @@
 - A writer that opens the pipe before the relay has seen the last one leave continues that one's line.
 - A stop reads the feed for up to 500 ms more, saves, and closes the consumer's input. The consumer
   gets SIGTERM a second later. A hung one gets it at once. SIGKILL follows after another second.
+- A writer is busy if it never pauses for 10 ms in that time, or has sent more than once and was heard
+  in the last 100 ms. Before it saves, a stop breaks the pipe for such a writer for 250 ms, and then
+  reads for up to 500 ms more. If the writer has left, or is silent for 100 ms, nothing is lost.
+- Otherwise the stop ends with a `torn` gap, which may stand for several lines or for none, and exits
+  with 1. So it does if a writer that splits lines stays and sends more, since a line may lack its
+  middle. And so it does for a writer that never pauses for 10 ms on a pipe that can't be broken and
+  opened again: one that was removed, /dev/stdin, or one that the relay may not write to.
+- If another process has the pipe open for reading, a stop leaves the later lines there for the next
+  run, with no gap. They last as long as something keeps the pipe open.
+- A line that a silent writer leaves unfinished at a stop is a `torn` gap, and the exit code is 0.
 - Whatever the consumer started is killed when it exits, and when the relay does.
 - While the relay is busy storing lines, it neither writes to the consumer nor reads from it. Each
   such spell counts for at most an eighth of `--timeout`, and for less if the line is a long one. So a

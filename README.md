@@ -28,7 +28,9 @@ The logger crashes on the garbled line, so that's set aside:
 | `--timeout DURATION` | How long the consumer may owe an acknowledgment before it's restarted (10s) |
 
 SIGTERM, SIGINT or SIGHUP saves what's waiting, and the next run delivers it. The relay exits with
-0 if everything was saved, 1 if it wasn't or the relay couldn't start, and 2 for a wrong option.
+0 if everything was saved, 1 if it may not have been or the relay couldn't start, and 2 for a wrong
+option. A busy writer that keeps the pipe open, writes whole lines and leaves at its first broken pipe
+loses no line that the pipe accepted. One that keeps retrying gets a `torn` gap, and exit code 1.
 
 ## Writing a consumer
 The consumer reads lines from its standard input. When it has dealt with one, it prints `ack N` on
@@ -95,8 +97,9 @@ Proved, and where each proof stops:
   recent records outlast a restart of the consumer, that it had its full time before it was called
   hung, what the copy holds, and that a bad record is set aside in the end are only tested.
 - **A stop saves first.** It tries to spill memory before it waits for the consumer, and reports
-  success only if every unacknowledged number that it held is in a segment. That it succeeds on a
-  working disk, and all that it does with the pipe, are only tested.
+  success only if every unacknowledged number that it held is in a segment, and the feed's reader
+  didn't report cutting a writer off. That it succeeds on a working disk, and all that it does with
+  the pipe, including when it reports that, are only tested.
 
 The compiler checks that the step which feeds the consumer makes no blocking write to it, and doesn't
 wait for its output or its exit. That the feed is never blocked is only tested.
@@ -112,7 +115,7 @@ Only tested: everything else, including that each loss is reported with the righ
   that's really full is only simulated.
 
 Not guaranteed (NOTES.md has more on each):
-- A pipe can accept a line in the few microseconds between the relay's last read and its close, and
-  that line is lost. It's reported as a gap only at a stop, and only if the feed was busy.
+- At a stop, a writer that has been quiet can get a line into the pipe in the few microseconds between
+  the relay's last read and its close. That line is lost with no gap, and the exit code is 0.
 - A consumer that has passed only heartbeats in this run of the relay, or as its last five records,
   can still have good records set aside if it fails on everything else.

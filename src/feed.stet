@@ -18,6 +18,12 @@ const closing_time = 500ms
 // A stop doesn't wait any longer for a feed that has sent nothing for this long.
 const quiet_time = 10ms
 
+// A writer that has sent more than once is busy, until it has sent nothing for this long.
+const busy_time = 100ms
+
+// How long a stop gives a busy writer to find the pipe broken, and leave.
+const refusal_time = 250ms
+
 pub data NotAPipe {}
 
 // The pipe is open only for reading, so that a writer's exit shows as the end of a stream.
@@ -97,8 +103,8 @@ fn Pipe.read(self) -> Chunk {
   Chunk { bytes }
 }
 
-// Returns what the pipe still held. What a writer adds between that read and the close is lost,
-// unless another process has the pipe open for reading.
+// Returns what the pipe still held. What a writer adds between that read and the close stays in the
+// pipe, and is lost once nothing has that open.
 fn Pipe.close(self) -> Chunk {
   rest = @read()
   Net.close(@stream)
@@ -108,6 +114,13 @@ fn Pipe.close(self) -> Chunk {
 
 // A pipe can only be opened for writing while it has a reader.
 pub fn has_reader(path: Path) -> Bool { Exec.open_stream(path, :writes) is :ok(_) }
+
+// With a path such as /dev/stdin, the relay itself is a reader, until it exits.
+fn is_own_descriptor(path: Path) -> Bool {
+  // Only a path that isn't a link is invalid. A link that's in /proc can't be read.
+  target = file_details.link_target(path) catch e { return e.reason is not :invalid }
+  target.starts_with("/proc/") or target.starts_with("pipe:")
+}
 
 // Whether `path` still leads to this pipe. If that can't be found out, it's taken to.
 fn Pipe.is_at(self, path: Path) -> Bool {
@@ -123,6 +136,10 @@ type Source {
   // A writer may have outlived a crash, and nothing has been read since.
   doubts_first_line: Bool = false,
   heard_at: MonotonicTime? = none,
+  reads: Int = 0,  // how many reads have had bytes from this writer
+  // A stop turned the writer away, and it didn't leave.
+  has_outstayed_refusal: Bool = false,
+  has_lost_bytes: Bool = false,
   has_ended: Bool = false,  // the stream has seen its writers leave, and can't wait for the next
   is_named: Bool = true,    // the feed's path leads to it, so it's what the next run would read
 }
@@ -131,14 +148,21 @@ fn Source.split(edit self, chunk: Chunk) -> List<Line> {
   @has_ended = chunk.is_last
   if not chunk.bytes.is_empty() {
     @heard_at = Clock.monotonic()
+    @reads += 1
     @doubts_first_line = false
+
+    // Part of a line may have been refused, and nothing shows where the next write began.
+    if @has_outstayed_refusal and @splits_lines { @has_lost_bytes = true }
   }
+
+  if @has_lost_bytes { return [] }
 
   var lines = @splitter.push(chunk.bytes)
   if @splitter.is_mid_line() { @splits_lines = true }
   if chunk.is_last and not @doubts_first_line {
     lines.append(@finish_line())
     @splits_lines = false
+    @reads = 0
   }
 
   lines
@@ -148,9 +172,14 @@ fn Source.finish_line(edit self) -> List<Line> {
   if @splitter.finish() is some(line) { [line] } else { [] }
 }
 
+fn Source.was_heard_within(self, time: Duration) -> Bool {
+  @heard_at is some(heard_at) and Clock.monotonic() - heard_at < time
+}
+
+fn Source.is_busy(self) -> Bool { @reads > 1 and @was_heard_within(busy_time) }
+
 fn Source.is_quiet(self) -> Bool {
-  heard_at = @heard_at else return true
-  Clock.monotonic() - heard_at >= quiet_time
+  not @was_heard_within(if @has_outstayed_refusal { busy_time } else { quiet_time })
 }
 
 pub type Feed {
@@ -188,41 +217,84 @@ pub fn Feed.drain(edit self, path: Path) {
 
 // Reads what the pipes still hold, and tells the inbox that nothing more will come.
 pub fn Feed.close(edit self, path: Path) {
-  @read_until_quiet(path)
+  is_silent = @read_until_quiet(path)
+  if @sources.find_where(source => source.pipe.is_at(path)) is some(at)
+      and (@sources[at].is_busy() or not is_silent)
+      and @turn_writers_away(at, path) {
+    _ = @read_until_quiet(path)
+  }
+
   @close_pipes(path)
 }
 
-fn Feed.read_until_quiet(edit self, path: Path) {
+// Gives up after `closing_time`. Returns whether the last read found nothing.
+fn Feed.read_until_quiet(edit self, path: Path) -> Bool {
   deadline = Clock.monotonic() + closing_time
-  while Clock.monotonic() < deadline {
+  loop {
+    is_silent = not @read(path, quiet_time)
+
     // A writer's exit doesn't mean that the feed is quiet, since the next may be right behind it.
-    if not @read(path, quiet_time)
-        and @sources.all(source => source.is_quiet() and not source.splitter.is_mid_line()) {
-      return
+    is_quiet = @sources.all(source => source.is_quiet() and not source.splitter.is_mid_line())
+    if (is_silent and is_quiet)
+        or Clock.monotonic() >= deadline
+        or @sources.any(source => source.has_lost_bytes) {
+      return is_silent
     }
   }
 }
 
+// A pipe can't be read and closed in one step, but it keeps its contents while it's open for
+// writing. So this holds it open that way, closes it for reading until its writers have had time to
+// leave, and then reads the rest. Returns whether they were refused, and the pipe is open again.
+fn Feed.turn_writers_away(edit self, at: Int, path: Path) -> Bool {
+  stat = @sources[at].pipe.stat
+  keeper = open_end(path, stat, :writes) catch _ { return false }
+  @pass_on(@sources[at].split(@sources[at].pipe.close()))
+  _ = tasks.sleep(refusal_time)
+
+  were_refused = not has_reader(path)
+  stream = open_end(path, stat, :reads) catch _ {
+    @sources[at].has_lost_bytes = true
+    return false
+  }
+
+  Net.close(keeper)
+  @sources[at].pipe = Pipe { stream, stat }
+  if were_refused { @pass_on(@sources[at].read_after_refusal()) }
+  were_refused
+}
+
+fn Source.read_after_refusal(edit self) -> List<Line> {
+  kept = @pipe.read()
+  @has_outstayed_refusal = not kept.is_last
+  @heard_at = Clock.monotonic()  // It couldn't be heard until now.
+  @split(kept)
+}
+
 fn Feed.close_pipes(edit self, path: Path) {
-  var lines = List<Line>(), may_end_mid_line = false
+  var arrivals = Arrivals { is_last: true }
   for edit source in @sources {
     rest = source.pipe.close()
     is_still_writing = not (source.is_quiet() and rest.bytes.is_empty())
     is_named = source.pipe.is_at(path)
-    may_have_lost_lines = is_still_writing and not (is_named and has_reader(path))
-    lines.append(source.split(rest))
+    is_kept = is_still_writing and is_named and has_reader(path) and not is_own_descriptor(path)
+    arrivals.lines.append(source.split(rest))
 
-    if is_named { may_end_mid_line = not source.splitter.is_at_line_start() }
+    if is_named {
+      arrivals.may_end_mid_line = source.has_lost_bytes or not source.splitter.is_at_line_start()
+    }
+
     var last = source.finish_line()
-    if may_have_lost_lines {
+    if source.has_lost_bytes or (is_still_writing and not is_kept) {
       Log.line("the stop cut off a writer, so its last lines may be lost")
+      arrivals.is_cut_off = true
       if last.is_empty() { last.push(:torn([])) }  // An unfinished line is a gap already.
     }
 
-    lines.append(last)
+    arrivals.lines.append(last)
   }
 
-  inbox.send(Arrivals { lines, may_end_mid_line, is_last: true })
+  inbox.send(arrivals)
 }
 
 // Passes on what the pipes hold, after waiting for one to have something. Returns whether any did.

@@ -19,7 +19,7 @@ fn open_feed(starts_mid_line: Bool = false) -> (Feed, net.Conn) {
 }
 
 // What reached the inbox, in brief, as in "a b torn:c", and how long that took.
-data Received { lines: Text, may_end_mid_line: Bool, time: Duration }
+data Received { lines: Text, may_end_mid_line: Bool, is_cut_off: Bool, time: Duration }
 
 fn receive_all(pause: Duration) -> Received {
   start = Clock.monotonic()
@@ -38,6 +38,7 @@ fn receive_all(pause: Duration) -> Received {
       return Received {
         lines: shown.join(" "),
         may_end_mid_line: arrivals.may_end_mid_line,
+        is_cut_off: arrivals.is_cut_off,
         time: Clock.monotonic() - start,
       }
     }
@@ -101,7 +102,7 @@ test "a stop gives up on a line after half a second, and warns the next run" {
   writer.add("a\nfirst")
   received = stop(edit feed)
   expect received.lines == "a torn:first" and received.may_end_mid_line
-  expect 500ms <= received.time <= 520ms
+  expect 500ms <= received.time <= 520ms and not received.is_cut_off
 }
 
 test "a stop doesn't wait for the line of a writer that has gone" {
@@ -136,9 +137,10 @@ test "a stop passes on all that the pipe accepted from a writer that's still wri
   (received, accepted) =
     tasks.all(() => stop(edit feed, pause), () => write_until_refused(writer, interval))
 
-  // The relay can't see that a busy writer added nothing after its last read.
+  // It can't open this pipe for writing, so it can't see that nothing came after its last read.
   is_cut_off = interval < 10ms
   expect received.lines == if is_cut_off { "{accepted} torn:" } else { accepted }
+  expect received.is_cut_off == is_cut_off
 }
 
 test "a line that arrives just as a stop finds the pipe quiet is still read" {
@@ -165,7 +167,72 @@ test "a writer isn't cut off if another reader keeps the pipe for the next run" 
   var (feed, writer) = open_feed()
   Exec.streams = ["feed"]
   (received, accepted) = tasks.all(() => stop(edit feed), () => write_until_refused(writer, 3ms))
-  expect received.lines == accepted and not received.may_end_mid_line
+  expect received.lines == accepted and not received.may_end_mid_line and not received.is_cut_off
+}
+
+// Lets a stop turn the writer away and open the pipe again, which then holds `kept`. Returns the
+// writer's end from then on.
+fn allow_refusal(kept: Str) -> net.Conn {
+  :ok(_, keeper) = take Exec.pipe() else panic("a simulated pipe can always be made")
+  :ok(stream, writer) = take Exec.pipe() else panic("a simulated pipe can always be made")
+  writer.add(kept)
+  Exec.open_stream.answer_next(:ok(keeper))
+  Exec.open_stream.answer_next(:failed(:closed))  // There's no other reader.
+  Exec.open_stream.answer_next(:ok(stream))
+  writer
+}
+
+test "a stop turns a busy writer away, and passes on what the pipe took as it was closed" {
+  var (feed, writer) = open_feed()
+  later = allow_refusal(kept: "last\n")
+  if each(true, false) { Net.close(later) }
+  interval = each(1ms, 7ms, 10ms)
+  pause = each(0s, 40ms, 2s)
+  (received, accepted) =
+    tasks.all(() => stop(edit feed, pause), () => write_until_refused(writer, interval))
+  expect received.lines == "{accepted} last" and not received.is_cut_off
+}
+
+test "a stop doesn't turn away a writer that has sent only once" {
+  var (feed, writer) = open_feed()
+  writer.add("a\n")
+  expect stop(edit feed).lines == "a" and Exec.open_stream never called
+}
+
+test "a writer that keeps trying is cut off in the end" {
+  var (feed, writer) = open_feed()
+  later = allow_refusal(kept: "")
+  (received, (first, second)) = tasks.all(
+    () => stop(edit feed),
+    () => (write_until_refused(writer, 3ms), write_until_refused(later, each(3ms, 50ms))),
+  )
+
+  expect received.lines == "{first} {second} torn:" and received.is_cut_off and received.time < 2s
+}
+
+test "a line that a refusal may have cut in the middle is only trusted if its writer has left" {
+  var (feed, writer) = open_feed()
+  later = allow_refusal(kept: "-half\n")
+  has_left = each(true, false)
+  if has_left { Net.close(later) }
+  (received, _) = tasks.all(
+    () => stop(edit feed),
+    () => {
+      writer.add("a\nfirst")
+      while Net.write(writer, "-half\na\nfirst") is :sent { _ = tasks.sleep(3ms) }
+    },
+  )
+
+  expect received.lines.ends_with(if has_left { "a first-half" } else { "a torn:first" })
+  expect received.is_cut_off != has_left and received.may_end_mid_line != has_left
+}
+
+test "a stop that can't open the pipe again reports what it may have held" {
+  var (feed, writer) = open_feed()
+  :ok(_, keeper) = take Exec.pipe() else panic("a simulated pipe can always be made")
+  Exec.open_stream.answer_next(:ok(keeper))
+  (received, accepted) = tasks.all(() => stop(edit feed), () => write_until_refused(writer, 3ms))
+  expect received.lines == "{accepted} torn:" and received.is_cut_off
 }
 
 // Puts a new pipe at the feed's path, and returns its writer's end.

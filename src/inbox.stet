@@ -16,6 +16,8 @@ pub data Arrivals {
   // Whether the next run of the relay may find the rest of a line at the front of the pipe.
   may_end_mid_line: Bool = false,
   is_last: Bool = false,
+  // Whether the stop may have lost lines that the pipe had accepted. Only the last arrivals say so.
+  is_cut_off: Bool = false,
 }
 
 pub shared port Inbox = Tray { put, take_all, has_room }

@@ -255,6 +255,20 @@ test "a stop saves what a hung consumer hasn't taken, and the next run delivers 
   })
 }
 
+test "a stop that cut a writer off saves the rest, but doesn't report success" with scenarios {
+  with_machine(() => {
+    Plotter.set_mood(:hangs)
+    relay = start_command("")
+    transmit("a")
+    inbox.send(Arrivals { lines: [:torn([])], is_last: true, is_cut_off: true })
+    expect relay.wait_for_exit(5s) == 1
+
+    Plotter.set_mood(:works)
+    _ = start_command("")
+    expect_plotted("1=a 2-2:torn")
+  })
+}
+
 test "a kill soon after a stop loses nothing, while the relay still waits for a hung consumer"
     with scenarios {
   with_machine(() => {
