@@ -275,3 +275,16 @@ test "whatever a replaced pipe accepted is passed on, and isn't joined to the ne
 
   expect is_accepted and lines == expected
 }
+
+test "a path that changes just as it's opened is only warned about for what it then holds" {
+  var (feed, _writer) = open_feed()
+  Exec.open_stream.answer_next(:failed(each(system.FsError.missing, :invalid)))
+  _new_writer = replace_pipe()
+  feed.follow("feed")
+  expect Log.lines.is_empty() and feed.sources.size == 2
+
+  io.save("plain", "alt=9\n")
+  io.rename("plain", "feed")
+  for _ in 0..3 { feed.follow("feed") }
+  expect Log.lines.size == 1 and io.read_text("feed") == "alt=9\n"
+}
