@@ -38,18 +38,27 @@ pub type Pipe {
 
 // Makes the pipe if it's missing, but lets no writer in.
 pub fn Pipe.make(path: Path) -> io.Stat {
-  if not io.exists(path) {
-    file_details.make_pipe(path, 0o666) catch io.Error { reason: :exists, .. } {}
-  }
+  _ = make_if_missing(path)
+  stat_pipe(path)
+}
 
+// Returns whether it made a pipe.
+fn make_if_missing(path: Path) -> Bool {
+  if io.exists(path) { return false }
+  file_details.make_pipe(path, 0o666) catch io.Error { reason: :exists, .. } { return false }
+  true
+}
+
+fn stat_pipe(path: Path) -> io.Stat {
   stat = io.stat(path) else fail io.error(path, :missing)
   if stat.kind is not :pipe { fail NotAPipe {} }
   stat
 }
 
 // Makes the pipe if it's missing. It doesn't wait for a writer.
-pub fn Pipe.open(path: Path) -> Pipe {
-  stat = Pipe.make(path)
+pub fn Pipe.open(path: Path) -> Pipe { Pipe.open_existing(path, Pipe.make(path)) }
+
+fn Pipe.open_existing(path: Path, stat: io.Stat) -> Pipe {
   first = open_end(path, stat, :reads)
 
   // Writers are in by now, so this doesn't give up. It just can't tell that there are none.
@@ -326,7 +335,8 @@ fn Feed.pass_on(self, take lines: List<Line>) {
 
 // Keeps a pipe open at `path`, and closes those that have lost both that name and their writers.
 fn Feed.follow(edit self, path: Path) {
-  @open(path) catch e {
+  // The path may change as it's being opened, so only a second failure is worth a warning.
+  (@open(path) catch _ { @open(path) }) catch e {
     if replace(edit @warning, "{e}") != "{e}" {
       Log.line("lines written to the feed's path aren't relayed for now: {e}")
     }
@@ -342,18 +352,18 @@ fn Feed.follow(edit self, path: Path) {
 fn Source.is_abandoned(self) -> Bool { not @is_named and (@has_ended or @pipe.is_unused()) }
 
 fn Feed.open(edit self, path: Path) {
-  was_removed = not io.exists(path)
-  stat = Pipe.make(path)
+  if make_if_missing(path) {
+    Log.line("the feed's pipe was removed, so the relay made it again")
+  }
+
+  stat = stat_pipe(path)
   if edit @sources.first_where(source => source.pipe.stat.is_same_file(stat)) is some(source) {
     // The old stream stays open until there's a new one, so a writer never finds that nobody reads.
     if source.has_ended { source.pipe.stream = open_end(path, stat, :reads) }
     source.has_ended = false
   } else {
-    @sources.push(Source { pipe: Pipe.open(path), splitter: Splitter.new(@max_line_bytes) })
-  }
-
-  if was_removed {
-    Log.line("the feed's pipe was removed, so the relay made it again")
+    pipe = Pipe.open_existing(path, stat)
+    @sources.push(Source { pipe, splitter: Splitter.new(@max_line_bytes) })
   }
 
   @warning = none
