@@ -1,23 +1,11 @@
 # Notes
 
 ## Open questions
-- **Should delivery stop while the progress file can't be written?** Here it goes on with a warning,
-  and a crash during that time may reuse numbers. A consumer that skips the numbers it already has
-  would then drop new records. A full disk doesn't cause that, unless its file system needs new space
-  to overwrite a block.
-- **Does the feed have to be read while the disk stalls?** It is during a sync, until 8 MB has
-  arrived. But a stall in a write, a rename or a removal holds up the whole relay, and then the feed
-  has only the pipe's 64 KB. Curing that would take a thread for the feed.
-- **What is evidence that singles a record out?** Repeated crashes on one record aren't, since a
-  consumer that dies on everything gives those too. Delivering the next record as a test would break
-  the order, or blame a good record if the consumer had just recovered. So the relay asks the
-  consumer to try records without keeping them, in `probe` lines. A consumer that acknowledges probes
-  without looking at them never has a record set aside, and stays stuck on a bad one. Is that
-  acceptable for the crew's consumers?
-- **Is a line with no newline a record?** Here it isn't, since it may have been cut short. It's
-  reported as a gap, and its text goes to the log.
-- **Which records go when the disk and the memory are both full?** Here the newest, so that what was
-  accepted is never taken back.
+- **Should the recent records be five different ones?** Here they're just the last five that aren't
+  blank, repeats included. So five heartbeats in a row push the telemetry out, and a consumer that then
+  breaks on telemetry alone has good records set aside.
+- **Should a stop exit with 1 over a line that a silent writer has left unfinished?** Here it exits
+  with 0, since it has read all that the pipe accepted. The line is a `torn` gap.
 
 ## Rules that must always hold
 1. The feed never has to wait for the consumer, whether that is slow, hung or dead.
@@ -32,8 +20,9 @@
 7. Half a line is never delivered as a record after a crash.
 
 ## Other rules
-- The open questions give the exceptions to rules 3 and 6 (the moment when a
-  pipe is closed) and rule 4 (a progress file that can't be written).
+- README.md's "Not guaranteed" gives the exceptions to rules 3 to 6.
+- A line with no newline is a `torn` gap, since it may have been cut short.
+- When the memory and the disk are both full, the newest records go.
 - Lines that are sent while no relay runs are the writer's to notice, by SIGPIPE or a blocked open.
   A relay that refuses to start takes none.
 - A pipe that's removed is made again within two seconds, and that's logged. If something else has
@@ -58,7 +47,6 @@
   opened again: one that was removed, /dev/stdin, or one that the relay may not write to.
 - If another process has the pipe open for reading, a stop leaves the later lines there for the next
   run, with no gap. They last as long as something keeps the pipe open.
-- A line that a silent writer leaves unfinished at a stop is a `torn` gap, and the exit code is 0.
 - Whatever the consumer started is killed when it exits, and when the relay does.
 - While the relay is busy storing lines, it neither writes to the consumer nor reads from it. Each
   such spell counts for at most an eighth of `--timeout`, and for less if the line is a long one. So a

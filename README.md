@@ -114,8 +114,15 @@ Only tested: everything else, including that each loss is reported with the righ
 - The scripts in test/ use real pipes, processes and signals, and a backlog of a million lines. A disk
   that's really full is only simulated.
 
-Not guaranteed (NOTES.md has more on each):
+Not guaranteed:
 - At a stop, a writer that has been quiet can get a line into the pipe in the few microseconds between
   the relay's last read and its close. That line is lost with no gap, and the exit code is 0.
 - A consumer that has passed only heartbeats in this run of the relay, or as its last five records,
   can still have good records set aside if it fails on everything else.
+- Delivery goes on, with a warning, while the progress file can't be written. A crash in that time may
+  reuse numbers, and a consumer that skips the numbers it already has would then drop new records.
+- A stalled disk may hold up the feed. During a sync the feed is read until 8 MB has arrived, but
+  during a write, a rename or a removal it has only the pipe's 64 KB.
+- What's written to the feed's path while that isn't a pipe is not relayed. If `echo > feed` comes
+  before a removed pipe is made again, it makes a plain file, which the log warns of and which you have
+  to remove.
