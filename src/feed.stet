@@ -185,7 +185,9 @@ fn Source.was_heard_within(self, time: Duration) -> Bool {
   @heard_at is some(heard_at) and Clock.monotonic() - heard_at < time
 }
 
-fn Source.is_busy(self) -> Bool { @reads > 1 and @was_heard_within(busy_time) }
+fn Source.is_busy(self) -> Bool {
+  not @is_quiet() or (@reads > 1 and @was_heard_within(busy_time))
+}
 
 fn Source.is_quiet(self) -> Bool {
   not @was_heard_within(if @has_outstayed_refusal { busy_time } else { quiet_time })
