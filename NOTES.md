@@ -36,11 +36,12 @@
   if something still has the pipe open for reading, or if the relay may not write to the pipe, which
   is how it looks for a writer.
 - A writer that opens the pipe before the relay has seen the last one leave continues that one's line.
-- A stop reads the feed for up to 500 ms more, saves, and closes the consumer's input. The consumer
-  gets SIGTERM a second later. A hung one gets it at once. SIGKILL follows after another second.
-- A writer is busy if it never pauses for 10 ms in that time, or has sent more than once and was heard
-  in the last 100 ms. Before it saves, a stop breaks the pipe for such a writer for 250 ms, and then
-  reads for up to 500 ms more. If the writer has left, or is silent for 100 ms, nothing is lost.
+- A stop finishes reading the feed, saves, and closes the consumer's input. The consumer gets SIGTERM
+  a second later. A hung one gets it at once. SIGKILL follows after another second.
+- A stop reads until the feed pauses for 10 ms between lines, or for 500 ms. A writer is busy if it
+  never paused, or has sent more than once and was heard in the last 100 ms. The stop breaks the pipe
+  for such a writer for 250 ms, and then reads for up to 500 ms more. If the writer has left, or is
+  silent for 100 ms, nothing is lost.
 - Otherwise the stop ends with a `torn` gap, which may stand for several lines or for none, and exits
   with 1. So it does if a writer that splits lines stays and sends more, since a line may lack its
   middle. And so it does for a writer that never pauses for 10 ms on a pipe that can't be broken and

@@ -30,7 +30,8 @@ The logger crashes on the garbled line, so that's set aside:
 SIGTERM, SIGINT or SIGHUP saves what's waiting, and the next run delivers it. The relay exits with
 0 if everything was saved, 1 if it may not have been or the relay couldn't start, and 2 for a wrong
 option. A busy writer that keeps the pipe open, writes whole lines and leaves at its first broken pipe
-loses no line that the pipe accepted. One that keeps retrying gets a `torn` gap, and exit code 1.
+loses no line that the pipe accepted. Where the relay can't be sure, as with a writer that keeps
+retrying, the records end with a `torn` gap, and it exits with 1.
 
 ## Writing a consumer
 The consumer reads lines from its standard input. When it has dealt with one, it prints `ack N` on
@@ -74,7 +75,8 @@ Proved, and where each proof stops:
   does unless the latest spill failed. Reading the pipe, noticing that a writer has gone or that a run
   starts in the middle of a line, and writing a record out are only tested.
 - **A relay that can't start takes no lines.** It opens the pipe for reading only once the spool is
-  open, and doesn't refuse to start after that.
+  open, and doesn't refuse to start once it has the pipe. That opening the pipe doesn't fail halfway
+  isn't proved, and it does if the pipe is replaced at that very moment.
 - **The backlog lets go of nothing early.** While the relay runs, each number stays in memory or in
   a segment that was durably saved, until it's acknowledged. Looking it up gives a record or a gap
   that starts at that number, unless its file can't be read. That a segment reads back as it was
@@ -92,10 +94,10 @@ Proved, and where each proof stops:
   later one that isn't blank, and then didn't pass its probe. Each acknowledged record that isn't
   blank joins the recent ones, which are the last five. A process that fails on any of those others,
   or passes this one, starts the count again. Each exit counts once, and none counts once a stop has
-  closed the consumer's input.
-  The record is given up only once a copy has been written, or the disk is full or failing. That the
-  recent records outlast a restart of the consumer, that it had its full time before it was called
-  hung, what the copy holds, and that a bad record is set aside in the end are only tested.
+  closed the consumer's input. The record is given up only once a copy has been written, or the disk
+  is full or failing. That the recent records are carried from the acknowledgments to the next probes,
+  that the consumer had its full time before it was called hung, what the copy holds, and that a bad
+  record is set aside in the end are only tested.
 - **A stop saves first.** It tries to spill memory before it waits for the consumer, and reports
   success only if every unacknowledged number that it held is in a segment, and the feed's reader
   didn't report cutting a writer off. That it succeeds on a working disk, and all that it does with

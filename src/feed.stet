@@ -26,7 +26,11 @@ const refusal_time = 250ms
 
 pub data NotAPipe {}
 
-// The pipe is open only for reading, so that a writer's exit shows as the end of a stream.
+NotAPipe is Shown {
+  fn text(self) -> LogLine { "the feed isn't a named pipe" }
+}
+
+// The pipe is kept open only for reading, so that a writer's exit shows as the end of a stream.
 // Otherwise a line that it left unfinished would be joined to the next writer's first.
 pub type Pipe {
   stream: net.Conn,
@@ -64,13 +68,14 @@ fn Pipe.open_existing(path: Path, stat: io.Stat) -> Pipe {
   // Writers are in by now, so this doesn't give up. It just can't tell that there are none.
   fresh = Pipe.open_with_lookout(path, stat) catch _ { return Pipe { stream: first, stat } }
 
-  // The first stream saw the lookout's writer leave, but only it is sure to have seen the others.
+  // The first stream saw the relay's own writer leave, which would pass for the end of a stream.
+  // But if a real writer has been in, only the first is sure to see that one leave.
   if fresh.is_unused() { fresh } else { Pipe { ..fresh, stream: first } }
 }
 
 fn Pipe.open_with_lookout(path: Path, stat: io.Stat) -> Pipe {
   lookout = open_end(path, stat, :reads)
-  Net.close(open_end(path, stat, :writes))
+  Net.close(open_end(path, stat, :writes))  // Now the lookout has seen a writer.
   Pipe { stream: open_end(path, stat, :reads), stat, lookout }
 }
 
@@ -89,10 +94,6 @@ fn open_end(path: Path, stat: io.Stat, way: exec.Direction) -> net.Conn {
 fn Pipe.is_unused(self) -> Bool {
   // The lookout's input is either bytes, which the stream then has too, or the lack of a writer.
   @lookout is some(lookout) and Net.peek(lookout) is :has_input and Net.peek(@stream) is :quiet
-}
-
-NotAPipe is Shown {
-  fn text(self) -> LogLine { "the feed isn't a named pipe" }
 }
 
 // `is_last` says that the last writer has closed the pipe.
@@ -148,6 +149,7 @@ type Source {
   reads: Int = 0,  // how many reads have had bytes from this writer
   // A stop turned the writer away, and it didn't leave.
   has_outstayed_refusal: Bool = false,
+  // A stop has had to give up bytes that the pipe accepted, so nothing after them is passed on.
   has_lost_bytes: Bool = false,
   has_ended: Bool = false,  // the stream has seen its writers leave, and can't wait for the next
   is_named: Bool = true,    // the feed's path leads to it, so it's what the next run would read
