@@ -234,6 +234,8 @@ fn Consumer.handle_replies(edit self, bytes: [u8], edit backlog: Backlog) {
   :running(run) = edit @state else panic("a child's exit is its last event")
   for reply in run.replies.push(bytes) {
     invariant run.session.first_unacknowledged > backlog.acknowledged
+
+    // The session only gets ahead of the backlog by acknowledging a real line.
     invariant run.session.first_unacknowledged == backlog.acknowledged + 1
       or Session.acknowledge returned true
 
