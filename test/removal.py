@@ -50,7 +50,7 @@ def test_a_quiet_writer_of_a_removed_pipe_is_still_read():
 def count_open_pipes(relay):
     """Counts the relay's descriptors for pipes that are or were in this folder."""
     paths = pathlib.Path(f"/proc/{relay.pid}/fd").iterdir()
-    return sum(path.is_fifo() and os.getcwd() in os.readlink(path) for path in paths)
+    return sum(path.is_fifo() and os.getcwd() in os.path.realpath(path) for path in paths)
 
 
 # Each is a command that takes the pipe away, and whether it leaves something else in its place.
