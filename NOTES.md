@@ -1,11 +1,9 @@
 # Notes
 
 ## Open questions
-- **Should the recent records be five different ones?** Here they're just the last five that aren't
-  blank, repeats included. So five heartbeats in a row push the telemetry out, and a consumer that then
-  breaks on telemetry alone has good records set aside.
-- **Should a stop exit with 1 over a line that a silent writer has left unfinished?** Here it exits
-  with 0, since it has read all that the pipe accepted. The line is a `torn` gap.
+- **Which gives way on a nearly full disk, the deadline or the limit on files?** Here the limit does.
+  If there's room for the new lines but not for merging them with earlier ones, they get a file of
+  their own.
 
 ## Rules that must always hold
 1. The feed never has to wait for the consumer, whether that is slow, hung or dead.
@@ -18,11 +16,23 @@
 6. A stop signal saves everything that's waiting, and the next run delivers it. A stop that can't be
    sure of that exits with 1.
 7. Half a line is never delivered as a record after a crash.
+8. On a disk that works and keeps up, a crash loses no line that had waited longer than
+   `--save-within`.
+9. What has been saved stays safe until it's acknowledged, however a later save ends.
 
 ## Other rules
-- README.md's "Not guaranteed" gives the exceptions to rules 3 to 6.
+- README.md's "Not guaranteed" gives the exceptions to rules 3 to 6, and to rule 8.
 - A line with no newline is a `torn` gap, since it may have been cut short.
 - When the memory and the disk are both full, the newest records go.
+- A timed save begins once an unacknowledged line has waited five to six eighths of `--save-within`,
+  and takes all that's in memory. A line that waited for a busy disk still leaves the consumer up to
+  an eighth of that time to acknowledge it.
+- A timed save that fails is tried again after 500 ms, or sooner if `--save-within` is short, for as
+  long as its lines are unacknowledged. It never makes a line a `disk-full` gap.
+- The gap that a run starts with is saved like any other. So after a second crash, it counts among the
+  numbers that were recovered, and a new `crash` gap follows it.
+- The recent records that a consumer is probed with include repeats.
+- A stop exits with 0 over a line that a silent writer has left unfinished. The line is a `torn` gap.
 - Lines that are sent while no relay runs are the writer's to notice, by SIGPIPE or a blocked open.
   A relay that refuses to start takes none.
 - A pipe that's removed is made again within two seconds, and that's logged. If something else has
