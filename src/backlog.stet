@@ -140,7 +140,7 @@ pub fn Backlog.add(edit self, take line: Line) {
   }
 
   text: [u8] = if line is :whole(bytes) { bytes } else { [] }
-  if not @memory.has_room_for(text) and @may_try_spill() { _ = @spill() }
+  if not @memory.has_room_for(text) and @may_try_spill() { _ = @spill(merges: false) }
   if not @memory.has_room_for(text) {
     if @dropped == 0 {
       Log.line("memory and disk are full, so record {@next_number()} is lost")
@@ -241,8 +241,9 @@ pub fn Backlog.checkpoint(edit self) {
   @segments.release_through(@acknowledged)
 }
 
-// Moves what's in memory to the disk, and returns whether all of it fit.
-pub fn Backlog.spill(edit self) -> Bool {
+// Moves what's in memory to the disk, and returns whether all of it fit. A full memory makes a file
+// of a fair size by itself, so it needs no `merges` with earlier ones.
+pub fn Backlog.spill(edit self, merges: Bool = true) -> Bool {
   claim result == @memory.waiting.is_empty()
   claim result or @spill_failed_at is not none
   claim @acknowledged == old @acknowledged and @next_number() == (old self).next_number()
@@ -253,7 +254,9 @@ pub fn Backlog.spill(edit self) -> Bool {
   var max_bytes = segment_bytes
   while not @memory.waiting.is_empty() {
     batch = @memory.oldest(max_bytes)
-    @segments.save(batch) catch e {
+
+    // Copying what has been acknowledged would keep its room from being given back.
+    @segments.save(batch, merges_after: if merges { @acknowledged } else { none }) catch e {
       if e.reason is :full and batch.size > 1 {
         max_bytes /= 2
         continue

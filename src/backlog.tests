@@ -50,6 +50,17 @@ test "after a stop, the next run resumes at the first unacknowledged record" {
   expect backlog.deliver_all() == "2=b 3=c 4=d 5=e"
 }
 
+test "stops that each save a little don't each leave a file" {
+  for text in "a b c".words() {
+    var backlog = open()
+    backlog.add_all(text)
+    expect backlog.close() and segment_count() == 1
+  }
+
+  var backlog = open()
+  expect backlog.deliver_all() == "1=a 2=b 3=c"
+}
+
 test "after a crash, what was only in memory is a gap" {
   var backlog = open()
   backlog.add_all("a b c d")
@@ -100,7 +111,7 @@ test "segments are still delivered after the progress file is removed" {
 test "a removed segment is a gap for damage, whether or not it was the last" {
   var backlog = open()
   backlog.add_all("a b c d e f g")
-  expect backlog.close()
+  expect backlog.spill(merges: false) and backlog.close()
   io.remove("spool/segments/000000000001-000000000003.seg")
   io.remove("spool/segments/000000000007-000000000007.seg")
   backlog = open()

@@ -26,8 +26,8 @@ claim never uses Evidence.add except [Consumer.handle_exit]
 claim never uses Backlog.acknowledge except [Consumer.handle_replies]
 claim never uses Recent.add except [Session.acknowledge]
 
-// Once the segments are open, a file is only removed by releasing it.
-claim never uses io.remove except [Segments.open, Segments.release_through]
+// Once the segments are open, a file is only removed by releasing it or by saving another.
+claim never uses io.remove except [Segments.open, Segments.release_through, Segments.save]
 
 // What the next run relies on after a power cut is never written without a sync. Within a run, the
 // reserved numbers only grow.

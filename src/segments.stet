@@ -2,14 +2,31 @@
 //
 // A file is named FIRST-LAST.seg. It has a line for each entry, with a checksum in front, so damage
 // costs only the lines that it touches.
+//
+// Small files are merged by copying them into the next one. Adding to a file in place would be
+// cheaper, but a power cut could then tear a block that holds earlier lines.
 import crc
 import file_changes
 import io
 import ./entries { Entry, Loss, Number }
 
+// A file of this size is never merged into another.
+const full_bytes = 128 << 10
+
+// A file is merged into a new one if it's under a disk block, or under four times the new one's
+// size. So at most four small files are left at the end, and a line is copied only a few times.
+const block_bytes = 4 << 10
+const size_ratio = 4
+
+// This keeps a save quick even after thousands of small files, which a tiny --memory can leave.
+const max_merged_files = 8
+
 data Span { first: Number, last: Number } where first <= last
 
 data Loaded { span: Span, contents: List<Entry> }
+
+// A file that's about to be written, and how many of the newest files it replaces.
+data Draft { span: Span, bytes: List<u8>, merged: Int = 0 }
 
 pub type Segments {
   folder: Path,
@@ -32,9 +49,10 @@ pub spec fn Segments.covers(self, number: Int) -> Bool {
 pub fn Segments.open(folder: Path) -> Segments {
   io.make_folders(folder)
   _ = file_changes.remove_temps(folder)
+  io.sync(folder)  // The last run may have been killed before its newest file's name was durable.
 
-  // A save that was reported as failed may have left a file, and was then done again. So files can
-  // overlap, though they agree about every record.
+  // A merge may have been cut short, or a save that was reported as failed may have left a file,
+  // and was then done again. So files can overlap, though they agree about every record.
   var segments = Segments { folder }
   found = io.list_names(folder).filter_map(name => parse_name(name))
   for span in found.sorted_by(each => (each.first, -each.last)) {
@@ -51,13 +69,17 @@ pub fn Segments.open(folder: Path) -> Segments {
 // Returns 0 if there are no files.
 pub fn Segments.last_number(self) -> Int { @spans.last()?.last else 0 }
 
-// Saves the entries durably, as one file. It makes the folder again if that has been removed.
-pub fn Segments.save(edit self, batch: [Entry]) {
+// Saves the entries durably, as one file. That replaces the small files just before it, if they
+// start after `merges_after` and there's room to copy them.
+pub fn Segments.save(edit self, batch: [Entry], merges_after: Int? = none) {
   require batch.size > 0, @last_number() < batch[0].first
   proved require every at in 1..batch.size { batch[at].first == batch[at - 1].last + 1 }
 
   // The batch only counts as saved once its file is safely on the disk.
-  claim if succeeds { io.save(data: encode(batch), durable: true) returned _ }
+  claim if succeeds {
+    any Segments.write(_, draft) returned _ { draft.bytes.ends_with(encode(batch)) }
+  }
+
   claim every number: Int {
     @covers(number)
       == ((old self).covers(number)
@@ -68,19 +90,58 @@ pub fn Segments.save(edit self, batch: [Entry]) {
     == if succeeds { batch[batch.size - 1].last } else { (old self).last_number() }
 
   span = Span { first: batch[0].first, last: batch[batch.size - 1].last }
-  bytes = encode(batch)
+  var max_files = max_merged_files
+  loop {
+    var draft = Draft { span, bytes: encode(batch) }
+    if merges_after is some(number) { @merge_into(edit draft, number, max_files) }
+    @write(draft) catch e {
+      if draft.merged == 0 or e.reason is not :full | :too_large { fail e }
+      max_files = draft.merged - 1
+      continue
+    }
+
+    replaced = @spans.split_off(@spans.size - draft.merged)
+    @spans.push(draft.span)
+    for each in replaced { @remove(each) }
+    return
+  }
+}
+
+// Puts the newest files in front of the draft, for as long as they're small beside it.
+fn Segments.merge_into(self, edit draft: Draft, after: Int, max_files: Int) {
+  while draft.merged < min(@spans.size, max_files) {
+    earlier = @spans[@spans.size - 1 - draft.merged]
+    if earlier.first <= after or earlier.last + 1 != draft.span.first { return }
+    small_bytes = (size_ratio * draft.bytes.size).clamp(block_bytes, full_bytes)
+
+    // A file that's large, missing, unreadable or damaged is left as it is.
+    bytes = io.read(@path_of(earlier), max_bytes: small_bytes) catch _ { return }
+    contents = decode(bytes, earlier)
+    if not fills(contents, earlier) { return }
+
+    draft = Draft {
+      span: Span { first: earlier.first, last: draft.span.last },
+      bytes: encode(contents) + draft.bytes,
+      merged: draft.merged + 1,
+    }
+  }
+}
+
+// It makes the folder again if that has been removed.
+fn Segments.write(edit self, draft: Draft) {
+  claim if succeeds { io.save(data: draft.bytes, durable: true) returned _ }
+
+  path = @path_of(draft.span)
   if not @lacks_folder {
-    io.save(@path_of(span), bytes) catch io.Error { reason: :missing, .. } { @lacks_folder = true }
+    io.save(path, draft.bytes) catch io.Error { reason: :missing, .. } { @lacks_folder = true }
   }
 
   if @lacks_folder {
     io.make_folders(@folder)
     @lacks_folder = false
     Log.line("the spool's folder of segments was removed, so the relay made it again")
-    io.save(@path_of(span), bytes)
+    io.save(path, draft.bytes)
   }
-
-  @spans.push(span)
 }
 
 // Returns the entry that covers `number`. What is missing or damaged is a gap, but a file that
@@ -130,11 +191,16 @@ fn Segments.remove(self, span: Span) {
 fn Segments.load(self, span: Span) -> Loaded {
   bytes = io.read(@path_of(span)) catch io.Error { reason: :missing, .. } { [] }
   contents = decode(bytes, span)
-  if contents.sum(entry => entry.last - entry.first + 1) <= span.last - span.first {
+  if not fills(contents, span) {
     Log.line("{name_of(span)} is damaged or missing, so the consumer will get a gap")
   }
 
   Loaded { span, contents }
+}
+
+// Whether a file's intact entries account for every number in its span.
+fn fills(contents: [Entry], span: Span) -> Bool {
+  contents.sum(entry => entry.last - entry.first + 1) > span.last - span.first
 }
 
 fn Segments.path_of(self, span: Span) -> Path { "{@folder}/{name_of(span)}" }
