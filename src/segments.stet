@@ -33,7 +33,11 @@ pub type Segments {
   spans: List<Span> = [],      // in order of both their first and their last numbers
   loaded: Loaded? = none,      // the file that was read most recently
   lacks_folder: Bool = false,  // it was found missing, and hasn't been made again durably
+  leftover: Span? = none,      // a file that the latest save may have left, though it failed
 }
+  claim if @leftover is some(file) {
+    every span in @spans { span.last < file.last }
+  }
   claim every later in 0..@spans.size {
     every at in 0..later { @spans[at].last < @spans[later].last }
   }
@@ -94,7 +98,14 @@ pub fn Segments.save(edit self, batch: [Entry], merges_after: Int? = none) {
   loop {
     var draft = Draft { span, bytes: encode(batch) }
     if merges_after is some(number) { @merge_into(edit draft, number, max_files) }
+
+    // Otherwise each try that fails at its last step would leave another file.
+    if @leftover.take() is some(file) {
+      io.remove(@path_of(file), durable: false) catch _ {}
+    }
+
     @write(draft) catch e {
+      @leftover = draft.span
       if draft.merged == 0 or e.reason is not :full | :too_large { fail e }
       max_files = draft.merged - 1
       continue

@@ -153,6 +153,25 @@ test "a merge that's cut short harms nothing that was saved, and makes no gap" {
   expect_records(edit segments, segments.last_number())
 }
 
+test "saves that keep failing leave at most one file, whichever step they fail at" {
+  var segments = Segments.open("s")
+  segments.save(records(1, 3))
+  step = each(0..10)
+  for last in 4..10 {
+    Fs.failing_changes = [step]
+    save_merging(edit segments, segments.last_number() + 1, last) catch _ {}
+    expect io.list_names("s")
+        .count(name => parse_name(name) is some(span) and span.last > segments.last_number())
+      <= 1
+  }
+
+  Fs.failing_changes = []
+  save_merging(edit segments, segments.last_number() + 1, 10)
+  Disk.restart(0)
+  segments = Segments.open("s")
+  expect_records(edit segments, 10)
+}
+
 test "a merged file that a killed run left is made durable before the files in it are removed" {
   var segments = Segments.open("s")
   segments.save(records(1, 3))
