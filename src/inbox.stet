@@ -11,8 +11,12 @@ const bytes_per_line = 64
 
 const changed = tasks.Notify.new()
 
+// How many lines were read together, and when.
+pub data Read { count: Int, at: MonotonicTime }
+
 pub data Arrivals {
   lines: List<Line> = [],
+  reads: List<Read> = [],  // `send` fills this in
   // Whether the next run of the relay may find the rest of a line at the front of the pipe.
   may_end_mid_line: Bool = false,
   is_last: Bool = false,
@@ -35,6 +39,11 @@ fn Tray.put(edit self, take arrivals: Arrivals) {
     } else {
       old arrivals.lines
     },
+    reads: if old @waiting is some(earlier) {
+      earlier.reads + old arrivals.reads
+    } else {
+      old arrivals.reads
+    },
   }
 
   for line in arrivals.lines {
@@ -42,7 +51,11 @@ fn Tray.put(edit self, take arrivals: Arrivals) {
     if line is :whole(text) | :torn(text) { @bytes += text.size }
   }
 
-  if @waiting.take() is some(earlier) { arrivals.lines = earlier.lines + arrivals.lines }
+  if @waiting.take() is some(earlier) {
+    arrivals.lines = earlier.lines + arrivals.lines
+    arrivals.reads = earlier.reads + arrivals.reads
+  }
+
   @waiting = arrivals
   changed.wake_all()
 }
@@ -59,6 +72,8 @@ fn Tray.has_room(self) -> Bool { @bytes < @max_bytes }
 
 // Never drops anything, even in a canceled task.
 pub fn send(take arrivals: Arrivals) {
+  count = arrivals.lines.size
+  if count > 0 { arrivals.reads = [Read { count, at: Clock.monotonic() }] }
   Inbox.put(arrivals)
   _ = wait_for_room()
 }
@@ -72,10 +87,13 @@ pub fn receive() -> Arrivals? {
   arrivals
 }
 
-test "lines that wait are received together, in order" with Inbox = Tray.new() {
+test "lines that wait are received together, in order, with their times" with Inbox = Tray.new() {
+  start = Clock.monotonic()
   send(Arrivals { lines: [:whole([1])], may_end_mid_line: true })
+  _ = tasks.sleep(1s)
   send(Arrivals { lines: [:whole([2])], is_last: true })
-  expect receive() == Arrivals { lines: [:whole([1]), :whole([2])], is_last: true }
+  reads = [Read { count: 1, at: start }, Read { count: 1, at: start + 1s }]
+  expect receive() == Arrivals { lines: [:whole([1]), :whole([2])], reads, is_last: true }
 }
 
 test "a sender that outruns the receiver waits, and loses nothing" with Inbox = Tray.new() {
