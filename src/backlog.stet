@@ -121,6 +121,9 @@ fn count_missing(last_run: Progress, first: Number) -> Int {
 
 pub fn Backlog.next_number(self) -> Number { @memory.next_number }
 
+// Every number up to this one has been saved or acknowledged.
+pub fn Backlog.safe_through(self) -> Int { max(@memory.first_number() - 1, @acknowledged) }
+
 pub fn Backlog.set_may_end_mid_line(edit self, may_end_mid_line: Bool) {
   claim @acknowledged == old @acknowledged
 

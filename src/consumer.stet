@@ -95,8 +95,8 @@ pub fn Consumer.new(take options: Options) -> Consumer {
   Consumer { options, state: :resting(Clock.monotonic()) }
 }
 
-// Waits until `step` has something to do. Canceling it loses nothing.
-pub fn Consumer.wait(edit self) {
+// Waits until `step` has something to do, or `latest` comes. Canceling it loses nothing.
+pub fn Consumer.wait(edit self, latest: MonotonicTime?) {
   if edit @state is :running(run) {
     run.stopwatch.count_absence(@options.timeout, run.awaited_bytes())
   }
@@ -109,6 +109,7 @@ pub fn Consumer.wait(edit self) {
   }
 
   if @is_backlog_unreadable { limit = min(limit, read_retry_interval) }
+  if latest is some(time) { limit = min(limit, time - Clock.monotonic()) }
   tasks.limit_waits(max(limit, 1ms), () => @process.wait())
   if edit @state is :running(run) { run.stopwatch.count_wait() }
 }

@@ -3,10 +3,11 @@
 // A line has to be on the disk within the set time, and mustn't be written if it's acknowledged
 // within half of that. Saves are timed for between the two, so that neither hangs on an exact
 // timer.
-import ./entries { Number }
+
+const longest_retry_pause = 500ms
 
 // The numbers after the group before, up to `last`, are saved when `due` comes.
-data Group { last: Number, due: MonotonicTime }
+data Group { last: Int, due: MonotonicTime }
 
 pub type Deadline { within: Duration where it > 0s, groups: Deque<Group> = Deque() }
 
@@ -19,8 +20,12 @@ pub fn Deadline.new(within: Duration) -> Deadline {
 // Returns none if nothing is waiting.
 pub fn Deadline.next_save(self) -> MonotonicTime? { @groups.first()?.due }
 
+pub fn Deadline.is_due(self, now: MonotonicTime) -> Bool {
+  @next_save() is some(due) and due <= now
+}
+
 // Notes that the lines up to `last` had been read at `read_at`.
-pub fn Deadline.add(edit self, last: Number, read_at: MonotonicTime, now: MonotonicTime) {
+pub fn Deadline.add(edit self, last: Int, read_at: MonotonicTime, now: MonotonicTime) {
   eighth = @within / 8
 
   // If the lines have waited for the disk, the consumer still gets a moment with them. Otherwise on
@@ -36,4 +41,12 @@ pub fn Deadline.add(edit self, last: Number, read_at: MonotonicTime, now: Monoto
 // Forgets the numbers up to `number`, which have been saved or acknowledged.
 pub fn Deadline.release_through(edit self, number: Int) {
   while @groups.first() is some(oldest) and oldest.last <= number { _ = @groups.pop_front() }
+}
+
+// Call this when a save has failed. What's due is tried again soon enough for any line that arrives
+// in the meantime.
+pub fn Deadline.postpone(edit self, now: MonotonicTime) {
+  // They become one group, so that groups don't pile up for as long as the disk fails.
+  while @groups.get(1) is some(second) and second.due <= now { _ = @groups.pop_front() }
+  if @is_due(now) { @groups[0].due = now + min(@within / 2, longest_retry_pause) }
 }

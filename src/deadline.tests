@@ -22,6 +22,20 @@ test "a line counts from when it was read, but the consumer gets a moment with i
   expect deadline.next_save() == start + due
 }
 
+test "a save that fails is due again within a second, and before a new line would be" {
+  (within, pause) = each((20ms, 10ms), (1h, 500ms))
+  var deadline = Deadline.new(within), now = Clock.monotonic()
+  for number in 1..=100 {
+    deadline.add(number, now, now)
+    now += within
+    deadline.postpone(now)
+    expect deadline.next_save() == now + pause and deadline.groups.size == 1
+  }
+
+  deadline.release_through(99)
+  expect deadline.next_save() == now + pause
+}
+
 type Step = read(after_ms: u8) | release
 
 test "a save is due after half the time and within all of it, for the oldest line that's waiting" (

@@ -1,4 +1,5 @@
-// relay --feed PIPE --spool FOLDER [--memory SIZE] [--timeout DURATION] COMMAND...
+// relay --feed PIPE --spool FOLDER [--memory SIZE] [--timeout DURATION]
+//   [--save-within DURATION] COMMAND...
 import children
 import cli
 import io
@@ -47,12 +48,13 @@ claim never uses children.Children.send except [Consumer.send_entries]
 // The command reads lines such as "record 17 TEXT", "gap 17 20 REASON" and "probe 17 TEXT", and
 // prints "ack 17" for each. A probe is a record to try, but not to keep.
 data Options {
-  feed: cli.File,          // the named pipe, which is made if it's missing
-  spool: cli.File,         // the folder for the backlog, which is made if it's missing
-  memory: Text = "4M",     // how much backlog to hold in memory, and the longest line
-  timeout: Timeout = 10s,  // how long to wait for an acknowledgment before a restart
-  program: cli.Setting,    // the consumer
-  arguments: cli.Rest,     // its arguments
+  feed: cli.File,             // the named pipe, which is made if it's missing
+  spool: cli.File,            // the folder for the backlog, which is made if it's missing
+  memory: Text = "4M",        // how much backlog to hold in memory, and the longest line
+  timeout: Timeout = 10s,     // how long to wait for an acknowledgment before a restart
+  save_within: Timeout = 2s,  // how long a line may wait before it's on the disk
+  program: cli.Setting,       // the consumer
+  arguments: cli.Rest,        // its arguments
 }
 
 Options is cli.Cli {
@@ -60,6 +62,7 @@ Options is cli.Cli {
   spool as "--spool FOLDER"
   memory as "--memory SIZE"
   timeout as "--timeout DURATION"
+  save_within as "--save-within DURATION"
   program as "COMMAND"
   arguments as "ARGUMENT"
 }
@@ -77,6 +80,7 @@ fn serve(
   feed_path: Path,
   spool: Path,
   memory_bytes: Size,
+  save_within: Timeout,
   options: consumer.Options,
   signals: sockets.SignalQueue,
 ) -> Bool {
@@ -113,7 +117,7 @@ fn serve(
   with Inbox = Tray.new() {
     tasks.cancel_when_with(
       edit source,
-      () => relay.run(edit backlog, options),
+      () => relay.run(edit backlog, options, save_within),
       (edit reader) => {
         tasks.cancel_when(() => reader.drain(feed_path), () => { _ = signals.next() })
         reader.close(feed_path)
@@ -140,7 +144,14 @@ fn main() -> u8 {
   }
 
   is_saved = sockets.receive_signals([:term, :int, :hup], signals => {
-    serve(options.feed.path(), options.spool.path(), memory_bytes, consumer_options, signals)
+    serve(
+      options.feed.path(),
+      options.spool.path(),
+      memory_bytes,
+      options.save_within,
+      consumer_options,
+      signals,
+    )
   }) catch e {
     return io.report(1, "relay: {e}")
   }

@@ -2,11 +2,14 @@
 import tasks
 import ./backlog { Backlog }
 import ./consumer { Consumer }
-import ./inbox
+import ./deadline { Deadline }
+import ./inbox { Read }
 
 // Relays what arrives in the inbox until the feed is closed, and then saves what's left. Returns
 // whether all that the feed had accepted was saved.
-pub fn run(edit backlog: Backlog, take options: consumer.Options) -> Bool {
+pub fn run(edit backlog: Backlog, take options: consumer.Options, save_within: Duration) -> Bool {
+  require save_within > 0s
+
   // Saving comes first, in case whoever sent the signal won't wait for a hung consumer.
   claim before Consumer.finish(_, _) {
     after Backlog.add(_, _) returned _ { Backlog.spill called }
@@ -17,23 +20,56 @@ pub fn run(edit backlog: Backlog, take options: consumer.Options) -> Bool {
     and result == (is_saved and not any inbox.receive() returned some(last) { last.is_cut_off })
 
   var consumer = Consumer.new(options), is_feed_open = true, is_cut_off = false
+
+  // The gap that the last run left, if there is one, is saved like a line.
+  var deadline = Deadline.new(save_within)
+  deadline.add(backlog.next_number() - 1, Clock.monotonic(), Clock.monotonic())
   while is_feed_open and not tasks.is_canceled() {
     // Only the consumer's own steps move the acknowledgments on.
     invariant consumer.agrees_with(backlog)
     invariant is_cut_off == any inbox.receive() returned some(last) { last.is_cut_off }
 
-    (_, received) = tasks.race(() => consumer.wait(), () => inbox.receive())
+    (_, received) = tasks.race(() => consumer.wait(deadline.next_save()), () => inbox.receive())
+    woke_at = Clock.monotonic()
+    var reads = List<Read>()
     if take received is some(arrivals) {
       is_feed_open = not arrivals.is_last
       if arrivals.is_cut_off { is_cut_off = true }
       backlog.set_may_end_mid_line(arrivals.may_end_mid_line)
+      reads = take arrivals.reads
       for line in take arrivals.lines { backlog.add(line) }
     }
 
-    if is_feed_open { consumer.step(edit backlog) }
+    if is_feed_open {
+      consumer.step(edit backlog)
+      note_reads(edit deadline, reads, backlog.next_number())
+
+      // Acknowledgments that came after the wait haven't been read, so they may yet spare a save.
+      save_if_due(edit backlog, edit deadline, woke_at)
+    }
   }
 
   _ = backlog.spill()
   consumer.finish(edit backlog)
   backlog.close() and not is_cut_off
+}
+
+// The reads brought the lines just before `next_number`. Call this once the consumer has been sent
+// them, since a step may wait for the disk before it sends anything.
+fn note_reads(edit deadline: Deadline, reads: [Read], next_number: Int) {
+  now = Clock.monotonic()
+  var last = next_number - 1 - reads.sum(read => read.count)
+  for read in reads {
+    last += read.count
+    deadline.add(last, read.at, now)
+  }
+}
+
+fn save_if_due(edit backlog: Backlog, edit deadline: Deadline, now: MonotonicTime) {
+  deadline.release_through(backlog.safe_through())
+  if not deadline.is_due(now) { return }
+
+  is_saved = backlog.spill()
+  deadline.release_through(backlog.safe_through())
+  if not is_saved { deadline.postpone(Clock.monotonic()) }
 }
