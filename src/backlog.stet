@@ -27,8 +27,10 @@ pub type Backlog {
   pub readonly may_end_mid_line: Bool,
   skipped: Entry?,  // the gap that stands in for the record that was set aside most recently
   pub readonly follows_crash: Bool,
-  spill_failed_at: MonotonicTime? = none,  // none if the latest spill worked
+  is_spill_failing: Bool = false,
+  spill_failed_at: MonotonicTime? = none,  // when a full memory failed to spill, until one works
   pub readonly is_progress_failing: Bool = false,
+  has_warned_of_progress: Bool = false,
   dropped: Int = 0,  // the lines that there was no room for, since that was last logged
 }
   // Memory takes over where the segments or the acknowledgments end.
@@ -36,6 +38,7 @@ pub type Backlog {
   claim @memory.first_number() <= max(@segments.last_number(), @acknowledged) + 1
   claim @acknowledged < @memory.next_number
   claim if @skipped is some(gap) { gap.first == gap.last }
+  claim @is_spill_failing or @spill_failed_at is none
 
   // Nothing is let go of until it has been acknowledged, and no number is handed out twice.
   claim every method {
@@ -138,12 +141,14 @@ pub fn Backlog.add(edit self, take line: Line) {
   // Only a whole line becomes a record, and it does unless the latest spill failed.
   claim @memory.waiting.last() is some(newest) and match newest.content {
     :record(text) => old line == :whole(text)
-    :gap(reason) =>
-      old line is not :whole(_) or (reason is :disk_full and @spill_failed_at is not none)
+    :gap(reason) => old line is not :whole(_) or (reason is :disk_full and @is_spill_failing)
   }
 
   text: [u8] = if line is :whole(bytes) { bytes } else { [] }
-  if not @memory.has_room_for(text) and @may_try_spill() { _ = @spill(merges: false) }
+  if not @memory.has_room_for(text) and @may_try_spill() {
+    if not @spill(merges: false) { @spill_failed_at = Clock.monotonic() }
+  }
+
   if not @memory.has_room_for(text) {
     if @dropped == 0 {
       Log.line("memory and disk are full, so record {@next_number()} is lost")
@@ -248,7 +253,7 @@ pub fn Backlog.checkpoint(edit self) {
 // of a fair size by itself, so it needs no `merges` with earlier ones.
 pub fn Backlog.spill(edit self, merges: Bool = true) -> Bool {
   claim result == @memory.waiting.is_empty()
-  claim result or @spill_failed_at is not none
+  claim result or @is_spill_failing
   claim @acknowledged == old @acknowledged and @next_number() == (old self).next_number()
 
   if @memory.waiting.is_empty() { return true }
@@ -265,15 +270,15 @@ pub fn Backlog.spill(edit self, merges: Bool = true) -> Bool {
         continue
       }
 
-      if @spill_failed_at is none { Log.line("can't save the backlog: {e}") }
-      @spill_failed_at = Clock.monotonic()
+      if not replace(edit @is_spill_failing, true) { Log.line("can't save the backlog: {e}") }
       return false
     }
 
     @memory.release_through(batch[batch.size - 1].last)
   }
 
-  if @spill_failed_at.take() is not none { Log.line("the backlog can be saved again") }
+  if replace(edit @is_spill_failing, false) { Log.line("the backlog can be saved again") }
+  @spill_failed_at = none
   @log_dropped()
   true
 }
@@ -338,7 +343,7 @@ fn Backlog.write_progress(edit self, status: Status, durable: Bool) {
 // Delivery goes on after a failure, since holding it up would lose records for certain.
 fn Backlog.try_write_progress(edit self, status: Status, durable: Bool) -> Bool {
   @write_progress(status, durable) catch e {
-    if not @is_progress_failing {
+    if not replace(edit @has_warned_of_progress, true) {
       Log.line("can't record progress, so a crash now may repeat records or reuse numbers: {e}")
     }
 
@@ -346,6 +351,8 @@ fn Backlog.try_write_progress(edit self, status: Status, durable: Bool) -> Bool 
     return false
   }
 
+  // Between a failing spill's tries, a write with no sync doesn't show that the disk works.
+  if durable or not @is_spill_failing { @has_warned_of_progress = false }
   @is_progress_failing = false
   true
 }

@@ -90,6 +90,16 @@ test "a full disk loses the newest records, as a gap, until there's room" {
   expect Log.lines.has("lines lost to the full disk: 2")
 }
 
+test "a timed save that has just failed doesn't keep a full memory from spilling" {
+  var backlog = open()
+  backlog.add_all("a b c")
+  Fs.free_bytes = 0
+  expect not backlog.spill()
+  Fs.free_bytes = 10_000
+  backlog.add_all("d")
+  expect backlog.deliver_all() == "1=a 2=b 3=c 4=d"
+}
+
 test "a stop on a nearly full disk saves what fits, and the rest is a gap" {
   var backlog = open()
   backlog.add_all("a b c")

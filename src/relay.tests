@@ -4,7 +4,7 @@ import cli
 import io
 import sim
 import server/scenarios {
-  HostProcess, becomes_true, count_writes_containing, main_host, power_loss, read_file,
+  DiskFault, HostProcess, becomes_true, count_writes_containing, main_host, power_loss, read_file,
   set_disk_fault, start_command, wait,
 }
 import ./entries { Entry }
@@ -786,5 +786,45 @@ test "a power cut at any step of a timed save harms no earlier line, and damages
     is_saved = plotted() == "1=alt=1 2=alt=2 3-1000:crash"
     expect is_saved or plotted() == "1=alt=1 2-1000:crash"
     if step is 0 | 11 { expect is_saved == (step == 11) }
+  })
+}
+
+fn count_in_log(relay: HostProcess, text: Str) -> Int { relay.stderr().count(text) }
+
+test "a timed save that fails warns once, and works again with no more lines" with scenarios {
+  with_machine(() => {
+    Plotter.set_mood(each(Mood.dies, :hangs))
+    relay = start_with_room("--save-within 1s --timeout 1h")
+    transmit("alt=1")
+    wait(2s)
+    set_disk_fault(each(DiskFault.full, :error))
+    transmit("alt=2 alt=3")
+    wait(5s)
+    expect count_in_log(relay, "can't save") == 1 and count_in_log(relay, "can't record") <= 1
+    expect count_in_log(relay, "saved again") == 0
+
+    set_disk_fault(:ok)
+    is_mended = each(true, false)
+    if is_mended {
+      wait(1s)
+      expect count_in_log(relay, "saved again") == 1
+    }
+
+    _ = crash_and_restart(relay)
+    expect_plotted(
+      if is_mended { plotted_altitudes(3) + "4-1000:crash" } else { "1=alt=1 2-1000:crash" }
+    )
+  })
+}
+
+test "delivery goes on while timed saves fail, with one warning of each kind" with scenarios {
+  with_machine(() => {
+    Plotter.set_mood(:slow(1s))
+    relay = start_with_room("--save-within 1s")
+    wait(1s)
+    set_disk_fault(each(DiskFault.full, :error))
+    transmit(altitudes(10))
+    expect_plotted(plotted_altitudes(10).trim())
+    expect count_in_log(relay, "can't save") == 1 and count_in_log(relay, "can't record") <= 1
   })
 }
