@@ -337,7 +337,9 @@ fn Backlog.write_progress(edit self, status: Status, durable: Bool) {
     may_end_mid_line: @may_end_mid_line,
   }
 
-  if durable or now != @file.latest { @file.write(now, durable or needs_numbers) }
+  // A segment may already hold the record, so this is where a set-aside gap is saved.
+  needs_sync = durable or needs_numbers or now.set_aside != @file.latest.set_aside
+  if durable or now != @file.latest { @file.write(now, needs_sync) }
 }
 
 // Delivery goes on after a failure, since holding it up would lose records for certain.

@@ -181,6 +181,17 @@ test "a record that was set aside stays aside in the next run" {
   expect io.read_text("spool/set-aside") == "record 1 a\n"
 }
 
+test "a saved record that was set aside stays aside after a power cut" {
+  var backlog = open()
+  backlog.add_all("a b")
+  expect backlog.spill()
+  backlog.set_aside(entries.record(1, "a".bytes))
+  backlog.checkpoint()
+  Disk.restart(each(0..3))
+  backlog = open()
+  expect backlog.deliver_all() == "1-1:set-aside 2=b 3-1000:crash"
+}
+
 test "a bad record that a full disk can't keep doesn't hold up the rest" {
   var backlog = open()
   backlog.add_all("a b")
