@@ -82,6 +82,9 @@ pub fn Backlog.open(folder: Path, memory_bytes: Size) -> Backlog {
   file = ProgressFile.open("{folder}/progress", initial)
   Progress { acknowledged, may_end_mid_line, .. } = file.latest
 
+  follows_crash = file.latest.status is :running
+  if follows_crash { log_recovered(segments, acknowledged) }
+
   var memory = Memory.new(memory_bytes, max(acknowledged, segments.last_number()) + 1)
   missing = count_missing(file.latest, memory.next_number)
   if missing > 0 {
@@ -93,7 +96,6 @@ pub fn Backlog.open(folder: Path, memory_bytes: Size) -> Backlog {
 
   segments.release_through(acknowledged)
   skipped = file.latest.set_aside.map(number => entries.gap(number, number, :set_aside))
-  follows_crash = file.latest.status is :running
   var backlog = Backlog {
     folder,
     file,
@@ -107,6 +109,14 @@ pub fn Backlog.open(folder: Path, memory_bytes: Size) -> Backlog {
 
   backlog.write_progress(:running, durable: true)
   backlog
+}
+
+fn log_recovered(segments: Segments, acknowledged: Int) {
+  if segments.first_after(acknowledged) is some(first) {
+    Log.line("waiting numbers recovered after the crash: {first} to {segments.last_number()}")
+  } else {
+    Log.line("waiting numbers recovered after the crash: none")
+  }
 }
 
 // Returns how many numbers to report as lost, starting at the first that isn't on the disk.

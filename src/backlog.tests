@@ -69,6 +69,28 @@ test "after a crash, what was only in memory is a gap" {
   expect backlog.deliver_all() == "1=a 2=b 3=c 4-1000:crash 1001=e"
 }
 
+fn recovery_log() -> List<Text> { Log.lines.filter(line => line.contains("recovered")) }
+
+test "after a crash, the log says which waiting numbers were recovered" {
+  (acknowledged, recovered) =
+    each((0, "1 to 6"), (1, "2 to 6"), (3, "4 to 6"), (6, "none"), (7, "none"))
+  var backlog = open()
+  backlog.add_all("a b c d e f g")
+  if acknowledged > 0 { backlog.acknowledge(acknowledged) }
+  backlog.checkpoint()
+  expect open().close()
+  _ = open()
+  expect recovery_log() == ["waiting numbers recovered after the crash: {recovered}"]
+}
+
+test "numbers whose segment has gone aren't logged as recovered" {
+  var backlog = open()
+  backlog.add_all("a b c d e f g")
+  io.remove("spool/segments/000000000001-000000000003.seg")
+  _ = open()
+  expect recovery_log() == ["waiting numbers recovered after the crash: 4 to 6"]
+}
+
 test "a power cut never frees a number that the consumer may have seen" {
   var backlog = Backlog.open("spool", 1 << 20)
   seen = each(1, 999, 1000, 1001, 2500)

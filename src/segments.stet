@@ -73,6 +73,11 @@ pub fn Segments.open(folder: Path) -> Segments {
 // Returns 0 if there are no files.
 pub fn Segments.last_number(self) -> Int { @spans.last()?.last else 0 }
 
+// Returns the first number after this one that's in a file.
+pub fn Segments.first_after(self, number: Int) -> Int? {
+  max((try @spans.first_where(span => span.last > number)).first, number + 1)
+}
+
 // Saves the entries durably, as one file. That replaces the small files just before it, if they
 // start after `merges_after` and there's room to copy them.
 pub fn Segments.save(edit self, batch: [Entry], merges_after: Int? = none) {
