@@ -253,7 +253,7 @@ test "a power cut after a failed sync doesn't make delivered records look damage
   expect backlog.deliver_all() == "1-3:crash 4=d 5=e 6=f 7-1000:crash"
 }
 
-type Mishap = add_lines | deliver | remove_files | remove_folder | stop
+type Mishap = add_lines | save | deliver | remove_files | remove_folder | stop
 
 // On a working disk, what's removed is reported as damage, and nothing else is lost.
 test "whatever is removed from the segments and whenever, only that is lost" (steps: List<Mishap>) {
@@ -261,6 +261,7 @@ test "whatever is removed from the segments and whenever, only that is lost" (st
   for step in steps + [:deliver] {
     match step {
       :add_lines => backlog.add_all("a b")
+      :save => expect backlog.spill()
       :deliver => {
         for entry in backlog.waiting() {
           if entry.content is :record(_) { continue }
@@ -297,6 +298,8 @@ type Step =
   | add_too_long
   | acknowledge(Count)
   | checkpoint
+  | save
+  | cut_save_short(step: Count, seed: u8)
   | fill_disk
   | empty_disk
   | stop
@@ -327,7 +330,7 @@ fn Backlog.records_after(edit self, number: Int) -> List<Entry> {
 test "over many runs, it agrees with a plain list of the records that are owed" (steps: Steps) {
   Fs.garbles_torn_writes = true
   var backlog = open(), owed = List<Entry>(), shown = Map<Int, entries.Content>()
-  var lines = 0, acknowledged = 0, recorded = 0, is_full = false
+  var lines = 0, acknowledged = 0, recorded = 0, saved = 0, is_full = false
   for step in steps {
     var may_lose_memory = false
     match step {
@@ -361,6 +364,7 @@ test "over many runs, it agrees with a plain list of the records that are owed" 
           owed.retain(record => record.first > acknowledged)
         }
       }
+      :save => if backlog.spill() { saved = backlog.next_number() - 1 } else { expect is_full }
       :fill_disk => {
         Fs.free_bytes = 0
         is_full = true
@@ -378,8 +382,13 @@ test "over many runs, it agrees with a plain list of the records that are owed" 
         backlog = open()
         expect (backlog.acknowledged, backlog.next_number()) == before
       }
-      :kill | :power_cut(_) => {
-        if step is :power_cut(seed) { Disk.restart(Int(seed)) }
+      :kill | :power_cut(_) | :cut_save_short(_, _) => {
+        if step is :cut_save_short(changes, _) {
+          Fs.power_loss_after = changes + 1
+          _ = backlog.spill()
+        }
+
+        if step is :power_cut(seed) | :cut_save_short(_, seed) { Disk.restart(Int(seed)) }
         backlog = open()
         may_lose_memory = true
         expect backlog.waiting().last()?.content == :gap(:crash)
@@ -388,13 +397,16 @@ test "over many runs, it agrees with a plain list of the records that are owed" 
       }
     }
 
-    // Only the newest records can go, and no more than the three that memory holds.
+    // Only the newest records can go, no more than the three that memory holds, and none that was
+    // saved.
     records = backlog.records_after(acknowledged)
     if may_lose_memory and owed.size - 3 <= records.size <= owed.size {
+      expect owed[records.size..].all(record => record.first > saved)
       owed.truncate(records.size)
     }
 
     expect records == owed
+    expect backlog.waiting().all(entry => entry.content != :gap(:damaged))
     expect backlog.acknowledged <= acknowledged
     expect shown.all((number, _) => number < backlog.next_number())
   }

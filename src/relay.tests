@@ -553,6 +553,32 @@ test "whatever fails, each line arrives in order or is reported in a gap" with s
   })
 }
 
+test "whatever fails during timed saves, what was saved earlier arrives, and the rest is reported"
+    with scenarios {
+  set_time_limit(120s)
+  with_machine(() => {
+    Plotter.set_mood(:hangs)
+    _ = start_with_room("--save-within 200ms --timeout 1h")
+    transmit("a b")
+    wait(200ms)
+    simulate(
+      () => for text in ["c", "d e", "f"] {
+        transmit(text)
+        wait(200ms)
+      }
+    )
+
+    power_loss()
+    Plotter.set_mood(:works)
+    _ = start_command("")
+    wait(1s)
+    transmit("last")
+    wait(10s)
+    expect plotted().starts_with("1=a 2=b ")
+    expect_accounted_for("a b c d e f last".words().list())
+  })
+}
+
 test "whatever fails during a stop, nothing is lost silently, and nothing at all if it exits with 0"
     with scenarios {
   set_time_limit(120s)
