@@ -147,6 +147,9 @@ def test_it_refuses_to_start_on_a_mistake():
     expect_refusal(2, b"COMMAND")
     expect_refusal(2, b"--memory has to be a size", "--memory", "0", "cat")
     expect_refusal(2, b"--timeout", "--timeout", "0s", "cat")
+    for wrong in ["0s", "5", "soon", "-1s"]:
+        expect_refusal(2, b"--save-within", "--save-within", wrong, "cat")
+    assert os.listdir() == []
     expect_refusal(1, b"isn't a named pipe", "--feed", ".", "cat")
     start(*HUNG)
     expect_refusal(1, b"another relay", "cat")
