@@ -75,6 +75,11 @@ pub fn Backlog.open(folder: Path, memory_bytes: Size) -> Backlog {
     if succeeds and file.latest.status is :running { result.next_number() > file.latest.reserved }
   }
 
+  // A gap that it reports covers no number that was saved.
+  claim before Memory.add_gap(memory, _, _) {
+    any Segments.open(_) returned found { memory.next_number > found.last_number() }
+  }
+
   claim if succeeds { result.has_reserved(result.next_number() - 1) }
 
   var segments = Segments.open("{folder}/segments")
@@ -135,7 +140,13 @@ fn count_missing(last_run: Progress, first: Number) -> Int {
 pub fn Backlog.next_number(self) -> Number { @memory.next_number }
 
 // Every number up to this one has been saved or acknowledged.
-pub fn Backlog.safe_through(self) -> Int { max(@memory.first_number() - 1, @acknowledged) }
+pub fn Backlog.safe_through(self) -> Int {
+  claim every number: Int {
+    if @holds(number) and @acknowledged < number <= result { @segments.covers(number) }
+  }
+
+  max(@memory.first_number() - 1, @acknowledged)
+}
 
 pub fn Backlog.set_may_end_mid_line(edit self, may_end_mid_line: Bool) {
   claim @acknowledged == old @acknowledged

@@ -26,6 +26,17 @@ pub fn Deadline.is_due(self, now: MonotonicTime) -> Bool {
 
 // Notes that the lines up to `last` had been read at `read_at`.
 pub fn Deadline.add(edit self, last: Int, read_at: MonotonicTime, now: MonotonicTime) {
+  // Their save is due between half the set time and all of it, unless they've waited that already.
+  claim @groups.last() is some(newest)
+    and newest.last == last
+    and newest.due <= max(read_at + @within, now + @within / 8)
+    and (newest.due >= read_at + @within / 2 or read_at + @within == MonotonicTime.distant_future())
+
+  // No earlier line's save is put off.
+  claim every at, group in old @groups {
+    @groups[at].due == group.due and (@groups[at].last == group.last or at == @groups.size - 1)
+  }
+
   eighth = @within / 8
 
   // If the lines have waited for the disk, the consumer still gets a moment with them. Otherwise on
@@ -40,6 +51,10 @@ pub fn Deadline.add(edit self, last: Int, read_at: MonotonicTime, now: Monotonic
 
 // Forgets the numbers up to `number`, which have been saved or acknowledged.
 pub fn Deadline.release_through(edit self, number: Int) {
+  claim every group in old @groups {
+    group.last <= number or any kept in @groups { kept == group }
+  }
+
   while @groups.first() is some(oldest) and oldest.last <= number { _ = @groups.pop_front() }
 }
 

@@ -66,6 +66,12 @@ fn note_reads(edit deadline: Deadline, reads: [Read], next_number: Int) {
 }
 
 fn save_if_due(edit backlog: Backlog, edit deadline: Deadline, now: MonotonicTime) {
+  // It saves just if a line is due, and forgets no line that's still only in memory.
+  claim (Backlog.spill called) == (Deadline.is_due returned true)
+  claim before Deadline.release_through(_, number) {
+    last Backlog.safe_through returned safe and number == safe
+  }
+
   deadline.release_through(backlog.safe_through())
   if not deadline.is_due(now) { return }
 

@@ -89,6 +89,14 @@ pub fn Segments.save(edit self, batch: [Entry], merges_after: Int? = none) {
     any Segments.write(_, draft) returned _ { draft.bytes.ends_with(encode(batch)) }
   }
 
+  // An earlier file is only removed once one that spans it is safely there too.
+  claim never uses io.remove except [Segments.remove, Segments.remove_leftover]
+  claim before Segments.remove(_, earlier) {
+    any Segments.write(_, draft) returned _ {
+      draft.span.first <= earlier.first and earlier.last < draft.span.last
+    }
+  }
+
   claim every number: Int {
     @covers(number)
       == ((old self).covers(number)
@@ -103,12 +111,7 @@ pub fn Segments.save(edit self, batch: [Entry], merges_after: Int? = none) {
   loop {
     var draft = Draft { span, bytes: encode(batch) }
     if merges_after is some(number) { @merge_into(edit draft, number, max_files) }
-
-    // Otherwise each try that fails at its last step would leave another file.
-    if @leftover.take() is some(file) {
-      io.remove(@path_of(file), durable: false) catch _ {}
-    }
-
+    @remove_leftover()
     @write(draft) catch e {
       @leftover = draft.span
       if draft.merged == 0 or e.reason is not :full | :too_large { fail e }
@@ -140,6 +143,13 @@ fn Segments.merge_into(self, edit draft: Draft, after: Int, max_files: Int) {
       bytes: encode(contents) + draft.bytes,
       merged: draft.merged + 1,
     }
+  }
+}
+
+// Without this, each save that fails at its last step would leave another file.
+fn Segments.remove_leftover(edit self) {
+  if @leftover.take() is some(file) {
+    io.remove(@path_of(file), durable: false) catch _ {}
   }
 }
 
