@@ -21,7 +21,7 @@
 9. What has been saved stays safe until it's acknowledged, however a later save ends.
 
 ## Other rules
-- README.md's "Not guaranteed" gives the exceptions to rules 3 to 6, and to rule 8.
+- README.md's "Not guaranteed" gives the exceptions to rules 3 to 6.
 - A line with no newline is a `torn` gap, since it may have been cut short.
 - When the memory and the disk are both full, the newest records go.
 - A timed save begins once an unacknowledged line has waited five to six eighths of `--save-within`,

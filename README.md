@@ -1,7 +1,7 @@
 # Balloon telemetry relay
 Sits between a named pipe that can't be paused and a command that keeps crashing. It drains the
 pipe, numbers each line, and feeds the records to the command in order. What the command hasn't
-acknowledged waits in memory, and then on disk. It runs on Linux.
+acknowledged waits in memory, and within two seconds on disk. It runs on Linux.
 
 ## Running it
 `stet build` writes the program to tmp/main. This runs it with examples/logger.sh as the consumer:
@@ -24,7 +24,8 @@ The logger crashes on the garbled line, so that's set aside:
 |-|-|
 | `--feed PIPE` | The named pipe, which is made if it's missing, or is removed later. Writers may come and go |
 | `--spool FOLDER` | Where the backlog is kept. One relay uses it at a time |
-| `--memory SIZE` | How much backlog to hold before it spills to disk (4M). A crash of the relay can lose that much, and up to 8M more while the disk is behind. It's also the longest line |
+| `--memory SIZE` | How much backlog to hold before it spills to disk (4M). It's also the longest line |
+| `--save-within DURATION` | How long a line may wait unacknowledged before it's on the disk (2s). No record is written while the consumer acknowledges every line within half of that, and memory has room |
 | `--timeout DURATION` | How long the consumer may owe an acknowledgment before it's restarted (10s) |
 
 SIGTERM, SIGINT or SIGHUP saves what's waiting, and the next run delivers it. The relay exits with
@@ -32,6 +33,20 @@ SIGTERM, SIGINT or SIGHUP saves what's waiting, and the next run delivers it. Th
 option. A busy writer that keeps the pipe open, writes whole lines and leaves at its first broken pipe
 loses no line that the pipe accepted. Where the relay can't be sure, as with a writer that keeps
 retrying, the records end with a `torn` gap, and it exits with 1.
+
+## What a crash can lose
+A kill or a power cut loses the unacknowledged lines that the relay read in the last `--save-within`,
+plus the time that the disk takes, and whatever was still in the pipe. The next run logs the first and
+last waiting numbers that it recovered, delivers them, and then sends a `crash` gap for the rest.
+
+The deadline can't be kept while the disk is full, failing or stalled, or slower than the feed, or
+while the relay itself is suspended or starved of the processor. A crash then can lose up to
+`--memory`, and up to 8M more while the disk is behind. If a save fails, the relay warns once, goes
+on delivering from memory, tries again at least once a second, and logs when saving works again.
+
+Each save merges the small files before it, so it writes a few kilobytes on average, besides its own
+lines. At the default `--memory`, the spool has at most ten files, plus one for each 100K. It can have
+more if the disk has no room for a merge, or after runs with a tiny `--memory`.
 
 ## Writing a consumer
 The consumer reads lines from its standard input. When it has dealt with one, it prints `ack N` on
@@ -81,14 +96,22 @@ Proved, and where each proof stops:
   a segment that was durably saved, until it's acknowledged. Looking it up gives a record or a gap
   that starts at that number, unless its file can't be read. That a segment reads back as it was
   saved, and that the next run finds it, is only tested.
+- **A merge removes nothing early.** A save removes an earlier segment only once a file that spans
+  its numbers has been durably saved, and a save that fails leaves the same numbers in the segments.
+  That the new file has the earlier one's lines, and that both outlast a power cut, are only tested.
+- **A line's save is timed from its own arrival.** When the line is noted, its save is set for between
+  half of `--save-within` and all of it after it was read, or for at most an eighth of that from then
+  if that's later. Noting later lines doesn't put it off. That each line is noted with the right time,
+  that the relay wakes and saves when it's due, and the retries are only tested.
 - **Delivery resumes in the right place.** A process starts at the first unacknowledged number, and
   only its acknowledgments move that on. One counts only if it names the oldest line that's awaited,
   and it covers just that line. Reading the replies, and carrying the place over to the relay's next
   run, are only tested.
 - **Numbers are reserved before they're used.** No record or gap is sent until its numbers have been
   written to the progress file and synced, unless writing that file is failing. After a crash, the next
-  run starts above every number that the file shows as reserved. The numbers in probes, and reading
-  the right slot of the file back, are only tested.
+  run starts above every number that the file shows as reserved, and its gap starts above every
+  segment that it found. The numbers in probes, and reading the right slot of the file back, are only
+  tested.
 - **A record is set aside only on evidence.** That takes four processes that were sent just that
   record and didn't acknowledge it, and three that passed a probe of each recent record and five of a
   later one that isn't blank, and then didn't pass its probe. Each acknowledged record that isn't
@@ -111,7 +134,8 @@ read from the disk matches its checksum.
 
 Only tested: everything else, including that each loss is reported with the right reason.
 - src/relay.tests kills the relay, cuts the power, and slows or fails the disk on a simulated machine.
-- src/backlog.tests compares the backlog with a plain list, over many stops and crashes.
+- src/backlog.tests compares the backlog with a plain list, over many saves, stops and crashes.
+- src/segments.tests cuts merges short at each step, and counts the files and bytes of a long outage.
 - src/feed.tests stops the feed or replaces its pipe at exact moments, while a writer is writing.
 - The scripts in test/ use real pipes, processes and signals, and a backlog of a million lines. A disk
   that's really full is only simulated.
