@@ -162,7 +162,8 @@ pub fn Backlog.add(edit self, take line: Line) {
   // Only a whole line becomes a record, and it does unless the latest spill failed.
   claim @memory.waiting.last() is some(newest) and match newest.content {
     :record(text) => old line == :whole(text)
-    :gap(reason) => old line is not :whole(_) or (reason is :disk_full and @is_spill_failing)
+    :gap(reason) =>
+      old line is not :whole(_) or (reason is :disk_full and @spill_failed_at is not none)
   }
 
   text: [u8] = if line is :whole(bytes) { bytes } else { [] }
