@@ -1,9 +1,11 @@
 # Notes
 
 ## Open questions
-- **Which gives way on a nearly full disk, the deadline or the limit on files?** Here the limit does.
-  If there's room for the new lines but not for merging them with earlier ones, they get a file of
-  their own.
+- **What should the echo do when standard output can't keep up?** Here it leaves out the oldest lines,
+  so that it shows the present again as soon as it can. Waiting would hold up the feed.
+- **Which gives way on a slow disk, the echo's second or rule 4?** Here the second does. A number isn't
+  shown until it has been reserved on the disk, or a crash could give it to another line. Numbers are
+  reserved 1,000 ahead, so only a line that's beyond those waits.
 
 ## Rules that must always hold
 1. The feed never has to wait for the consumer, whether that is slow, hung or dead.
@@ -19,6 +21,10 @@
 8. On a disk that works and keeps up, a crash loses no line that had waited longer than
    `--save-within`.
 9. What has been saved stays safe until it's acknowledged, however a later save ends.
+10. The echo shows only lines that came from the feed, under their own numbers, in order, and none
+    twice.
+11. `--echo` changes nothing in the records and gaps that the consumer gets. Standard output that's
+    slow, unread, full or closed holds up neither the feed nor delivery, and changes no exit code.
 
 ## Other rules
 - README.md's "Not guaranteed" gives the exceptions to rules 3 to 6.
@@ -29,6 +35,8 @@
   an eighth of that time to acknowledge it.
 - A timed save that fails is tried again after 500 ms, or sooner if `--save-within` is short, for as
   long as its lines are unacknowledged. It never makes a line a `disk-full` gap.
+- On a nearly full disk, the deadline wins over the limit on files. If there's room for the new lines
+  but not for merging them with earlier ones, they get a file of their own.
 - The gap that a run starts with is saved like any other. So after a second crash, it counts among the
   numbers that were recovered, and a new `crash` gap follows it.
 - The recent records that a consumer is probed with include repeats.
@@ -72,6 +80,12 @@
   records that went with it are a `damaged` gap.
 - The relay refuses to start if the progress file is damaged. Removing it keeps what the segments
   hold, but numbers may then be reused.
+- The echo only leaves out lines that standard output has refused: those that have waited for it for a
+  second, or that have 16M waiting behind them. The newest 64K are always kept, and a line that has
+  been begun is finished before any other.
+- If standard output fails, that's logged once until it works again, and the echo keeps trying.
+- Once a stop has saved everything, the echo gets up to a second more for what it hasn't printed.
+- While the progress file can't be written, the echo goes on, as delivery does.
 - Log lines are dropped if nobody reads standard error. The log shows at most 1,000 bytes of a line,
   and replaces those that aren't UTF-8.
 - Under `nohup`, SIGHUP doesn't stop the relay.
