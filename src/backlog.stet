@@ -139,6 +139,13 @@ fn count_missing(last_run: Progress, first: Number) -> Int {
 
 pub fn Backlog.next_number(self) -> Number { @memory.next_number }
 
+// The numbers up to this one may be shown, even before their lines have been added. As with
+// delivery, that goes on while the progress file is failing.
+pub fn Backlog.showable_through(self) -> Int {
+  reserved = if @file.latest.status is :running { @file.latest.reserved } else { 0 }
+  if @is_progress_failing { max(reserved, @next_number() - 1) } else { reserved }
+}
+
 // Every number up to this one has been saved or acknowledged.
 pub fn Backlog.safe_through(self) -> Int {
   claim every number: Int {

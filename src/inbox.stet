@@ -1,6 +1,7 @@
 // Hands lines from the task that reads the feed to the task that stores and delivers them, so that
 // the feed is still read while the other task waits for the disk.
 import tasks
+import ./echo
 import ./lines { Line }
 
 // The reader only waits if this much arrives while the disk is busy.
@@ -74,6 +75,7 @@ fn Tray.has_room(self) -> Bool { @bytes < @max_bytes }
 pub fn send(take arrivals: Arrivals) {
   count = arrivals.lines.size
   if count > 0 { arrivals.reads = [Read { count, at: Clock.monotonic() }] }
+  echo.add(arrivals.lines)
   Inbox.put(arrivals)
   _ = wait_for_room()
 }

@@ -1,5 +1,5 @@
 // relay --feed PIPE --spool FOLDER [--memory SIZE] [--timeout DURATION]
-//   [--save-within DURATION] COMMAND...
+//   [--save-within DURATION] [--echo] COMMAND...
 import children
 import cli
 import io
@@ -9,6 +9,7 @@ import sockets
 import tasks
 import ./backlog { Backlog }
 import ./consumer { Consumer }
+import ./echo
 import ./evidence { Evidence, Recent }
 import ./feed { Feed, Pipe }
 import ./inbox { Inbox, Tray }
@@ -53,6 +54,7 @@ data Options {
   memory: Text = "4M",        // how much backlog to hold in memory, and the longest line
   timeout: Timeout = 10s,     // how long to wait for an acknowledgment before a restart
   save_within: Timeout = 2s,  // how long a line may wait before it's on the disk
+  echo: Bool,                 // print each line and its number on standard output as it arrives
   program: cli.Setting,       // the consumer
   arguments: cli.Rest,        // its arguments
 }
@@ -63,6 +65,7 @@ Options is cli.Cli {
   memory as "--memory SIZE"
   timeout as "--timeout DURATION"
   save_within as "--save-within DURATION"
+  echo as "--echo"
   program as "COMMAND"
   arguments as "ARGUMENT"
 }
@@ -81,6 +84,7 @@ fn serve(
   spool: Path,
   memory_bytes: Size,
   save_within: Timeout,
+  echoes: Bool,
   options: consumer.Options,
   signals: sockets.SignalQueue,
 ) -> Bool {
@@ -115,14 +119,18 @@ fn serve(
   Log.line("reading the feed, and the next record is {backlog.next_number()}")
 
   with Inbox = Tray.new() {
-    tasks.cancel_when_with(
-      edit source,
-      () => relay.run(edit backlog, options, save_within),
-      (edit reader) => {
-        tasks.cancel_when(() => reader.drain(feed_path), () => { _ = signals.next() })
-        reader.close(feed_path)
-        _ = tasks.sleep(forever)  // Ending now would cancel the last save.
-      },
+    echo.during(
+      echoes,
+      backlog.next_number(),
+      () => tasks.cancel_when_with(
+        edit source,
+        () => relay.run(edit backlog, options, save_within),
+        (edit reader) => {
+          tasks.cancel_when(() => reader.drain(feed_path), () => { _ = signals.next() })
+          reader.close(feed_path)
+          _ = tasks.sleep(forever)  // Ending now would cancel the last save.
+        },
+      ),
     )
   }
 }
@@ -149,6 +157,7 @@ fn main() -> u8 {
       options.spool.path(),
       memory_bytes,
       options.save_within,
+      options.echo,
       consumer_options,
       signals,
     )

@@ -3,6 +3,7 @@ import tasks
 import ./backlog { Backlog }
 import ./consumer { Consumer }
 import ./deadline { Deadline }
+import ./echo
 import ./inbox { Read }
 
 // Relays what arrives in the inbox until the feed is closed, and then saves what's left. Returns
@@ -24,6 +25,7 @@ pub fn run(edit backlog: Backlog, take options: consumer.Options, save_within: D
   // The gap that the last run left, if there is one, is saved like a line.
   var deadline = Deadline.new(save_within)
   deadline.add(backlog.next_number() - 1, Clock.monotonic(), Clock.monotonic())
+  allow_echo(backlog)
   while is_feed_open and not tasks.is_canceled() {
     // Only the consumer's own steps move the acknowledgments on.
     invariant consumer.agrees_with(backlog)
@@ -37,11 +39,15 @@ pub fn run(edit backlog: Backlog, take options: consumer.Options, save_within: D
       if arrivals.is_cut_off { is_cut_off = true }
       backlog.set_may_end_mid_line(arrivals.may_end_mid_line)
       reads = take arrivals.reads
-      for line in take arrivals.lines { backlog.add(line) }
+      for line in take arrivals.lines {
+        backlog.add(line)
+        allow_echo(backlog)  // A spill reserves numbers too, and a batch may take many.
+      }
     }
 
     if is_feed_open {
       consumer.step(edit backlog)
+      allow_echo(backlog)
       note_reads(edit deadline, reads, backlog.next_number())
 
       // Acknowledgments that came after the wait haven't been read, so they may yet spare a save.
@@ -50,9 +56,13 @@ pub fn run(edit backlog: Backlog, take options: consumer.Options, save_within: D
   }
 
   _ = backlog.spill()
+  allow_echo(backlog)
   consumer.finish(edit backlog)
   backlog.close() and not is_cut_off
 }
+
+// Call this whenever more numbers may have been reserved.
+fn allow_echo(backlog: Backlog) { echo.allow_through(backlog.showable_through()) }
 
 // The reads brought the lines just before `next_number`. Call this once the consumer has been sent
 // them, since a step may wait for the disk before it sends anything.

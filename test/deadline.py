@@ -8,12 +8,6 @@ import time
 
 from harness import *
 
-DEAD = ["false"]
-
-
-def altitudes(last):
-    return [b"alt=%d" % n for n in range(1, last + 1)]
-
 
 def spool_files():
     return [os.path.join(folder, name) for folder, _, names in os.walk("spool") for name in names]

@@ -21,6 +21,7 @@ with open("out", "ab", buffering=0) as out:
             os.write(1, b"ack " + line.split(b" ", 2)[1] + b"\\n")
 """]
 HUNG = ["sleep", "300"]
+DEAD = ["false"]
 MUTE = ["sh", "-c", "exec cat > /dev/null"]  # Unlike a hung one, it doesn't hold up a stop.
 
 relays = []
@@ -80,6 +81,10 @@ def expect_out(*lines):
     expected = b"".join(line + b"\n" for line in lines)
     wait_for(lambda: os.path.exists("out") and os.path.getsize("out") >= len(expected))
     assert read("out") == expected, read("out")[:2000]
+
+
+def altitudes(last):
+    return [b"alt=%d" % n for n in range(1, last + 1)]
 
 
 def as_records(lines):

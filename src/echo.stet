@@ -1,0 +1,61 @@
+// Prints the feed's lines on standard output as they're read.
+//
+// The feed's reader numbers the lines, and a task of the echo's own prints them. So the echo
+// doesn't wait while the relay saves a backlog, and nothing waits for the echo.
+import io
+import tasks
+import ./entries { Number }
+import ./lines { Line }
+import ./rows { Row, Rows }
+
+// How long a stop waits for standard output to take what's left.
+const closing_time = 1s
+
+const allowed = tasks.Notify.new()
+
+pub shared port Echo = Pending { start, add, allow_through, has_allowed, take_allowed }
+
+default Echo = Pending.new()
+
+pub type Pending { rows: Rows? = none }  // There are none unless the echo has been started.
+
+pub fn Pending.new() -> Pending { Pending {} }
+
+fn Pending.start(edit self, next_number: Number) { @rows = Rows.new(next_number) }
+
+fn Pending.add(edit self, lines: [Line]) {
+  if edit @rows is some(rows) { rows.add(lines) }
+  if @has_allowed() { allowed.wake_all() }
+}
+
+fn Pending.allow_through(edit self, number: Int) {
+  if edit @rows is some(rows) { rows.allow_through(number) }
+  if @has_allowed() { allowed.wake_all() }
+}
+
+fn Pending.has_allowed(self) -> Bool { @rows?.has_allowed() == true }
+
+fn Pending.take_allowed(edit self) -> List<Row> {
+  if edit @rows is some(rows) { rows.take_allowed() } else { [] }
+}
+
+// Call this with every line, in the order that the backlog gets them. It never waits.
+pub fn add(lines: [Line]) { Echo.add(lines) }
+
+// No line is printed until its number has been allowed.
+pub fn allow_through(number: Int) { Echo.allow_through(number) }
+
+// Runs `work`, and if `is_on`, prints the lines that are added meanwhile.
+pub fn during(is_on: Bool, next_number: Number, work: fn() -> Bool) -> Bool {
+  if not is_on { return work() }
+
+  Echo.start(next_number)
+  tasks.cancel_when(work, () => {
+    while allowed.wait_until(forever, () => Echo.has_allowed()) { print_allowed() }
+    tasks.uncanceled(closing_time, () => print_allowed())
+  })
+}
+
+fn print_allowed() {
+  io.write_stdout(Echo.take_allowed().flat_map(row => row.bytes)) catch _ {}
+}
