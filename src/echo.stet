@@ -2,11 +2,12 @@
 //
 // The feed's reader numbers the lines, and a task of the echo's own prints them. So the echo
 // doesn't wait while the relay saves a backlog, and nothing waits for the echo.
-import io
 import tasks
 import ./entries { Number }
 import ./lines { Line }
 import ./rows { Row, Rows }
+import ./screen { Screen }
+import ./unprinted { Unprinted }
 
 // How long a stop waits for standard output to take what's left.
 const closing_time = 1s
@@ -50,12 +51,35 @@ pub fn during(is_on: Bool, next_number: Number, work: fn() -> Bool) -> Bool {
   if not is_on { return work() }
 
   Echo.start(next_number)
-  tasks.cancel_when(work, () => {
-    while allowed.wait_until(forever, () => Echo.has_allowed()) { print_allowed() }
-    tasks.uncanceled(closing_time, () => print_allowed())
-  })
+  tasks.cancel_when(work, () => print_until_canceled())
 }
 
-fn print_allowed() {
-  io.write_stdout(Echo.take_allowed().flat_map(row => row.bytes)) catch _ {}
+fn print_until_canceled() {
+  var screen = Screen.open(), unprinted = Unprinted.new()
+  while not tasks.is_canceled() {
+    print_allowed(edit screen, edit unprinted)
+    _ = tasks.race(
+      () => if unprinted.is_empty() { _ = tasks.sleep(forever) } else { screen.wait() },
+      () => allowed.wait_until(forever, () => Echo.has_allowed()),
+    )
+  }
+
+  tasks.uncanceled(
+    closing_time,
+    () => loop {
+      print_allowed(edit screen, edit unprinted)
+      if unprinted.is_empty() or screen.is_failing or tasks.is_canceled() { break }
+      screen.wait()
+    },
+  )
+}
+
+// Prints as much as the screen takes without a wait.
+fn print_allowed(edit screen: Screen, edit unprinted: Unprinted) {
+  unprinted.add(Echo.take_allowed(), Clock.monotonic())
+  while not unprinted.is_empty() {
+    count = screen.write_some(unprinted.current)
+    if count == 0 { return unprinted.drop_stale(Clock.monotonic()) }
+    unprinted.advance(count)
+  }
 }

@@ -1,8 +1,14 @@
 #!/usr/bin/env python3
 """Checks what the built relay prints with --echo."""
 import os
+import pty
+import resource
+import select
 import signal
+import socket
+import subprocess
 import time
+import tty
 
 from harness import *
 
@@ -16,8 +22,8 @@ def send(*lines):
     transmit(b"".join(line + b"\n" for line in lines))
 
 
-def as_rows(lines, first=1):
-    return [b"%d %s" % (first + n, line) for n, line in enumerate(lines)]
+def as_rows(lines):
+    return [b"%d %s" % (n + 1, line) for n, line in enumerate(lines)]
 
 
 def expect_echo(*rows, seconds=1):
@@ -125,6 +131,121 @@ def test_a_stop_shows_every_line_that_it_reads():
             send(*altitudes(count))
             assert stop(relay) == 0
             expect_echo(*as_rows(altitudes(count)))
+
+
+def open_output(kind):
+    """Returns the descriptors of the reader's end and the relay's."""
+    if kind == "pipe":
+        return os.pipe()
+    if kind == "terminal":
+        reader, writer = pty.openpty()
+        tty.setraw(writer)
+        return reader, writer
+    with socket.create_server(("127.0.0.1", 0)) as server:
+        writer = socket.create_connection(server.getsockname())
+        writer.setsockopt(socket.SOL_SOCKET, socket.SO_SNDBUF, 8 << 10)
+        return server.accept()[0].detach(), writer.detach()
+
+
+def start_on(kind, *arguments):
+    """Returns the relay, and the end of its standard output that's for reading."""
+    reader, writer = open_output(kind)
+    relay = start("--echo", *arguments, stdout=writer)
+    assert os.get_blocking(writer)  # A shell may share it.
+    os.close(writer)
+    return relay, open(reader, "rb", buffering=0)
+
+
+def read_until(output, ending, seconds=1):
+    shown, deadline = bytearray(), time.monotonic() + seconds
+    while not shown.endswith(ending):
+        assert select.select([output], [], [], max(deadline - time.monotonic(), 0))[0], shown[-200:]
+        shown += output.read(1 << 16)
+    return bytes(shown)
+
+
+def numbers_in(shown):
+    """Checks that these are whole rows of `altitudes`, in order, and returns their numbers."""
+    numbers = [int(row.split()[0]) for row in shown.splitlines()]
+    assert shown == b"".join(b"%d alt=%d\n" % (n, n) for n in sorted(set(numbers)))
+    return numbers
+
+
+def test_an_output_that_is_unread_or_closed_costs_no_record_and_no_exit_code():
+    for kind in ["pipe", "terminal", "socket"]:
+        for is_closed in [False, True]:
+            with in_new_folder(f"a {kind} that's {'closed' if is_closed else 'unread'}"):
+                relay, output = start_on(kind, *LOGGER)
+                if is_closed:
+                    output.close()
+                send(*altitudes(50_000))
+                expect_out(*as_records(altitudes(50_000)))
+                expect_idle(relay)
+                assert read("log").count(b"can't print the echo") == is_closed, read("log")
+                if kind == "pipe" and not is_closed:
+                    assert numbers_in(output.readall())[0] == 1
+
+
+def test_an_output_that_is_read_again_goes_on_with_the_newest_lines():
+    for kind in ["pipe", "terminal", "socket"]:
+        with in_new_folder(kind):
+            relay, output = start_on(kind, *DEAD)
+            send(*altitudes(200_000))
+            time.sleep(2)
+            send(b"alt=200001")
+            numbers = numbers_in(read_until(output, b"200001 alt=200001\n"))
+            assert numbers[-3000:] == list(range(197_002, 200_002)) and len(numbers) < 50_000
+            assert stop(relay) == 0
+
+
+def test_a_stop_lets_a_reader_take_what_is_left():
+    for kind in ["pipe", "terminal", "socket"]:
+        with in_new_folder(kind):
+            relay, output = start_on(kind, *DEAD)
+            send(*altitudes(10_000))
+            relay.terminate()
+            time.sleep(0.2)
+            assert numbers_in(read_until(output, b"10000 alt=10000\n")) == list(range(1, 10_001))
+            assert relay.wait(60) == 0
+
+
+def test_a_named_pipe_can_get_a_new_reader():
+    os.mkfifo("echo")
+    first = os.open("echo", os.O_RDONLY | os.O_NONBLOCK)
+    start_echo(*DEAD)
+    send(b"alt=1")
+    with open(first, "rb", buffering=0) as output:
+        assert read_until(output, b"\n") == b"1 alt=1\n"
+    send(b"alt=2")
+    wait_for(lambda: b"can't print the echo" in read("log"))
+    with open("echo", "rb", buffering=0) as output:
+        assert read_until(output, b"\n") == b"2 alt=2\n"
+
+
+def test_an_output_that_never_works_costs_no_record_and_no_exit_code():
+    for name, redirection in {"full": "> /dev/full", "missing": ">&-"}.items():
+        with in_new_folder(name):
+            os.mkfifo("feed")
+            shell = ["sh", "-c", f'exec "$@" {redirection} 2> log', "sh"]
+            relays.append(subprocess.Popen(shell + command("--echo", *LOGGER)))
+            send(*altitudes(3))
+            expect_out(*as_records(altitudes(3)))
+            assert stop(relays[-1]) == 0
+            assert not any(b"alt=" in read(path) for path in ["log", "spool/progress"])
+
+
+def test_a_row_that_a_full_disk_cut_short_is_finished_when_there_is_room():
+    start_echo("--save-within", "1h", *DEAD)
+    whole = b"".join(row + b"\n" for row in as_rows(altitudes(1000)))
+    resource.prlimit(relays[-1].pid, resource.RLIMIT_FSIZE, (10_000, resource.RLIM_INFINITY))
+    send(*altitudes(1000))
+    time.sleep(1.5)
+    assert read("echo") == whole[:10_000] and whole[9_999] != ord("\n")
+    assert read("log").count(b"can't print the echo") == 1
+
+    resource.prlimit(relays[-1].pid, resource.RLIMIT_FSIZE, (resource.RLIM_INFINITY,) * 2)
+    expect_echo(*as_rows(altitudes(1000)))
+    assert stop(relays[-1]) == 0
 
 
 run_tests(globals())

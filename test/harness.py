@@ -96,6 +96,17 @@ def is_running(pid):
     return stat != b"" and b") Z " not in stat
 
 
+def expect_idle(relay):
+    def cpu_seconds():
+        user, system = read(f"/proc/{relay.pid}/stat").split()[13:15]
+        return (int(user) + int(system)) / os.sysconf("SC_CLK_TCK")
+
+    before = cpu_seconds()
+    time.sleep(1)
+    assert cpu_seconds() - before < 0.2, cpu_seconds() - before
+    assert stop(relay) == 0
+
+
 def run_tests(names):
     """Runs the tests among `names`, or just those that have the script's arguments in their names."""
     signal.signal(signal.SIGALRM, lambda *_: sys.exit("a write to the feed is blocked"))

@@ -111,17 +111,6 @@ def test_a_pipe_that_is_made_again_is_followed():
     expect_out(b"record 1 a")
 
 
-def expect_idle(relay):
-    def cpu_seconds():
-        user, system = read(f"/proc/{relay.pid}/stat").split()[13:15]
-        return (int(user) + int(system)) / os.sysconf("SC_CLK_TCK")
-
-    before = cpu_seconds()
-    time.sleep(1)
-    assert cpu_seconds() - before < 0.2, cpu_seconds() - before
-    assert stop(relay) == 0
-
-
 def test_it_idles_whenever_there_is_nothing_to_do():
     consumers = {"hung": HUNG, "dying": ["false"], "deaf": ["sh", "-c", "exec sleep 300 <&- >&-"]}
     cases = [(writer, "hung") for writer in ["quiet", "gone", "gone with its pipe", "on stdin"]]
