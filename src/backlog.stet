@@ -142,6 +142,15 @@ pub fn Backlog.next_number(self) -> Number { @memory.next_number }
 // The numbers up to this one may be shown, even before their lines have been added. As with
 // delivery, that goes on while the progress file is failing.
 pub fn Backlog.showable_through(self) -> Int {
+  claim result <= 0 or @has_reserved(result) or (@is_progress_failing and result < @next_number())
+
+  // No line is held back once a checkpoint has been made for it.
+  claim every number: Int {
+    if @has_reserved(number) { number <= result }
+  }
+
+  claim if @is_progress_failing { result >= @next_number() - 1 }
+
   reserved = if @file.latest.status is :running { @file.latest.reserved } else { 0 }
   if @is_progress_failing { max(reserved, @next_number() - 1) } else { reserved }
 }

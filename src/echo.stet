@@ -76,6 +76,9 @@ fn print_until_canceled() {
 
 // Prints as much as the screen takes without a wait.
 fn print_allowed(edit screen: Screen, edit unprinted: Unprinted) {
+  // Rows are only left out when the screen has just refused them.
+  claim before Unprinted.drop_stale(_, _) { last Screen.write_some returned 0 }
+
   unprinted.add(Echo.take_allowed(), Clock.monotonic())
   while not unprinted.is_empty() {
     count = screen.write_some(unprinted.current)

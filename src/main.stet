@@ -44,6 +44,11 @@ claim before ProgressFile.write(file, progress, _) {
 // Only one function writes to the consumer, and it requires that the numbers have been reserved.
 claim never uses children.Children.send except [Consumer.send_entries]
 
+// The echo is only allowed the numbers that the backlog says may be shown.
+claim before echo.allow_through(number) {
+  last Backlog.showable_through returned showable and number == showable
+}
+
 // Buffers the lines of a named pipe, and delivers them in order to a command that may crash.
 //
 // The command reads lines such as "record 17 TEXT", "gap 17 20 REASON" and "probe 17 TEXT", and
