@@ -27,12 +27,31 @@ The logger crashes on the garbled line, so that's set aside:
 | `--memory SIZE` | How much backlog to hold before it spills to disk (4M). It's also the longest line |
 | `--save-within DURATION` | How long a line may wait unacknowledged before it's on the disk (2s). No record is written while the consumer acknowledges every line within half of that, and memory has room |
 | `--timeout DURATION` | How long the consumer may owe an acknowledgment before it's restarted (10s) |
+| `--echo` | Print each line on standard output as it arrives. Without it, nothing is printed there. The log is on standard error |
 
 SIGTERM, SIGINT or SIGHUP saves what's waiting, and the next run delivers it. The relay exits with
 0 if everything was saved, 1 if it may not have been or the relay couldn't start, and 2 for a wrong
 option. A busy writer that keeps the pipe open, writes whole lines and leaves at its first broken pipe
 loses no line that the pipe accepted. Where the relay can't be sure, as with a writer that keeps
 retrying, the records end with a `torn` gap, and it exits with 1.
+
+## Watching the feed
+With `--echo`, the relay prints each line within a second of reading its end, however far behind the
+consumer is. It prints the number that the consumer gets for the line, a space and the text, as in
+`17 alt=120`. That's for a glance at where the balloon is. The consumer's records remain the account
+of the flight.
+
+- One carriage return at the end is left off, and each other byte outside printable ASCII is shown as
+  `?`. If more than 200 bytes remain, the first 200 are shown, followed by `...`.
+- A blank line is shown, and so is one that's later set aside or that there's no room to keep.
+- A line that's torn or too long isn't shown, so its number is skipped. Nor are gaps, probes, repeated
+  deliveries or an earlier run's backlog.
+- The relay never waits for the echo's reader. If standard output is paused, slow, full or closed,
+  delivery goes on and the exit code is the same. Once it's a second behind, all but the newest 64K of
+  the echo is left out, so numbers are skipped. A stop gives it up to a second to catch up.
+- A number is only shown once it has been reserved on the disk, so that a crash can't give it to
+  another line. Numbers are reserved 1,000 at a time, so on a slow disk the line after those can be
+  late. So can a burst of more than 1,000 lines that has to spill many times.
 
 ## What a crash can lose
 A kill or a power cut loses the unacknowledged lines that the relay read in the last `--save-within`,
@@ -125,6 +144,13 @@ Proved, and where each proof stops:
   success only if every unacknowledged number that it held is in a segment, and the feed's reader
   didn't report cutting a writer off. That it succeeds on a working disk, and all that it does with
   the pipe, including when it reports that, are only tested.
+- **The echo can't garble the screen.** Each row is printable ASCII and one newline, and its text is
+  cut and masked as described above. That it starts with the number and a space is only tested.
+- **The echo takes each whole line once, in order, and not before its number is reserved.** It counts
+  every line that it's given, and makes a row of just the whole ones. A row is passed on for printing
+  only once its number has been allowed, and only reserved numbers are, unless writing the progress
+  file is failing. That its count agrees with the backlog's, that rows are printed whole, in order and
+  in time, and that the echo changes nothing for the consumer are only tested.
 
 The compiler checks that the step which feeds the consumer makes no blocking write to it, and doesn't
 wait for its output or its exit. That the feed is never blocked is only tested.
@@ -137,6 +163,7 @@ Only tested: everything else, including that each loss is reported with the righ
 - src/backlog.tests compares the backlog with a plain list, over many saves, stops and crashes.
 - src/segments.tests cuts merges short at each step, and counts the files and bytes of a long outage.
 - src/feed.tests stops the feed or replaces its pipe at exact moments, while a writer is writing.
+- test/echo.py prints to files, and to pipes, terminals and sockets that are unread or closed.
 - The scripts in test/ use real pipes, processes and signals, and a backlog of a million lines. A disk
   that's really full is only simulated.
 
@@ -149,6 +176,11 @@ Not guaranteed:
   reuse numbers, and a consumer that skips the numbers it already has would then drop new records.
 - A stalled disk may hold up the feed. During a sync the feed is read until 8 MB has arrived, but
   during a write, a rename or a removal it has only the pipe's 64 KB.
+- The echo can end in the middle of a row, if the relay exits while a terminal or a socket is stalled
+  or the disk is full. A file that it's sent to can hold up the feed if its disk stalls, and on the
+  spool's disk it takes room from the backlog.
+- The consumer shares the relay's standard error. If that's the same pipe or terminal as the echo's,
+  and nobody reads it, a consumer that prints messages will hang there.
 - What's written to the feed's path while that isn't a pipe is not relayed. If `echo > feed` comes
   before a removed pipe is made again, it makes a plain file, which the log warns of and which you have
   to remove.
