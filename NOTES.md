@@ -27,7 +27,7 @@
     slow, unread, full or closed holds up neither the feed nor delivery, and changes no exit code.
 
 ## Other rules
-- README.md's "Not guaranteed" gives the exceptions to rules 3 to 6.
+- README.md's "Not guaranteed" gives the exceptions to rules 3 to 6, 10 and 11.
 - A line with no newline is a `torn` gap, since it may have been cut short.
 - When the memory and the disk are both full, the newest records go.
 - A timed save begins once an unacknowledged line has waited five to six eighths of `--save-within`,

@@ -179,6 +179,8 @@ Not guaranteed:
 - The echo can end in the middle of a row, if the relay exits while a terminal or a socket is stalled
   or the disk is full. A file that it's sent to can hold up the feed if its disk stalls, and on the
   spool's disk it takes room from the backlog.
+- If standard output is another user's terminal, and isn't the relay's controlling terminal, the relay
+  can't write to it without waiting. A stall there can hold up the feed, or make a stop exit with 101.
 - The consumer shares the relay's standard error. If that's the same pipe or terminal as the echo's,
   and nobody reads it, a consumer that prints messages will hang there.
 - What's written to the feed's path while that isn't a pipe is not relayed. If `echo > feed` comes

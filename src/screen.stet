@@ -21,11 +21,14 @@ pub fn Screen.open() -> Screen { Screen { stream: open_stream() } }
 
 fn open_stream() -> net.ConnId? {
   if take Exec.open_stream("/dev/stdout", :writes) is :ok(stream) { return stream.into_id() }
-  if stat()?.kind is some(:socket) and Exec.standard_stream(:output) is :ok(socket) {
-    return socket
-  }
 
-  none
+  // A socket can't be opened again, and nor can another user's pipe or terminal.
+  :ok(shared_stream) = Exec.standard_stream(:output) else return none
+  if stat()?.kind is some(:pipe | :socket) { return shared_stream }
+
+  // Only the relay's controlling terminal has a foreground job, and anyone may open their own.
+  if Exec.foreground(shared_stream) is not :ok(_) { return none }
+  if take Exec.open_stream("/dev/tty", :writes) is :ok(stream) { stream.into_id() } else { none }
 }
 
 fn stat() -> io.Stat? {

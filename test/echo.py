@@ -1,5 +1,7 @@
 #!/usr/bin/env python3
 """Checks what the built relay prints with --echo."""
+import ctypes
+import fcntl
 import os
 import pty
 import resource
@@ -7,6 +9,7 @@ import select
 import signal
 import socket
 import subprocess
+import termios
 import time
 import tty
 
@@ -133,11 +136,15 @@ def test_a_stop_shows_every_line_that_it_reads():
             expect_echo(*as_rows(altitudes(count)))
 
 
+# The relay may not open a foreign one again, as if it were another user's.
+OUTPUTS = ["pipe", "terminal", "socket", "foreign pipe", "foreign terminal"]
+
+
 def open_output(kind):
     """Returns the descriptors of the reader's end and the relay's."""
-    if kind == "pipe":
+    if "pipe" in kind:
         return os.pipe()
-    if kind == "terminal":
+    if "terminal" in kind:
         reader, writer = pty.openpty()
         tty.setraw(writer)
         return reader, writer
@@ -149,8 +156,17 @@ def open_output(kind):
 
 def start_on(kind, *arguments):
     """Returns the relay, and the end of its standard output that's for reading."""
+    def make_foreign():
+        os.fchmod(1, 0)
+        ctypes.CDLL(None).prctl(24, 1, 0, 0, 0)  # Even root then heeds that, lacking CAP_DAC_OVERRIDE.
+        if "terminal" in kind:
+            os.setsid()
+            signal.signal(signal.SIGHUP, signal.SIG_IGN)
+            fcntl.ioctl(1, termios.TIOCSCTTY, 0)
+
     reader, writer = open_output(kind)
-    relay = start("--echo", *arguments, stdout=writer)
+    prepare = make_foreign if "foreign" in kind else None
+    relay = start("--echo", *arguments, stdout=writer, preexec_fn=prepare)
     assert os.get_blocking(writer)  # A shell may share it.
     os.close(writer)
     return relay, open(reader, "rb", buffering=0)
@@ -172,7 +188,7 @@ def numbers_in(shown):
 
 
 def test_an_output_that_is_unread_or_closed_costs_no_record_and_no_exit_code():
-    for kind in ["pipe", "terminal", "socket"]:
+    for kind in OUTPUTS:
         for is_closed in [False, True]:
             with in_new_folder(f"a {kind} that's {'closed' if is_closed else 'unread'}"):
                 relay, output = start_on(kind, *LOGGER)
@@ -182,12 +198,12 @@ def test_an_output_that_is_unread_or_closed_costs_no_record_and_no_exit_code():
                 expect_out(*as_records(altitudes(50_000)))
                 expect_idle(relay)
                 assert read("log").count(b"can't print the echo") == is_closed, read("log")
-                if kind == "pipe" and not is_closed:
+                if "pipe" in kind and not is_closed:
                     assert numbers_in(output.readall())[0] == 1
 
 
 def test_an_output_that_is_read_again_goes_on_with_the_newest_lines():
-    for kind in ["pipe", "terminal", "socket"]:
+    for kind in OUTPUTS:
         with in_new_folder(kind):
             relay, output = start_on(kind, *DEAD)
             send(*altitudes(200_000))
@@ -199,7 +215,7 @@ def test_an_output_that_is_read_again_goes_on_with_the_newest_lines():
 
 
 def test_a_stop_lets_a_reader_take_what_is_left():
-    for kind in ["pipe", "terminal", "socket"]:
+    for kind in OUTPUTS:
         with in_new_folder(kind):
             relay, output = start_on(kind, *DEAD)
             send(*altitudes(10_000))
