@@ -1,6 +1,8 @@
 #!/usr/bin/env python3
 """Checks that the built relay saves waiting lines in time, and spares the disk."""
+import contextlib
 import os
+import pathlib
 import resource
 import signal
 import subprocess
@@ -14,7 +16,10 @@ def spool_files():
 
 
 def is_in_spool(text):
-    return any(text in read(path) for path in spool_files())
+    """Looks again if a listed file has gone, since its lines may be in one that wasn't listed."""
+    while True:
+        with contextlib.suppress(FileNotFoundError):
+            return any(text in pathlib.Path(path).read_bytes() for path in spool_files())
 
 
 def crash_and_restart(relay):
