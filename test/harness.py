@@ -50,10 +50,11 @@ def wait_for(condition, seconds=60):
 
 
 def read(path):
-    if not os.path.exists(path):
+    try:
+        with open(path, "rb") as file:
+            return file.read()
+    except (FileNotFoundError, ProcessLookupError):  # A file in /proc goes when its process does.
         return b""
-    with open(path, "rb") as file:
-        return file.read()
 
 
 def command(*arguments):

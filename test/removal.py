@@ -1,5 +1,6 @@
 #!/usr/bin/env python3
 """Takes the pipe away from the built relay."""
+import contextlib
 import os
 import pathlib
 import subprocess
@@ -49,8 +50,10 @@ def test_a_quiet_writer_of_a_removed_pipe_is_still_read():
 
 def count_open_pipes(relay):
     """Counts the relay's descriptors for pipes that are or were in this folder."""
-    paths = pathlib.Path(f"/proc/{relay.pid}/fd").iterdir()
-    return sum(path.is_fifo() and os.getcwd() in os.path.realpath(path) for path in paths)
+    while True:
+        paths = pathlib.Path(f"/proc/{relay.pid}/fd").iterdir()
+        with contextlib.suppress(FileNotFoundError):  # If one is closed meanwhile, count again.
+            return sum(path.is_fifo() and os.getcwd() in os.path.realpath(path) for path in paths)
 
 
 # Each is a command that takes the pipe away, and whether it leaves something else in its place.
