@@ -58,10 +58,7 @@ fn print_until_canceled() {
   var screen = Screen.open(), unprinted = Unprinted.new()
   while not tasks.is_canceled() {
     print_allowed(edit screen, edit unprinted)
-    _ = tasks.race(
-      () => if unprinted.is_empty() { _ = tasks.sleep(forever) } else { screen.wait() },
-      () => allowed.wait_until(forever, () => Echo.has_allowed()),
-    )
+    if unprinted.is_empty() { wait_for_rows() }
   }
 
   tasks.uncanceled(
@@ -69,20 +66,26 @@ fn print_until_canceled() {
     () => loop {
       print_allowed(edit screen, edit unprinted)
       if unprinted.is_empty() or screen.is_failing or tasks.is_canceled() { break }
-      screen.wait()
     },
   )
 }
 
-// Prints as much as the screen takes without a wait.
+// Prints as much as the screen takes. If that isn't all, it waits for room or for more rows.
 fn print_allowed(edit screen: Screen, edit unprinted: Unprinted) {
-  // Rows are only left out when the screen has just refused them.
+  // Rows are only left out when the screen has refused the latest write.
   claim before Unprinted.drop_stale(_, _) { last Screen.write_some returned 0 }
 
   unprinted.add(Echo.take_allowed(), Clock.monotonic())
   while not unprinted.is_empty() {
     count = screen.write_some(unprinted.current)
-    if count == 0 { return unprinted.drop_stale(Clock.monotonic()) }
+    if count == 0 {
+      // Rows grow stale during the wait, and the screen may never refuse another.
+      _ = tasks.race(() => screen.wait(), () => wait_for_rows())
+      return unprinted.drop_stale(Clock.monotonic())
+    }
+
     unprinted.advance(count)
   }
 }
+
+fn wait_for_rows() { _ = allowed.wait_until(forever, () => Echo.has_allowed()) }

@@ -50,7 +50,7 @@ pub fn Unprinted.advance(edit self, count: Int) {
   }
 }
 
-// Call this only when the output has just refused more, so that one which keeps up loses nothing.
+// Call this only if the latest write was refused, so that an output which keeps up loses nothing.
 pub fn Unprinted.drop_stale(edit self, now: MonotonicTime) {
   while @pieces.first() is some(oldest) {
     behind = @bytes - oldest.bytes.size

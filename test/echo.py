@@ -214,6 +214,17 @@ def test_an_output_that_is_read_again_goes_on_with_the_newest_lines():
             assert stop(relay) == 0
 
 
+def test_stale_lines_are_left_out_even_if_the_output_then_has_room_for_them_all():
+    relay, output = start_on("pipe", *DEAD)
+    send(*altitudes(50_000))
+    time.sleep(3)
+    fcntl.fcntl(output, fcntl.F_SETPIPE_SZ, 1 << 20)  # This is like a reader that's very quick.
+    time.sleep(0.5)
+    numbers = numbers_in(read_until(output, b"50000 alt=50000\n"))
+    assert numbers[-4000:] == list(range(46_001, 50_001)) and len(numbers) < 10_000, len(numbers)
+    assert stop(relay) == 0
+
+
 def test_a_stop_lets_a_reader_take_what_is_left():
     for kind in OUTPUTS:
         with in_new_folder(kind):
