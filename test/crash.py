@@ -130,14 +130,27 @@ def test_after_a_crash_the_first_line_is_torn_just_if_a_writer_was_there():
 
 
 def fail_to_open_the_feed():
-    """Lets the relay open one more file each time, until it's the feed that it can't open."""
-    for limit in itertools.count(4):
-        def limit_files():
-            resource.setrlimit(resource.RLIMIT_NOFILE, (limit, limit))
+    """Lets the relay open one more file each time, until it's the feed that it can't open.
 
-        result = subprocess.run(command(*MUTE), capture_output=True, preexec_fn=limit_files, timeout=60)
-        if b'"feed"' in result.stderr:
+    The runtime's own use of files varies, so the relay may start instead. Then this begins again.
+    """
+    def limit_files():
+        resource.setrlimit(resource.RLIMIT_NOFILE, (limit, limit))
+
+    limit = 4
+    while True:
+        with open("log", "wb") as log:
+            relay = subprocess.Popen(command(*MUTE), stderr=log, preexec_fn=limit_files)
+        relays.append(relay)
+        wait_for(lambda: relay.poll() is not None or b"reading the feed" in read("log"))
+        if relay.poll() is None:
+            stop(relay, signal.SIGKILL)
+            limit = 4
+        elif b'"feed"' in read("log"):
+            assert relay.returncode == 1, read("log")
             return
+        else:
+            limit += 1
 
 
 def test_a_run_that_reads_nothing_passes_on_its_doubt_about_a_writer():
