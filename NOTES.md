@@ -78,6 +78,7 @@
 - A segment that can't be read holds up delivery until it can, or until someone removes it.
 - If the folder `segments` is removed, it's made again at the next save, and that's logged. The
   records that went with it are a `damaged` gap.
+- The relay refuses to start if another one still has the spool after a second.
 - The relay refuses to start if the progress file is damaged. Removing it keeps what the segments
   hold, but numbers may then be reused.
 - The echo only leaves out lines that standard output has refused: those that have waited for it for a

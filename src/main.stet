@@ -101,8 +101,9 @@ fn serve(
 
   io.make_folders(spool)
 
-  // The system releases the lock however this process ends, so it's never left stale.
-  _lock = io.lock("{spool}/", 0s) catch io.Error { reason: :busy, .. } { fail AlreadyRunning {} }
+  // The system releases the lock however this process ends, so it's never left stale. But a
+  // consumer that was just being started at a crash holds it for a moment longer.
+  _lock = io.lock("{spool}/", 1s) catch io.Error { reason: :busy, .. } { fail AlreadyRunning {} }
 
   // A writer that comes while the backlog is being opened has to find a pipe to wait at.
   _ = Pipe.make(feed_path)

@@ -181,6 +181,19 @@ def test_a_writer_that_waits_and_leaves_a_line_unfinished_is_not_joined_to_the_n
     expect_out(b"gap 1 1 torn", b"record 2 three")
 
 
+def test_a_restart_waits_for_a_lock_that_outlives_the_crash_for_a_moment():
+    stop(start(*MUTE), signal.SIGKILL)
+
+    # This stands for a consumer that was just being started, and still has the relay's descriptors.
+    spool = os.open("spool", os.O_RDONLY)
+    fcntl.flock(spool, fcntl.LOCK_EX)
+    relays.append(subprocess.Popen(["sleep", "0.3"], pass_fds=[spool]))
+    os.close(spool)
+
+    start(*LOGGER)
+    expect_out(b"gap 1 1000 crash")
+
+
 def test_a_new_writer_loses_no_line_to_a_crash():
     relay = start(*LOGGER)
     transmit(b"alt=1\n")
