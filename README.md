@@ -103,54 +103,54 @@ everything, or on what it has just been handling, loses nothing. One that acknow
 trying them stays stuck on a bad record. There's no limit on how many records are set aside.
 
 ## How sure it is
-Proved, and where each proof stops:
-- **Lines are whole.** Wherever the reads end, each newline gives one line with exactly the bytes
-  since the last, or a report that it's torn or too long. Only a whole line becomes a record, and it
-  does unless the latest spill failed. Reading the pipe, noticing that a writer has gone or that a run
-  starts in the middle of a line, and writing a record out are only tested.
+Each rule below is proved, up to the part that it says is only tested. They share one gap: the proofs
+cover each stage, and not the whole journey. That every line reaches the backlog, and comes out to the
+consumer with the same text, is only tested.
+
+- **Lines are cut only at newlines.** Each newline gives one line, with exactly the bytes since the
+  last, or a report that it's torn or too long. Only a whole line becomes a record, and it always does
+  unless the latest save failed. Reading the pipe, and noticing that a writer has gone or that a run
+  starts in the middle of a line, are only tested.
 - **A relay that can't start takes no lines.** It opens the pipe for reading only once the spool is
-  open, and doesn't refuse to start once it has the pipe. That opening the pipe doesn't fail halfway
-  isn't proved, and it does if the pipe is replaced at that very moment.
-- **The backlog lets go of nothing early.** While the relay runs, each number stays in memory or in
-  a segment that was durably saved, until it's acknowledged. Looking it up gives a record or a gap
-  that starts at that number, unless its file can't be read. That a segment reads back as it was
-  saved, and that the next run finds it, is only tested.
-- **A merge removes nothing early.** A save removes an earlier segment only once a file that spans
-  its numbers has been durably saved, and a save that fails leaves the same numbers in the segments.
-  That the new file has the earlier one's lines, and that both outlast a power cut, are only tested.
-- **A line's save is timed from its own arrival.** When the line is noted, its save is set for between
-  half of `--save-within` and all of it after it was read, or for at most an eighth of that from then
-  if that's later. Noting later lines doesn't put it off. That each line is noted with the right time,
-  that the relay wakes and saves when it's due, and the retries are only tested.
-- **Delivery resumes in the right place.** A process starts at the first unacknowledged number, and
-  only its acknowledgments move that on. One counts only if it names the oldest line that's awaited,
-  and it covers just that line. Reading the replies, and carrying the place over to the relay's next
-  run, are only tested.
+  open, and doesn't refuse to start after that. The exception is a pipe that's replaced just as it's
+  being opened.
+- **The backlog lets go of no number early.** While the relay runs, each number stays in memory or in
+  a file that was synced to the disk, until it's acknowledged. That looking it up gives the saved
+  record and not a gap, and that the next run finds the file, are only tested.
+- **A merge removes nothing early.** A save removes an earlier file only once a new one that spans its
+  numbers has been synced, and a save that fails gives up no number. That the new file has the earlier
+  one's lines, and that they outlast a power cut, are only tested.
+- **A line's save is scheduled in time.** It's set for between half of `--save-within` and all of it
+  after the line was read, and later lines don't put it off. If the relay gets to the line too late
+  for that, the save is set for at most an eighth of `--save-within` later. That each line is given the
+  right time, that the relay wakes up to save it, and the retries are only tested.
+- **Delivery resumes in the right place.** A new consumer starts at the first unacknowledged number.
+  An acknowledgment counts only if it names the oldest line that's awaited, and it covers just that
+  line. Reading the replies, and carrying the place over to the relay's next run, are only tested.
 - **Numbers are reserved before they're used.** No record or gap is sent until its numbers have been
-  written to the progress file and synced, unless writing that file is failing. After a crash, the next
-  run starts above every number that the file shows as reserved, and its gap starts above every
-  segment that it found. The numbers in probes, and reading the right slot of the file back, are only
-  tested.
-- **A record is set aside only on evidence.** That takes four processes that were sent just that
-  record and didn't acknowledge it, and three that passed a probe of each recent record and five of a
-  later one that isn't blank, and then didn't pass its probe. Each acknowledged record that isn't
-  blank joins the recent ones, which are the last five. A process that fails on any of those others,
-  or passes this one, starts the count again. Each exit counts once, and none counts once a stop has
-  closed the consumer's input. The record is given up only once a copy has been written, or the disk
-  is full or failing. That the recent records are carried from the acknowledgments to the next probes,
-  that the consumer had its full time before it was called hung, what the copy holds, and that a bad
-  record is set aside in the end are only tested.
-- **A stop saves first.** It tries to spill memory before it waits for the consumer, and reports
-  success only if every unacknowledged number that it held is in a segment, and the feed's reader
-  didn't report cutting a writer off. That it succeeds on a working disk, and all that it does with
-  the pipe, including when it reports that, are only tested.
-- **The echo can't garble the screen.** Each row is printable ASCII and one newline, and its text is
-  cut and masked as described above. That it starts with the number and a space is only tested.
-- **The echo takes each whole line once, in order, and not before its number is reserved.** It counts
-  every line that it's given, and makes a row of just the whole ones. A row is passed on for printing
-  only once its number has been allowed, and only reserved numbers are, unless writing the progress
-  file is failing. That its count agrees with the backlog's, that rows are printed whole, in order and
-  in time, and that the echo changes nothing for the consumer are only tested.
+  synced to the progress file, unless writing that file is failing. After a crash, the next run starts
+  above every number that the file shows as reserved, and its gap covers no saved number. Reading the
+  file back, and the numbers in probes, are only tested.
+- **A record is set aside only on evidence.** That takes four processes that failed on it alone, and
+  three that passed the other probes described above and then failed on its probe. A process that
+  fails another probe, or passes this record, starts the count again. Each process counts once, and
+  one that a stop ends doesn't count. The record is given up only once a copy has been written, or the
+  disk is full or failing. The proof can't tell why a consumer failed, so the record may still be a
+  good one (see "Not guaranteed"). That the probes use the latest records, that a consumer has its
+  full time before it's called hung, what the copy holds, and that a bad record is set aside in the
+  end are only tested.
+- **A stop saves first.** It tries to save before it waits for the consumer. It counts as a success
+  only if every unacknowledged number in the backlog is on the disk, and no writer was seen to be cut
+  off. That the exit code follows from this, that a stop succeeds on a working disk, and emptying the
+  pipe and noticing a cut-off writer are only tested.
+- **The echo's rows hold no radio noise.** Each row is printable ASCII and one newline, and the function
+  that cuts and masks a line's text does so as described above. That the row is the number, a space
+  and that text is only tested.
+- **The echo makes one row for each whole line, in order,** and none for any other line. That its
+  numbers are the consumer's, that rows are printed whole, once, in order and in time, and that the
+  echo changes nothing for the consumer are only tested.
+- **The echo is only told to show numbers that are reserved,** unless writing the progress file is
+  failing. That it then holds the later ones back is only tested.
 
 The compiler checks that the step which feeds the consumer makes no blocking write to it, and doesn't
 wait for its output or its exit. That the feed is never blocked is only tested.
@@ -168,12 +168,17 @@ Only tested: everything else, including that each loss is reported with the righ
   that's really full is only simulated.
 
 Not guaranteed:
+- If a writer leaves a line unfinished, and another already has the pipe open or opens it at once,
+  their text is joined into one record, with no gap.
+- Nothing else may read the pipe, not even a relay with another spool. Each reader gets only some of the
+  bytes, so lines go missing or are spliced, with no gap.
 - At a stop, a writer that has been quiet can get a line into the pipe in the few microseconds between
   the relay's last read and its close. That line is lost with no gap, and the exit code is 0.
 - A consumer that has passed only heartbeats in this run of the relay, or as its last five records,
   can still have good records set aside if it fails on everything else.
 - Delivery goes on, with a warning, while the progress file can't be written. A crash in that time may
-  reuse numbers, and a consumer that skips the numbers it already has would then drop new records.
+  reuse numbers, and a consumer that skips the numbers it already has would then drop new records. If
+  the file is removed while the relay runs, that can happen with no warning.
 - A stalled disk may hold up the feed. During a sync the feed is read until 8 MB has arrived, but
   during a write, a rename or a removal it has only the pipe's 64 KB.
 - The echo can end in the middle of a row, if the relay exits while a terminal or a socket is stalled
@@ -182,7 +187,8 @@ Not guaranteed:
 - If standard output is another user's terminal, and isn't the relay's controlling terminal, the relay
   can't write to it without waiting. A stall there can hold up the feed, or make a stop exit with 101.
 - The consumer shares the relay's standard error. If that's the same pipe or terminal as the echo's,
-  and nobody reads it, a consumer that prints messages will hang there.
+  and nobody reads it, a consumer that prints messages will hang there. The records that it hangs on
+  can then be set aside, though they're good.
 - What's written to the feed's path while that isn't a pipe is not relayed. If `echo > feed` comes
   before a removed pipe is made again, it makes a plain file, which the log warns of and which you have
   to remove.
