@@ -64,3 +64,83 @@ a `crash` gap comes back as `disk-full` after a stop that couldn't save it (`uli
 - 60 lines aimed at the moment that a stop closes the pipe. None was lost, though README.md allows it.
 
 Not tried: a power cut, a disk that's really full or stalled, and another user's terminal.
+
+## 2027-01-06, of 100f15e
+A second review of the same code, which looked where the first didn't. It found four bugs. The last
+two need an unusual setting.
+
+### Bug 1: half a line is delivered as a record after a clean stop
+**Input.** A raw terminal stands in for the radio's serial port, and sends a byte each millisecond. The
+writer is `cat > feed`, reading from that, and a shell loop starts it again when it dies. The consumer
+acknowledges everything. Send `31440,51.5,-0.12`, and half a second later SIGTERM. Send
+`31450,51.5,-0.12` while the relay is down. Start it again, and send `31460,51.5,-0.12`.
+
+**The right answer** for number 2 is a `torn` gap, since its first byte went to a broken pipe. SPEC.md
+says that records arrive whole, and README.md's "Not guaranteed" has no such exception. NOTES.md lets a
+line that's sent while no relay runs be lost, but doesn't say that its tail may become a record.
+
+**What it did.** In 10 of 10 tries the consumer got `record 2 1450,51.5,-0.12`, a false altitude, with
+no gap or warning. Both runs exited with 0. It's the same with a writer that stays and ignores the
+broken pipe: `alt=31` while the relay is down, and then `450`, gives `record 2 450`. With SIGKILL in
+place of SIGTERM, either kind of writer gets the `torn` gap, so here a stop is less safe than a crash.
+
+### Bug 2: a radio fade holds up good records for ten minutes or more
+**Input.** Run `tmp/main --feed feed --spool spool examples/logger.sh out`. Send `alt=1`, 20 lines of
+`garbled`, and `alt=0`, and then nothing, as when a balloon fades and sends one last position.
+
+**The right answer** is `22 alt=0` within seconds. The consumer works, and fails at once on a bad line.
+Once the relay had set the first of the 20 aside, the rest took 14 s in every run.
+
+**What it did.** In five runs, `alt=0` arrived after 91, 571, 586, 586 and 586 s. The slowest spent
+nearly all of that in 113 pauses of 5 s. With 60 garbled lines, two runs took 44 and 390 s, and three
+had delivered nothing after `alt=1` when I stopped them at 20 minutes. With a line each second, and good
+ones going on after the 60, the first good one waited 71 to 191 s. Nothing is lost, and SPEC.md leaves
+the pacing to the builder, but this is the position that the crew needs most. The time varies at random,
+so try it several times. The first review saw 26 s.
+
+### Bug 3: under `stty tostop`, a good record is set aside
+**Input.** Run the relay in the foreground of a terminal that has `tostop` set and has room for output,
+with the first review's c.sh, which prints a message on standard error for `warn`. Send `alt=1`, `warn`
+and `alt=2`. There's no `--echo`.
+
+**The right answer** is `record 2 warn`, as it is without `tostop`. The consumer handles every record,
+and prints its messages where README.md tells it to.
+
+**What it did.** It logged "the consumer needed the terminal", and within a second the consumer got
+`gap 2 2 set-aside`.
+
+### Bug 4: a stop loses accepted lines if the writer has enlarged the pipe
+**Input.** The consumer is `false`. A writer sets the pipe's size to 1M with `F_SETPIPE_SZ`, sends 100
+whole lines of 19 bytes in each write, flat out, and leaves at its first broken pipe. Send SIGTERM
+after half a second.
+
+**The right answer** is every accepted line saved, and exit code 0, which README.md promises for such a
+writer. With the usual 64K pipe, that's what happened in 7 of 7 tries.
+
+**What it did.** In 7 of 7 tries it lost over 37,000 accepted lines. It isn't silent: the records end
+with a `torn` gap, and the exit code is 1.
+
+### For the owner to decide
+1. **A limit on file size can cost the whole backlog** (not named before). Under
+   `prlimit --fsize=100000`, with a dead consumer, none of 10,000 short lines sent at once was saved.
+   The stop exited with 1, and they became a `disk-full` gap. With `--memory 64K`, it exited with 0.
+2. **A whole line is lost after a stop in the middle of a line,** even if that writer has gone and the
+   pipe has been removed and made anew. It's a `torn` gap, as NOTES.md allows.
+3. **A segment that's removed between a crash and the next run is a `crash` gap,** where README.md says
+   `damaged` (not named before). With 16 to 30 removed, the log still said that 1 to 60 were recovered.
+4. **examples/logger.sh logs a record twice** if its acknowledgment is lost at a stop. README.md says
+   how to avoid that, but the sample that a crew would copy doesn't do it.
+
+### What held
+- The consumer's arguments (`--echo`, `--help`, `--feed`, empty, not UTF-8), environment, signals and
+  limits. Paths that are odd, nested, or not UTF-8, and a feed inside the spool.
+- The feed's folder removed or renamed and made again, and a link to the feed changed or left dangling.
+- Repeated stop signals, SIGTERM to the relay and all its children, a suspended relay, and a stop while
+  a line of 1M was being sent to the consumer. A kill of the relay left none of the consumer's pipeline.
+- All three standard streams closed, a log whose reader left, and escape codes in a logged line.
+- Syncs delayed by 300 ms, and EIO or ENOSPC on syncs, writes, renames and removals, injected by strace.
+  Every number arrived as its record or in a gap, and no stop that lost a line exited with 0.
+- A bad record of 3M that isn't UTF-8, set aside into a file whose last line was cut short.
+- 60,000 writers in turn, and 400 consumers that each take one record. No descriptors or memory leaked.
+
+Still not tried: a power cut, a disk that's really full, and another user's terminal.
