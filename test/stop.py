@@ -1,10 +1,12 @@
 #!/usr/bin/env python3
 """Stops the built relay while writers are writing."""
 import contextlib
+import fcntl
 import itertools
 import os
 import signal
 import subprocess
+import threading
 import time
 
 from harness import *
@@ -87,6 +89,25 @@ def test_a_stop_saves_every_line_of_a_writer_that_is_faster_than_the_disk():
     relay = start("--memory", "64K", *MUTE)
     with open("feed", "wb") as feed:
         accepted = write_through_a_stop(relay, feed.fileno(), padding=b"x" * 2000)
+    expect_all_saved(relay, accepted)
+
+
+def flood_through_a_stop(relay, feed, pipe_bytes, line_bytes, lines_per_write):
+    """Writes whole lines flat out until the pipe breaks, and returns those that it accepted."""
+    fcntl.fcntl(feed, fcntl.F_SETPIPE_SZ, pipe_bytes)
+    lines = [b"%0*d" % (line_bytes - 1, n) for n in range(lines_per_write)]
+    block, accepted_bytes = b"\n".join(lines) + b"\n", 0
+    threading.Timer(0.1, relay.terminate).start()
+    with contextlib.suppress(BrokenPipeError):
+        while True:
+            accepted_bytes += os.write(feed, block)
+    return list(itertools.islice(itertools.cycle(lines), accepted_bytes // line_bytes))
+
+
+def test_a_stop_saves_every_line_in_a_pipe_that_was_enlarged():
+    relay = start(*DEAD)
+    with open("feed", "wb") as feed:
+        accepted = flood_through_a_stop(relay, feed.fileno(), 1 << 20, 19, 100)
     expect_all_saved(relay, accepted)
 
 
