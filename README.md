@@ -32,8 +32,8 @@ The logger crashes on the garbled line, so that's set aside:
 SIGTERM, SIGINT or SIGHUP saves what's waiting, and the next run delivers it. The relay exits with
 0 if everything was saved, 1 if it may not have been or the relay couldn't start, and 2 for a wrong
 option. A busy writer that keeps the pipe open, writes whole lines and leaves at its first broken pipe
-loses no line that the pipe accepted. Where the relay can't be sure, as with a writer that keeps
-retrying, the records end with a `torn` gap, and it exits with 1.
+loses no line that the pipe accepted, whatever the pipe's size. Where the relay can't be sure, as with
+a writer that keeps retrying, the records end with a `torn` gap, and it exits with 1.
 
 ## Watching the feed
 With `--echo`, the relay prints each line within a second of reading its end, however far behind the

@@ -96,10 +96,14 @@ fn Pipe.is_unused(self) -> Bool {
   @lookout is some(lookout) and Net.peek(lookout) is :has_input and Net.peek(@stream) is :quiet
 }
 
-// `is_last` says that the last writer has closed the pipe.
-data Chunk { bytes: List<u8> = [], is_last: Bool = false }
+data Chunk {
+  bytes: List<u8> = [],
+  is_last: Bool = false,   // the last writer has closed the pipe
+  has_more: Bool = false,  // the pipe wasn't emptied, so this may end in the middle of a write
+}
 
-// Returns what the pipe holds. It never waits, so no other task runs in the meantime.
+// Returns what the pipe holds, or a fair share of it. It never waits, so no other task runs in the
+// meantime.
 fn Pipe.read(self) -> Chunk {
   // A first read may be short. Emptying the pipe keeps lines that were written whole in one piece.
   var bytes = List<u8>()
@@ -107,10 +111,21 @@ fn Pipe.read(self) -> Chunk {
     :ok(size) = Net.read_some(@stream, edit bytes, max_chunk_bytes)
       else return Chunk { bytes, is_last: true }
 
-    if size == 0 { break }
+    if size == 0 { return Chunk { bytes } }
   }
 
-  Chunk { bytes }
+  Chunk { bytes, has_more: true }
+}
+
+// Empties a pipe of any size, unless a writer keeps up with that for all of `closing_time`.
+fn Pipe.read_all(self) -> Chunk {
+  deadline = Clock.monotonic() + closing_time
+  var bytes = List<u8>()
+  loop {
+    chunk = @read()
+    bytes.extend(chunk.bytes)
+    if not chunk.has_more or Clock.monotonic() >= deadline { return Chunk { ..chunk, bytes } }
+  }
 }
 
 // Returns what the pipe still held. What a writer adds between that read and the close stays in the
@@ -141,7 +156,7 @@ fn Pipe.is_at(self, path: Path) -> Bool {
 type Source {
   pipe: Pipe,
   splitter: Splitter,
-  // Whether a read from this writer has ended in the middle of a line. A crash then may do so too.
+  // Whether a write by this writer has ended in the middle of a line. A crash then may do so too.
   splits_lines: Bool = false,
   // A writer may have outlived a crash, and nothing has been read since.
   doubts_first_line: Bool = false,
@@ -169,7 +184,7 @@ fn Source.split(edit self, chunk: Chunk) -> List<Line> {
   if @has_lost_bytes { return [] }
 
   var lines = @splitter.push(chunk.bytes)
-  if @splitter.is_mid_line() { @splits_lines = true }
+  if @splitter.is_mid_line() and not chunk.has_more { @splits_lines = true }
   if chunk.is_last and not @doubts_first_line {
     lines.append(@finish_line())
     @splits_lines = false
@@ -278,9 +293,12 @@ fn Feed.turn_writers_away(edit self, at: Int, path: Path) -> Bool {
 }
 
 fn Source.read_after_refusal(edit self) -> List<Line> {
-  kept = @pipe.read()
+  kept = @pipe.read_all()
   @has_outstayed_refusal = not kept.is_last
   @heard_at = Clock.monotonic()  // It couldn't be heard until now.
+
+  // A writer that kept the pipe full may not have been seen to split lines before.
+  if kept.has_more or (kept.bytes.last() is some(byte) and byte != '\n') { @splits_lines = true }
   @split(kept)
 }
 
@@ -333,7 +351,9 @@ fn Feed.read(edit self, path: Path, wait: Duration) -> Bool {
 }
 
 fn Feed.pass_on(self, take lines: List<Line>) {
-  may_end_mid_line = @sources.any(source => source.is_named and source.splits_lines)
+  may_end_mid_line = @sources.any(
+    source => source.is_named and (source.splits_lines or source.splitter.is_mid_line())
+  )
   inbox.send(Arrivals { lines, may_end_mid_line })
 }
 

@@ -84,12 +84,34 @@ def expect_out(*lines):
     assert read("out") == expected, read("out")[:2000]
 
 
+def out_ends_with(ending):
+    """Reads only the end, since the file may be very large."""
+    with contextlib.suppress(OSError), open("out", "rb") as out:
+        out.seek(-len(ending), os.SEEK_END)
+        return out.read() == ending
+
+
 def altitudes(last):
     return [b"alt=%d" % n for n in range(1, last + 1)]
 
 
 def as_records(lines):
     return [b"record %d %s" % (n + 1, line) for n, line in enumerate(lines)]
+
+
+def deliver():
+    """Returns what the next run delivers."""
+    start(*LOGGER)
+    transmit(b"next\nend\n")  # The first may be reported as torn.
+    wait_for(lambda: out_ends_with(b" end\n"))
+    return read("out").splitlines()[:-2]
+
+
+def expect_all_saved(relay, accepted, ends_mid_line=False):
+    assert relay.wait(60) == 0, read("log")
+    arrived = deliver()
+    torn = [b"gap %d %d torn" % (len(arrived), len(arrived))] if ends_mid_line else []
+    assert arrived == as_records(accepted) + torn, (arrived[-3:], len(accepted))
 
 
 def is_running(pid):
