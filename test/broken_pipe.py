@@ -1,6 +1,9 @@
 #!/usr/bin/env python3
 """Checks what becomes of the next line, once a stop has broken a writer's pipe."""
+import itertools
 import os
+import select
+import signal
 import time
 
 from harness import *
@@ -32,6 +35,112 @@ def test_the_rest_of_a_line_that_met_a_broken_pipe_is_a_gap():
     expect_out(b"record 1 alt=1", b"gap 2 2 torn", b"record 3 alt=3")
     assert b"450" in read("log")
     os.close(writer)
+
+
+def has_reader(writer):
+    poll = select.poll()
+    poll.register(writer, select.POLLERR)
+    return not poll.poll(0)
+
+
+def last_texts(count):
+    """Waits for the line "end", and returns the last words of the entries before it."""
+    wait_for(lambda: out_ends_with(b" end\n"))
+    return [entry.split()[-1] for entry in read("out").splitlines()[-count - 1:-1]]
+
+
+def test_just_the_next_line_is_torn_whoever_sends_it_and_whatever_runs_come_between():
+    senders = ["stays", "waits", "comes later", "comes after a silent one", "has a new pipe"]
+    for sender, between in itertools.product(senders, [None, "SIGTERM", "SIGKILL"]):
+        with in_new_folder(f"the sender {sender}, after {between}"):
+            writer = stop_under_a_quiet_writer()
+            if sender != "stays":
+                os.close(writer)
+            if between:
+                stop(start(*LOGGER), signal.Signals[between])
+            if sender == "waits":
+                wait_at_the_pipe("450\nalt=3\nend\n")
+
+            relay = start(*LOGGER)
+            if sender == "comes after a silent one":
+                transmit(b"")
+                time.sleep(0.1)
+            if sender == "has a new pipe":
+                os.mkfifo("new")
+                os.rename("new", "feed")
+            if sender == "stays":
+                os.write(writer, b"450\nalt=3\nend\n")
+                os.close(writer)
+            elif sender != "waits":
+                transmit(b"450\nalt=3\nend\n")
+            assert last_texts(2) == [b"torn", b"alt=3"] and b"450" in read("log"), read("out")
+
+            assert stop(relay) == 0
+            start(*LOGGER)
+            transmit(b"alt=5\n")
+            wait_for(lambda: out_ends_with(b" alt=5\n"), 10)
+
+
+def test_a_kill_in_the_middle_of_a_stop_does_not_forget_the_broken_pipe():
+    relay = start(*HUNG)
+    writer = os.open("feed", os.O_WRONLY)
+    relay.terminate()
+    wait_for(lambda: not has_reader(writer))
+    time.sleep(0.5)
+    stop(relay, signal.SIGKILL)
+    os.close(writer)
+
+    start(*LOGGER)
+    transmit(b"450\nend\n")
+    assert last_texts(1) == [b"torn"], read("out")
+
+
+def test_the_rest_of_a_busy_writers_line_is_torn_whichever_run_reads_it():
+    for run in ["this", "the next"]:
+        with in_new_folder(f"{run} run"):
+            relay = start(*MUTE)
+            writer = os.open("feed", os.O_WRONLY)
+            for count in itertools.count():
+                if not is_accepted(writer, b"alt=1\n"):
+                    break
+                if count == 100:
+                    relay.terminate()
+                time.sleep(0.001)
+
+            rest = b"450\nalt=3\nend\n"
+            if run == "this":  # A stop opens the pipe again, to take what was left in it.
+                wait_for(lambda: has_reader(writer) or relay.poll() is not None)
+                time.sleep(0.04)
+            is_sent = run == "this" and is_accepted(writer, rest)
+            os.close(writer)
+            assert relay.wait(60) == 0
+
+            start(*LOGGER)
+            if not is_sent:
+                transmit(rest)
+            assert last_texts(3) == [b"alt=1", b"torn", b"alt=3"], read("out")[-100:]
+
+
+def test_a_stop_after_the_writer_has_left_costs_no_line():
+    relay = start(*LOGGER)
+    transmit(b"alt=1\n")
+    time.sleep(0.5)
+    assert stop(relay) == 0
+    wait_at_the_pipe("alt=2\n")
+    start(*LOGGER)
+    expect_out(b"record 1 alt=1", b"record 2 alt=2")
+
+
+def test_a_stop_costs_no_line_while_another_reader_keeps_the_pipe():
+    os.mkfifo("feed")
+    reader = os.open("feed", os.O_RDONLY | os.O_NONBLOCK)
+    writer = stop_under_a_quiet_writer()
+    assert is_accepted(writer, b"alt=31")
+    start(*LOGGER)
+    os.write(writer, b"450\nalt=3\n")
+    expect_out(b"record 1 alt=1", b"record 2 alt=31450", b"record 3 alt=3")
+    os.close(writer)
+    os.close(reader)
 
 
 run_tests(globals())

@@ -96,14 +96,6 @@ def test_wherever_a_crash_cuts_the_feed_each_record_is_a_line_that_was_sent():
             os.close(holder)
 
 
-def wait_at_the_pipe(data):
-    """Starts a writer that blocks until the pipe has a reader, and then sends `data` and leaves."""
-    script = 'echo opening; printf %s "$0" > feed'
-    relays.append(subprocess.Popen(["sh", "-c", script, data], stdout=subprocess.PIPE))
-    relays[-1].stdout.readline()
-    time.sleep(0.2)
-
-
 def test_after_a_crash_the_first_line_is_torn_just_if_a_writer_was_there():
     writers = ["stays", "stays, and then leaves it to another", "waits", "comes later"]
     for writer, first in itertools.product(writers, [b"alt=31", b"alt=31\n", b""]):

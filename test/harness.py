@@ -78,6 +78,14 @@ def transmit(data):
         feed.write(data)
 
 
+def wait_at_the_pipe(data):
+    """Starts a writer that blocks until the pipe has a reader, and then sends `data` and leaves."""
+    script = 'echo opening; printf %s "$0" > feed'
+    relays.append(subprocess.Popen(["sh", "-c", script, data], stdout=subprocess.PIPE))
+    relays[-1].stdout.readline()
+    time.sleep(0.2)
+
+
 def expect_out(*lines):
     expected = b"".join(line + b"\n" for line in lines)
     wait_for(lambda: os.path.exists("out") and os.path.getsize("out") >= len(expected))
