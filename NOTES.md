@@ -17,7 +17,7 @@
    A consumer that dies on everything, or on what it has just been handling, costs no data.
 6. A stop signal saves everything that's waiting, and the next run delivers it. A stop that can't be
    sure of that exits with 1.
-7. Half a line is never delivered as a record after a crash.
+7. Half a line is never delivered as a record after a crash, and a stop never makes one a record.
 8. On a disk that works and keeps up, a crash loses no line that had waited longer than
    `--save-within`.
 9. What has been saved stays safe until it's acknowledged, however a later save ends.
@@ -27,7 +27,7 @@
     slow, unread, full or closed holds up neither the feed nor delivery, and changes no exit code.
 
 ## Other rules
-- README.md's "Not guaranteed" gives the exceptions to rules 3 to 6, 10 and 11.
+- README.md's "Not guaranteed" gives the exceptions to rules 3 to 7, 10 and 11.
 - A line with no newline is a `torn` gap, since it may have been cut short.
 - When the memory and the disk are both full, the newest records go.
 - A timed save begins once an unacknowledged line has waited five to six eighths of `--save-within`,
@@ -53,6 +53,13 @@
   waiting at it, whoever then sends the line. It's also so if the writer had been seen to split lines,
   if something still has the pipe open for reading, or if the relay may not write to the pipe, which
   is how it looks for a writer.
+- The `torn` line after a stop that broke a writer's pipe waits on the spool through any runs that
+  read no line. If the pipe is replaced first, the old one's next line is torn too. Where the relay
+  can't tell, it assumes a broken pipe: a pipe that was removed, or that it may not write to, counts as
+  having no other reader, and the latter as having a writer until one has been seen to leave.
+- A stop that breaks the pipe for a busy writer counts as such a stop even if the writer leaves. If a
+  line comes while the stop is still reading, that's the torn one. If it comes so soon that it can't be
+  told from what the pipe had kept, the stop gives up both, with a `torn` gap, and exits with 1.
 - A writer that opens the pipe before the relay has seen the last one leave continues that one's line.
 - A stop finishes reading the feed, saves, and closes the consumer's input. The consumer gets SIGTERM
   a second later. A hung one gets it at once. SIGKILL follows after another second.

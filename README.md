@@ -35,6 +35,10 @@ option. A busy writer that keeps the pipe open, writes whole lines and leaves at
 loses no line that the pipe accepted, whatever the pipe's size. Where the relay can't be sure, as with
 a writer that keeps retrying, the records end with a `torn` gap, and it exits with 1.
 
+A stop breaks the pipe of a writer that has it open, unless something else has it open for reading.
+That writer may lose the start of a line and send the rest later. So the next line that's read on that
+spool is logged and is a `torn` gap, whoever sends it. **Such a stop costs one line, even a whole one.**
+
 ## Watching the feed
 With `--echo`, the relay prints each line within a second of reading its end, however far behind the
 consumer is. It prints the number that the consumer gets for the line, a space and the text, as in
@@ -89,7 +93,7 @@ numbers you already have, but never a probe.
 | `crash` | The relay was killed or lost power. The range is generous, and isn't a count of lost lines |
 | `disk-full` | Memory was full or the relay was stopping, and the disk was full or failing |
 | `set-aside` | The record makes the consumer fail. It's kept in the spool's file `set-aside` |
-| `torn` | The line's start or end may be missing, and the log shows what arrived. That goes for the first line after a crash, if a writer was already at the pipe. Or a stop cut off a busy writer, whose last lines may be missing |
+| `torn` | The line's start or end may be missing, and the log shows what arrived. That goes for the first line after a crash, if a writer was already at the pipe, and after a stop that broke a writer's pipe. Or a stop cut off a busy writer, whose last lines may be missing |
 | `too-long` | The line was longer than `--memory` |
 | `damaged` | A segment file was corrupted or removed, alone or with its folder |
 
@@ -170,6 +174,10 @@ Only tested: everything else, including that each loss is reported with the righ
 Not guaranteed:
 - If a writer leaves a line unfinished, and another already has the pipe open or opens it at once,
   their text is joined into one record, with no gap.
+- Apart from the first line after a crash or a stop that found a writer at the pipe, a writer that
+  starts in mid-line can't be noticed, and the line's end becomes a record. That includes one that opens
+  the pipe in the microseconds in which a stop closes it. A stop also relies on the pipe's modification
+  time to see that a writer which it turned away has come back.
 - Nothing else may read the pipe, not even a relay with another spool. Each reader gets only some of the
   bytes, so lines go missing or are spliced, with no gap.
 - At a stop, a writer that has been quiet can get a line into the pipe in the few microseconds between

@@ -25,6 +25,7 @@ pub type Backlog {
   memory: Memory,
   pub readonly acknowledged: Int,
   pub readonly may_end_mid_line: Bool,
+  pub readonly follows_broken_pipe: Bool,
   skipped: Entry?,  // the gap that stands in for the record that was set aside most recently
   pub readonly follows_crash: Bool,
   is_spill_failing: Bool = false,
@@ -85,7 +86,7 @@ pub fn Backlog.open(folder: Path, memory_bytes: Size) -> Backlog {
   var segments = Segments.open("{folder}/segments")
   initial = Progress { status: if segments.last_number() > 0 { :running } else { :stopped } }
   file = ProgressFile.open("{folder}/progress", initial)
-  Progress { acknowledged, may_end_mid_line, .. } = file.latest
+  Progress { acknowledged, may_end_mid_line, follows_broken_pipe, .. } = file.latest
 
   follows_crash = file.latest.status is :running
   if follows_crash { log_recovered(segments, acknowledged) }
@@ -108,6 +109,7 @@ pub fn Backlog.open(folder: Path, memory_bytes: Size) -> Backlog {
     memory,
     acknowledged,
     may_end_mid_line,
+    follows_broken_pipe,
     skipped,
     follows_crash,
   }
@@ -168,6 +170,12 @@ pub fn Backlog.set_may_end_mid_line(edit self, may_end_mid_line: Bool) {
   claim @acknowledged == old @acknowledged
 
   @may_end_mid_line = may_end_mid_line
+}
+
+pub fn Backlog.set_follows_broken_pipe(edit self, follows_broken_pipe: Bool) {
+  claim @acknowledged == old @acknowledged
+
+  @follows_broken_pipe = follows_broken_pipe
 }
 
 // Gives the line the next number, as a record if it's whole and there's room, or else as a gap.
@@ -373,6 +381,7 @@ fn Backlog.write_progress(edit self, status: Status, durable: Bool) {
       none
     },
     may_end_mid_line: @may_end_mid_line,
+    follows_broken_pipe: @follows_broken_pipe,
   }
 
   // A segment may already hold the record, so this is where a set-aside gap is saved.

@@ -3,6 +3,7 @@ import exec
 import file_details
 import io
 import net
+import system
 import tasks
 import ./inbox { Arrivals }
 import ./lines { Line, Splitter }
@@ -23,6 +24,9 @@ const busy_time = 100ms
 
 // How long a stop gives a busy writer to find the pipe broken, and leave.
 const refusal_time = 250ms
+
+// How long a consumer that's being started may still have the relay's descriptors.
+const starting_time = 100ms
 
 pub data NotAPipe {}
 
@@ -75,7 +79,9 @@ fn Pipe.open_existing(path: Path, stat: io.Stat) -> Pipe {
 
 fn Pipe.open_with_lookout(path: Path, stat: io.Stat) -> Pipe {
   lookout = open_end(path, stat, :reads)
-  Net.close(open_end(path, stat, :writes))  // Now the lookout has seen a writer.
+
+  // Now the lookout has seen a writer. If the relay may not write, it has to wait for a real one.
+  Net.close(open_end(path, stat, :writes)) catch io.Error { reason: :denied, .. } {}
   Pipe { stream: open_end(path, stat, :reads), stat, lookout }
 }
 
@@ -128,17 +134,28 @@ fn Pipe.read_all(self) -> Chunk {
   }
 }
 
-// Returns what the pipe still held. What a writer adds between that read and the close stays in the
-// pipe, and is lost once nothing has that open.
-fn Pipe.close(self) -> Chunk {
+// `rest` is what the pipe still held.
+data Closed { rest: Chunk, may_have_writer: Bool }
+
+// What a writer adds between the last read and the close stays in the pipe, and is lost once
+// nothing has that open.
+fn Pipe.close(self) -> Closed {
+  was_unused = @is_unused()
   rest = @read()
   Net.close(@stream)
   if @lookout is some(lookout) { Net.close(lookout) }
-  rest
+  Closed { rest, may_have_writer: not rest.is_last and not (was_unused and rest.bytes.is_empty()) }
 }
 
 // A pipe can only be opened for writing while it has a reader.
 pub fn has_reader(path: Path) -> Bool { Exec.open_stream(path, :writes) is :ok(_) }
+
+// Whether something else keeps the pipe open for reading, now that the relay has closed it.
+fn has_lasting_reader(path: Path) -> Bool {
+  if not has_reader(path) or is_own_descriptor(path) { return false }
+  _ = tasks.sleep(starting_time)
+  has_reader(path)
+}
 
 // With a path such as /dev/stdin, the relay itself is a reader, until it exits.
 fn is_own_descriptor(path: Path) -> Bool {
@@ -160,6 +177,8 @@ type Source {
   splits_lines: Bool = false,
   // A writer may have outlived a crash, and nothing has been read since.
   doubts_first_line: Bool = false,
+  // A stop may have broken this pipe in the middle of the line that comes next.
+  follows_broken_pipe: Bool = false,
   heard_at: MonotonicTime? = none,
   reads: Int = 0,  // how many reads have had bytes from this writer
   // A stop turned the writer away, and it didn't leave.
@@ -191,7 +210,15 @@ fn Source.split(edit self, chunk: Chunk) -> List<Line> {
     @reads = 0
   }
 
+  tear_first(edit lines, edit @follows_broken_pipe)
   lines
+}
+
+// The first line after a broken pipe may lack its start. The later ones are sound.
+fn tear_first(edit lines: List<Line>, edit follows_broken_pipe: Bool) {
+  if lines.is_empty() or not follows_broken_pipe { return }
+  follows_broken_pipe = false
+  if lines[0] is :whole(text) { lines[0] = :torn(copy text) }
 }
 
 fn Source.finish_line(edit self) -> List<Line> {
@@ -214,6 +241,8 @@ pub type Feed {
   // The pipe that has the feed's name, and those that have lost it but may still have a writer.
   sources: List<Source>,
   max_line_bytes: Size,
+  // A writer whose pipe an earlier run broke may come back to any of the pipes.
+  follows_broken_pipe: Bool,
   empty_ends: Int = 0,    // how many reads in a row have found nothing but the end of a stream
   warning: Text? = none,  // why the feed's path can't be read, once that has been logged
 }
@@ -224,12 +253,20 @@ pub fn Feed.new(
   max_line_bytes: Size,
   starts_mid_line: Bool,
   follows_crash: Bool,
+  follows_broken_pipe: Bool,
 ) -> Feed {
   // A crash can come before a split line is recorded, and a writer that outlived it has the rest.
   doubts_first_line = follows_crash and not pipe.is_unused()
   splitter = Splitter.new(max_line_bytes, lacks_start: starts_mid_line or doubts_first_line)
-  source = Source { pipe, splitter, splits_lines: starts_mid_line, doubts_first_line }
-  Feed { sources: [source], max_line_bytes }
+  source = Source {
+    pipe,
+    splitter,
+    splits_lines: starts_mid_line,
+    doubts_first_line,
+    follows_broken_pipe,
+  }
+
+  Feed { sources: [source], max_line_bytes, follows_broken_pipe }
 }
 
 // Reads from one writer after another until the task is canceled.
@@ -277,23 +314,38 @@ fn Feed.read_until_quiet(edit self, path: Path) -> Bool {
 fn Feed.turn_writers_away(edit self, at: Int, path: Path) -> Bool {
   stat = @sources[at].pipe.stat
   keeper = open_end(path, stat, :writes) catch _ { return false }
-  @pass_on(@sources[at].split(@sources[at].pipe.close()))
+  @pass_on(@sources[at].split(@sources[at].pipe.close().rest))
   _ = tasks.sleep(refusal_time)
 
   were_refused = not has_reader(path)
+  last_write = written_at(path)
   stream = open_end(path, stat, :reads) catch _ {
     @sources[at].has_lost_bytes = true
+    @sources[at].follows_broken_pipe = true
     return false
   }
 
+  lookout: net.Conn? = open_end(path, stat, :reads) catch _ { none }
   Net.close(keeper)
-  @sources[at].pipe = Pipe { stream, stat }
-  if were_refused { @pass_on(@sources[at].read_after_refusal()) }
-  were_refused
+  @sources[at].pipe = Pipe { stream, stat, lookout }
+  if not were_refused { return false }
+
+  // If a writer gets in before this read is over, nothing shows which line follows the break.
+  kept = @sources[at].pipe.read_all()
+  if not kept.bytes.is_empty() and written_at(path) != last_write {
+    @sources[at].has_lost_bytes = true
+  }
+
+  @pass_on(@sources[at].split_after_refusal(kept))
+  @sources[at].follows_broken_pipe = true
+  true
 }
 
-fn Source.read_after_refusal(edit self) -> List<Line> {
-  kept = @pipe.read_all()
+fn written_at(path: Path) -> system.FileTime? {
+  (io.stat(path) catch _ { none })?.modified
+}
+
+fn Source.split_after_refusal(edit self, kept: Chunk) -> List<Line> {
   @has_outstayed_refusal = not kept.is_last
   @heard_at = Clock.monotonic()  // It couldn't be heard until now.
 
@@ -305,11 +357,15 @@ fn Source.read_after_refusal(edit self) -> List<Line> {
 fn Feed.close_pipes(edit self, path: Path) {
   var arrivals = Arrivals { is_last: true }
   for edit source in @sources {
-    rest = source.pipe.close()
+    Closed { rest, may_have_writer } = source.pipe.close()
     is_still_writing = not (source.is_quiet() and rest.bytes.is_empty())
     is_named = source.pipe.is_at(path)
-    is_kept = is_still_writing and is_named and has_reader(path) and not is_own_descriptor(path)
+    is_kept = (is_still_writing or may_have_writer) and is_named and has_lasting_reader(path)
     arrivals.lines.append(source.split(rest))
+
+    if source.follows_broken_pipe or (may_have_writer and not is_kept) {
+      arrivals.follows_broken_pipe = true
+    }
 
     if is_named {
       arrivals.may_end_mid_line = source.has_lost_bytes or not source.splitter.is_at_line_start()
@@ -325,6 +381,8 @@ fn Feed.close_pipes(edit self, path: Path) {
     arrivals.lines.append(last)
   }
 
+  tear_first(edit arrivals.lines, edit @follows_broken_pipe)
+  if @follows_broken_pipe { arrivals.follows_broken_pipe = true }
   inbox.send(arrivals)
 }
 
@@ -350,11 +408,13 @@ fn Feed.read(edit self, path: Path, wait: Duration) -> Bool {
   has_bytes
 }
 
-fn Feed.pass_on(self, take lines: List<Line>) {
+fn Feed.pass_on(edit self, take lines: List<Line>) {
+  tear_first(edit lines, edit @follows_broken_pipe)
+  follows_broken_pipe = @follows_broken_pipe or @sources.any(source => source.follows_broken_pipe)
   may_end_mid_line = @sources.any(
     source => source.is_named and (source.splits_lines or source.splitter.is_mid_line())
   )
-  inbox.send(Arrivals { lines, may_end_mid_line })
+  inbox.send(Arrivals { lines, may_end_mid_line, follows_broken_pipe })
 }
 
 // Keeps a pipe open at `path`, and closes those that have lost both that name and their writers.
@@ -369,7 +429,7 @@ fn Feed.follow(edit self, path: Path) {
   for edit source in @sources { source.is_named = source.pipe.is_at(path) }
   while @sources.find_where(source => source.is_abandoned()) is some(at) {
     var source = @sources.remove(at)
-    @pass_on(source.split(Chunk { ..source.pipe.close(), is_last: true }))
+    @pass_on(source.split(Chunk { ..source.pipe.close().rest, is_last: true }))
   }
 }
 

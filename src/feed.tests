@@ -15,7 +15,16 @@ fn open_feed(starts_mid_line: Bool = false) -> (Feed, net.Conn) {
   file_details.make_pipe("feed", 0o666)
   stat = io.stat("feed") else panic("the pipe was just made")
   :ok(stream, writer) = take Exec.pipe() else panic("a simulated pipe can always be made")
-  (Feed.new(Pipe { stream, stat }, 100, starts_mid_line, follows_crash: false), writer)
+  (
+    Feed.new(
+      Pipe { stream, stat },
+      100,
+      starts_mid_line,
+      follows_crash: false,
+      follows_broken_pipe: false,
+    ),
+    writer,
+  )
 }
 
 // What reached the inbox, in brief, as in "a b torn:c", and how long that took.
@@ -196,7 +205,8 @@ test "a stop turns a busy writer away, and passes on what the pipe took as it wa
 test "a stop doesn't turn away a writer that has sent only once" {
   var (feed, writer) = open_feed()
   writer.add("a\n")
-  expect stop(edit feed).lines == "a" and Exec.open_stream never called
+  expect stop(edit feed).lines == "a"
+  expect Exec.open_stream.calls.size == 1  // That only looks for another reader.
 }
 
 test "a writer that keeps trying is cut off in the end" {
@@ -207,7 +217,10 @@ test "a writer that keeps trying is cut off in the end" {
     () => (write_until_refused(writer, 3ms), write_until_refused(later, each(3ms, 50ms))),
   )
 
-  expect received.lines == "{first} {second} torn:" and received.is_cut_off and received.time < 2s
+  // One line follows the broken pipe, and so is torn.
+  (before, some(after)) = received.lines.cut_text("torn:") else panic("no line is torn")
+  expect "{before}{after}" == "{first} {second} torn:" and before.starts_with(first)
+  expect received.is_cut_off and received.time < 2s
 }
 
 test "a line that a refusal may have cut in the middle is only trusted if its writer has left" {

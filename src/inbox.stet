@@ -20,6 +20,8 @@ pub data Arrivals {
   reads: List<Read> = [],  // `send` fills this in
   // Whether the next run of the relay may find the rest of a line at the front of the pipe.
   may_end_mid_line: Bool = false,
+  // Whether a stop may have left a writer with a broken pipe, and no line has been read since.
+  follows_broken_pipe: Bool = false,
   is_last: Bool = false,
   // Whether the stop may have lost lines that the pipe had accepted. Only the last arrivals say so.
   is_cut_off: Bool = false,

@@ -118,7 +118,10 @@ fn serve(
     fail e
   }
 
-  var source = Feed.new(pipe, memory_bytes, backlog.may_end_mid_line, backlog.follows_crash)
+  var source = Feed.new(
+    pipe, memory_bytes, backlog.may_end_mid_line, backlog.follows_crash,
+    backlog.follows_broken_pipe,
+  )
 
   // From here on, a log that nobody reads is dropped, so that it can't hold up the feed.
   _serving = serving.begin()

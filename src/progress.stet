@@ -21,6 +21,7 @@ pub data Progress {
   reserved: Int = 0,          // no later number has been shown to the consumer
   set_aside: Number? = none,  // the record that was set aside most recently
   may_end_mid_line: Bool = false,
+  follows_broken_pipe: Bool = false,
 }
 
 data Slot { generation: Int, progress: Progress }

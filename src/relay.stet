@@ -38,6 +38,7 @@ pub fn run(edit backlog: Backlog, take options: consumer.Options, save_within: D
       is_feed_open = not arrivals.is_last
       if arrivals.is_cut_off { is_cut_off = true }
       backlog.set_may_end_mid_line(arrivals.may_end_mid_line)
+      backlog.set_follows_broken_pipe(arrivals.follows_broken_pipe)
       reads = take arrivals.reads
       for line in take arrivals.lines {
         backlog.add(line)
@@ -56,6 +57,7 @@ pub fn run(edit backlog: Backlog, take options: consumer.Options, save_within: D
   }
 
   _ = backlog.spill()
+  backlog.checkpoint()  // This records how the feed ended, even if there was nothing to save.
   allow_echo(backlog)
   consumer.finish(edit backlog)
   backlog.close() and not is_cut_off

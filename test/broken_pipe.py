@@ -1,5 +1,6 @@
 #!/usr/bin/env python3
 """Checks what becomes of the next line, once a stop has broken a writer's pipe."""
+import fcntl
 import itertools
 import os
 import select
@@ -95,18 +96,23 @@ def test_a_kill_in_the_middle_of_a_stop_does_not_forget_the_broken_pipe():
     assert last_texts(1) == [b"torn"], read("out")
 
 
+def write_until_a_stop_refuses(relay, line=b"alt=1", pause=0.001):
+    writer = os.open("feed", os.O_WRONLY)
+    fcntl.fcntl(writer, fcntl.F_SETPIPE_SZ, 1 << 20)
+    for count in itertools.count():
+        if not is_accepted(writer, line + b"\n"):
+            return writer
+        if count == 100:
+            relay.terminate()
+        if pause:
+            time.sleep(pause)
+
+
 def test_the_rest_of_a_busy_writers_line_is_torn_whichever_run_reads_it():
     for run in ["this", "the next"]:
         with in_new_folder(f"{run} run"):
             relay = start(*MUTE)
-            writer = os.open("feed", os.O_WRONLY)
-            for count in itertools.count():
-                if not is_accepted(writer, b"alt=1\n"):
-                    break
-                if count == 100:
-                    relay.terminate()
-                time.sleep(0.001)
-
+            writer = write_until_a_stop_refuses(relay)
             rest = b"450\nalt=3\nend\n"
             if run == "this":  # A stop opens the pipe again, to take what was left in it.
                 wait_for(lambda: has_reader(writer) or relay.poll() is not None)
@@ -119,6 +125,19 @@ def test_the_rest_of_a_busy_writers_line_is_torn_whichever_run_reads_it():
             if not is_sent:
                 transmit(rest)
             assert last_texts(3) == [b"alt=1", b"torn", b"alt=3"], read("out")[-100:]
+
+
+def test_half_a_line_is_no_record_though_its_writer_gets_in_the_moment_that_it_can():
+    for pace in ["steady", "flat out"]:
+        with in_new_folder(pace):
+            relay = start(*MUTE)
+            line = b"alt=1" if pace == "steady" else b"x" * 999
+            writer = write_until_a_stop_refuses(relay, line, 0.001 if pace == "steady" else 0)
+            while not is_accepted(writer, b"450\n") and relay.poll() is None:
+                pass
+            relay.wait(60)
+            os.close(writer)
+            assert {entry.split()[-1] for entry in deliver()} <= {line, b"torn"}
 
 
 def test_a_stop_after_the_writer_has_left_costs_no_line():

@@ -43,14 +43,20 @@ def write_through_a_stop(relay, feed, pause=0, retries=False, padding=b""):
             time.sleep(pause)
 
 
-def expect_all_saved_or_a_gap_and_a_failure(relay, accepted, at_least=1):
+def expect_all_saved_or_a_gap_and_a_failure(relay, accepted, at_least=1, comes_back=True):
+    """If the writer `comes_back` after a broken pipe, its next line is torn as well, and logged."""
     if relay.wait(60) == 0:
         return expect_all_saved(relay, accepted)
 
+    log = read("log")
     *records, gap = arrived = deliver()
     assert relay.wait() == 1 and gap == b"gap %d %d torn" % (len(arrived), len(arrived)), gap
     assert len(records) >= at_least
-    assert records == as_records(accepted[:len(records)]), records[-3:]
+    expected = as_records(accepted[:len(records)])
+    torn = next((at for at, entry in enumerate(records) if entry.startswith(b"gap")), None)
+    if comes_back and torn is not None and accepted[torn] in log:
+        expected[torn] = b"gap %d %d torn" % (torn + 1, torn + 1)
+    assert records == expected, records[-3:]
 
 
 def test_a_stop_saves_every_line_of_a_writer_that_leaves_at_a_broken_pipe():
@@ -93,7 +99,7 @@ def test_a_stop_does_not_report_success_over_lines_that_were_left_in_a_pipe_with
                 if path == "feed":
                     os.remove("feed")
                 accepted = write_through_a_stop(relay, feed.fileno())
-            expect_all_saved_or_a_gap_and_a_failure(relay, accepted)
+            expect_all_saved_or_a_gap_and_a_failure(relay, accepted, comes_back=False)
 
 
 def test_a_stop_never_joins_what_a_writer_sent_before_and_after_a_broken_pipe():
