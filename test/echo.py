@@ -5,7 +5,6 @@ import fcntl
 import os
 import pty
 import resource
-import select
 import signal
 import socket
 import subprocess
@@ -19,10 +18,6 @@ from harness import *
 def start_echo(*arguments, **options):
     with open("echo", "wb") as echo:
         return start("--echo", *arguments, stdout=echo, **options)
-
-
-def send(*lines):
-    transmit(b"".join(line + b"\n" for line in lines))
 
 
 def as_rows(lines):
@@ -170,14 +165,6 @@ def start_on(kind, *arguments):
     assert os.get_blocking(writer)  # A shell may share it.
     os.close(writer)
     return relay, open(reader, "rb", buffering=0)
-
-
-def read_until(output, ending, seconds=1):
-    shown, deadline = bytearray(), time.monotonic() + seconds
-    while not shown.endswith(ending):
-        assert select.select([output], [], [], max(deadline - time.monotonic(), 0))[0], shown[-200:]
-        shown += output.read(1 << 16)
-    return bytes(shown)
 
 
 def numbers_in(shown):

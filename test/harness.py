@@ -1,6 +1,7 @@
 """What the scripts share. They run the built relay, $PROGRAM, with real pipes and signals."""
 import contextlib
 import os
+import select
 import signal
 import subprocess
 import sys
@@ -78,6 +79,10 @@ def transmit(data):
         feed.write(data)
 
 
+def send(*lines):
+    transmit(b"".join(line + b"\n" for line in lines))
+
+
 def wait_at_the_pipe(data):
     """Starts a writer that blocks until the pipe has a reader, and then sends `data` and leaves."""
     script = 'echo opening; printf %s "$0" > feed'
@@ -97,6 +102,14 @@ def out_ends_with(ending):
     with contextlib.suppress(OSError), open("out", "rb") as out:
         out.seek(-len(ending), os.SEEK_END)
         return out.read() == ending
+
+
+def read_until(output, ending, seconds=1):
+    shown, deadline = bytearray(), time.monotonic() + seconds
+    while not shown.endswith(ending):
+        assert select.select([output], [], [], max(deadline - time.monotonic(), 0))[0], shown[-200:]
+        shown += output.read(1 << 16)
+    return bytes(shown)
 
 
 def altitudes(last):
