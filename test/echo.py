@@ -1,16 +1,11 @@
 #!/usr/bin/env python3
 """Checks what the built relay prints with --echo."""
-import ctypes
 import fcntl
 import os
-import pty
 import resource
 import signal
-import socket
 import subprocess
-import termios
 import time
-import tty
 
 from harness import *
 
@@ -131,37 +126,10 @@ def test_a_stop_shows_every_line_that_it_reads():
             expect_echo(*as_rows(altitudes(count)))
 
 
-# The relay may not open a foreign one again, as if it were another user's.
-OUTPUTS = ["pipe", "terminal", "socket", "foreign pipe", "foreign terminal"]
-
-
-def open_output(kind):
-    """Returns the descriptors of the reader's end and the relay's."""
-    if "pipe" in kind:
-        return os.pipe()
-    if "terminal" in kind:
-        reader, writer = pty.openpty()
-        tty.setraw(writer)
-        return reader, writer
-    with socket.create_server(("127.0.0.1", 0)) as server:
-        writer = socket.create_connection(server.getsockname())
-        writer.setsockopt(socket.SOL_SOCKET, socket.SO_SNDBUF, 8 << 10)
-        return server.accept()[0].detach(), writer.detach()
-
-
 def start_on(kind, *arguments):
     """Returns the relay, and the end of its standard output that's for reading."""
-    def make_foreign():
-        os.fchmod(1, 0)
-        ctypes.CDLL(None).prctl(24, 1, 0, 0, 0)  # Even root then heeds that, lacking CAP_DAC_OVERRIDE.
-        if "terminal" in kind:
-            os.setsid()
-            signal.signal(signal.SIGHUP, signal.SIG_IGN)
-            fcntl.ioctl(1, termios.TIOCSCTTY, 0)
-
     reader, writer = open_output(kind)
-    prepare = make_foreign if "foreign" in kind else None
-    relay = start("--echo", *arguments, stdout=writer, preexec_fn=prepare)
+    relay = start("--echo", *arguments, stdout=writer, preexec_fn=lambda: prepare_output(kind, 1))
     assert os.get_blocking(writer)  # A shell may share it.
     os.close(writer)
     return relay, open(reader, "rb", buffering=0)

@@ -1,11 +1,17 @@
 """What the scripts share. They run the built relay, $PROGRAM, with real pipes and signals."""
 import contextlib
+import ctypes
+import fcntl
 import os
+import pty
 import select
 import signal
+import socket
 import subprocess
 import sys
+import termios
 import time
+import tty
 
 PROGRAM = os.environ["PROGRAM"]
 
@@ -102,6 +108,35 @@ def out_ends_with(ending):
     with contextlib.suppress(OSError), open("out", "rb") as out:
         out.seek(-len(ending), os.SEEK_END)
         return out.read() == ending
+
+
+# The relay may not open a foreign one again, as if it were another user's.
+OUTPUTS = ["pipe", "terminal", "socket", "foreign pipe", "foreign terminal"]
+
+
+def open_output(kind):
+    """Returns the descriptors of the reader's end and the relay's."""
+    if "pipe" in kind:
+        return os.pipe()
+    if "terminal" in kind:
+        reader, writer = pty.openpty()
+        tty.setraw(writer)
+        return reader, writer
+    with socket.create_server(("127.0.0.1", 0)) as server:
+        writer = socket.create_connection(server.getsockname())
+        writer.setsockopt(socket.SOL_SOCKET, socket.SO_SNDBUF, 8 << 10)
+        return server.accept()[0].detach(), writer.detach()
+
+
+def prepare_output(kind, descriptor):
+    """Call this in the relay's process, before it starts."""
+    if "foreign" in kind:
+        os.fchmod(descriptor, 0)
+        ctypes.CDLL(None).prctl(24, 1, 0, 0, 0)  # Even root then heeds that, lacking CAP_DAC_OVERRIDE.
+    if kind == "foreign terminal":
+        os.setsid()
+        signal.signal(signal.SIGHUP, signal.SIG_IGN)
+        fcntl.ioctl(descriptor, termios.TIOCSCTTY, 0)
 
 
 def read_until(output, ending, seconds=1):
