@@ -25,6 +25,7 @@
     twice.
 11. `--echo` changes nothing in the records and gaps that the consumer gets. Standard output that's
     slow, unread, full or closed holds up neither the feed nor delivery, and changes no exit code.
+12. What the consumer prints on standard error costs no record, and never holds up the feed.
 
 ## Other rules
 - README.md's "Not guaranteed" gives the exceptions to rules 3 to 7, 10 and 11.
@@ -75,8 +76,8 @@
   run, with no gap. They last as long as something keeps the pipe open.
 - Whatever the consumer started is killed when it exits, and when the relay does.
 - While the relay is busy storing lines, it neither writes to the consumer nor reads from it. Each
-  such spell counts for at most an eighth of `--timeout`, and for less if the line is a long one. So a
-  relay that's overloaded takes longer to notice a hang.
+  such spell counts for at most an eighth of `--timeout`, and for less if the line or the consumer's
+  message is a long one. So a relay that's overloaded takes longer to notice a hang.
 - The pause before a restart doubles from 50 ms to 5 s while nothing is delivered. The relay never
   gives up, even if the command is missing or exits with 0.
 - A bad record isn't set aside until a later one has arrived that isn't blank and that the consumer
@@ -94,6 +95,10 @@
 - If standard output fails, that's logged once until it works again, and the echo keeps trying.
 - Once a stop has saved everything, the echo gets up to a second more for what it hasn't printed.
 - While the progress file can't be written, the echo goes on, as delivery does.
+- The consumer's messages are passed on byte for byte, with a newline added if it dies in mid-line.
+  Once 1M is waiting for room, the newest are dropped, with no notice. So are those that standard error
+  fails to take. They wait while the relay is in the background of a terminal that has `tostop` set.
+  Once a stop has saved everything, they get up to a second more.
 - Log lines are dropped if nobody reads standard error. The log shows at most 1,000 bytes of a line,
   and replaces those that aren't UTF-8.
 - Under `nohup`, SIGHUP doesn't stop the relay.

@@ -74,7 +74,9 @@ more if the disk has no room for a merge, or after runs with a tiny `--memory`.
 ## Writing a consumer
 The consumer reads lines from its standard input. When it has dealt with one, it prints `ack N` on
 its standard output and flushes that, where N is the line's second word. Every line needs its own
-acknowledgment, in order. Other output is ignored, so print messages on standard error.
+acknowledgment, in order. Other output is ignored, so print messages on standard error. That's a pipe
+to the relay, which passes them to its own standard error in order, or drops them if that has no room.
+Printing there never hangs or stops the consumer.
 If the input ends without a newline, don't keep that last part: the relay was killed while it was
 writing a long line.
 
@@ -157,7 +159,8 @@ consumer with the same text, is only tested.
   failing. That it then holds the later ones back is only tested.
 
 The compiler checks that the step which feeds the consumer makes no blocking write to it, and doesn't
-wait for its output or its exit. That the feed is never blocked is only tested.
+wait for its output or its exit. That the feed is never blocked, and that the consumer's messages
+appear and cost nothing, are only tested.
 
 Checked as it runs: each delivered line starts at the number after the one before it, and what's
 read from the disk matches its checksum.
@@ -167,7 +170,8 @@ Only tested: everything else, including that each loss is reported with the righ
 - src/backlog.tests compares the backlog with a plain list, over many saves, stops and crashes.
 - src/segments.tests cuts merges short at each step, and counts the files and bytes of a long outage.
 - src/feed.tests stops the feed or replaces its pipe at exact moments, while a writer is writing.
-- test/echo.py prints to files, and to pipes, terminals and sockets that are unread or closed.
+- test/echo.py and test/messages.py print to files, and to pipes, terminals and sockets that are unread
+  or closed.
 - The scripts in test/ use real pipes, processes and signals, and a backlog of a million lines. A disk
   that's really full is only simulated.
 
@@ -194,9 +198,8 @@ Not guaranteed:
   spool's disk it takes room from the backlog.
 - If standard output is another user's terminal, and isn't the relay's controlling terminal, the relay
   can't write to it without waiting. A stall there can hold up the feed, or make a stop exit with 101.
-- The consumer shares the relay's standard error. If that's the same pipe or terminal as the echo's,
-  and nobody reads it, a consumer that prints messages will hang there. The records that it hangs on
-  can then be set aside, though they're good.
+- The relay's own log can still wait for a stalled terminal, or suspend a relay that's in the background
+  under `stty tostop`. A file that standard error is sent to can hold up the feed if its disk stalls.
 - What's written to the feed's path while that isn't a pipe is not relayed. If `echo > feed` comes
   before a removed pipe is made again, it makes a plain file, which the log warns of and which you have
   to remove.

@@ -8,6 +8,7 @@ import ./backlog { Backlog }
 import ./entries { Number }
 import ./evidence { Comparison, Evidence, Finding, Recent }
 import ./lines { Splitter }
+import ./messages { Messages }
 import ./session { Session }
 import ./stopwatch { Stopwatch }
 
@@ -72,6 +73,7 @@ pub type Consumer {
   options: Options,
   process: Children<Int> = Children<Int>.new(system.no_limit),
   state: State,
+  messages: Messages,
   pause: Duration = shortest_pause,
   evidence: Evidence = Evidence.new(),
   recent: Recent = Recent.new(),
@@ -92,7 +94,7 @@ pub spec fn Consumer.agrees_with(self, backlog: Backlog) -> Bool {
 }
 
 pub fn Consumer.new(take options: Options) -> Consumer {
-  Consumer { options, state: :resting(Clock.monotonic()) }
+  Consumer { options, state: :resting(Clock.monotonic()), messages: Messages.open() }
 }
 
 // Waits until `step` has something to do, or `latest` comes. Canceling it loses nothing.
@@ -110,7 +112,11 @@ pub fn Consumer.wait(edit self, latest: MonotonicTime?) {
 
   if @is_backlog_unreadable { limit = min(limit, read_retry_interval) }
   if latest is some(time) { limit = min(limit, time - Clock.monotonic()) }
-  tasks.limit_waits(max(limit, 1ms), () => @process.wait())
+  tasks.limit_waits(max(limit, 1ms), () => {
+    if @messages.is_empty() { return @process.wait() }
+    _ = tasks.race(() => @process.wait(), () => @messages.wait_for_room())
+  })
+
   if edit @state is :running(run) { run.stopwatch.count_wait() }
 }
 
@@ -119,14 +125,16 @@ pub fn Consumer.step(edit self, edit backlog: Backlog) {
   proved require @agrees_with(backlog)
   claim @agrees_with(backlog)
 
-  // It doesn't wait for the consumer's output, its exit or room in its pipe.
+  // It doesn't wait for the consumer's output, its exit, or room in its pipe or for its messages.
   claim never uses Children.wait
+  claim never uses Messages.wait_for_room
   claim never uses Exec.wait except [Children.add]  // That only waits for a child that it refuses.
   claim never uses Net.write except [Net.write_some]
 
   // A checkpoint reserves the numbers that the consumer is about to see.
   claim before Consumer.send_entries(_, _) { Backlog.checkpoint called }
 
+  @messages.print()
   @handle_events(edit backlog)
   @stop_if_hung()
   if @state is :resting(until) and until <= Clock.monotonic() { @start(edit backlog) }
@@ -151,6 +159,9 @@ pub fn Consumer.finish(edit self, edit backlog: Backlog) {
   }
 }
 
+// Gives standard error a moment to take the messages that it had no room for.
+pub fn Consumer.close_messages(edit self) { @messages.close() }
+
 fn Consumer.start(edit self, edit backlog: Backlog) {
   // A new process starts at the first number that wasn't acknowledged.
   claim backlog.acknowledged == old backlog.acknowledged
@@ -161,7 +172,7 @@ fn Consumer.start(edit self, edit backlog: Backlog) {
   options = exec.Start {
     input: :pipe,
     output: :pipe,
-    error: :inherit,
+    error: :pipe,  // The relay's own could hang or suspend it, and get a good record blamed.
     // Whatever a script started goes with it, and none of it gets the terminal's Ctrl-C.
     group: :tree(0s),
     input_permit: exec.any_input(),
@@ -219,8 +230,15 @@ fn Consumer.handle_events(edit self, edit backlog: Backlog) {
 
     match event {
       :output(_, bytes) => @handle_replies(bytes, edit backlog)
-      :exited(_, result) => @handle_exit(result.status, edit backlog)
-      :error(_, _) | :writable(_) => {}
+      :error(_, bytes) => {
+        if edit @state is :running(run) { run.stopwatch.note_messages(bytes.size) }
+        @messages.add(bytes)
+      }
+      :exited(_, result) => {
+        @messages.end_line()
+        @handle_exit(result.status, edit backlog)
+      }
+      :writable(_) => {}
     }
   }
 }

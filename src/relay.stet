@@ -60,7 +60,9 @@ pub fn run(edit backlog: Backlog, take options: consumer.Options, save_within: D
   backlog.checkpoint()  // This records how the feed ended, even if there was nothing to save.
   allow_echo(backlog)
   consumer.finish(edit backlog)
-  backlog.close() and not is_cut_off
+  is_closed = backlog.close()
+  consumer.close_messages()
+  is_closed and not is_cut_off
 }
 
 // Call this whenever more numbers may have been reserved.

@@ -12,8 +12,7 @@ import ./entries { Entry }
 import ./inbox { Arrivals, Inbox, Tray }
 import ./lines { Line }
 
-// What the consumer does with a line, besides dying on "poison", hanging on "tar" and printing a
-// long message for "warn".
+// What the consumer does with a line, besides dying on "poison" and hanging on "tar".
 type Mood =
   | works
   | slow(Duration)
@@ -52,7 +51,6 @@ fn plot() -> u8 {
       if text != "hb".bytes and not text.trim_chars(blanks).is_empty() { return 1 }
     }
 
-    if line.ends_with("warn") { print_warning() }
     if mood is :hangs or line.ends_with("tar") { _ = tasks.sleep(forever) }
     if mood is :slow(time) { _ = tasks.sleep(time) }
     if probe is none {
@@ -66,9 +64,6 @@ fn plot() -> u8 {
 
   0
 }
-
-// Like a real consumer, it waits for as long as standard error has no room.
-fn print_warning() { _ = Stderr.write("low battery\n".repeat(100_000)) }
 
 // By default, the memory has room for three short records.
 data Flags { memory: Size = 220, timeout: Duration = 10s, save_within: Duration = 2s, echo: Bool }
@@ -162,20 +157,6 @@ test "a long record isn't held against the consumer when the relay is too busy t
     set_disk_fault(:ok)
     wait(1m)
     expect Plotter.starts() == 1 and read_file("spool/set-aside") is none
-  })
-}
-
-test "a long message isn't held against the consumer when the relay is too busy to read it"
-    with scenarios, Inbox = Tray.new(max_bytes: 1) {
-  sim.set_max_delay(0ms)
-  with_machine(() => {
-    relay = start_command("")
-    transmit("a")
-    set_disk_fault(:slow(1s))
-    transmit("warn")
-    keep_the_disk_busy(3m)
-    expect Plotter.starts() == 1 and plotted().starts_with("1=a 2=warn")
-    expect relay.stderr().contains("low battery")
   })
 }
 

@@ -8,7 +8,14 @@
 // The relay can write this much each time that it comes back.
 const pipe_bytes = 64 << 10
 
-pub type Stopwatch { pub readonly elapsed: Duration = 0s, counted_until: MonotonicTime }
+// About how long the relay takes to pass on a pipeful of the consumer's messages.
+const printing_time = 1ms
+
+pub type Stopwatch {
+  pub readonly elapsed: Duration = 0s,
+  counted_until: MonotonicTime,
+  message_bytes: Int = 0,  // read from the consumer's standard error since the last absence
+}
 
 pub fn Stopwatch.start() -> Stopwatch { Stopwatch { counted_until: Clock.monotonic() } }
 
@@ -16,8 +23,14 @@ pub fn Stopwatch.start() -> Stopwatch { Stopwatch { counted_until: Clock.monoton
 pub fn Stopwatch.count_absence(edit self, timeout: Duration, awaited_bytes: Int) {
   // The absences that it takes to write those bytes and read a reply use a quarter of the timeout.
   absences = awaited_bytes / pipe_bytes + 2
-  @elapsed += min(@lap(), timeout / (4 * absences))
+  var share = timeout / (4 * absences)
+
+  // A long message needs the relay to come back for each pipeful. A full pipe may be half empty.
+  if replace(edit @message_bytes, 0) >= pipe_bytes / 2 { share = min(share, printing_time) }
+  @elapsed += min(@lap(), share)
 }
+
+pub fn Stopwatch.note_messages(edit self, bytes: Int) { @message_bytes += bytes }
 
 // Call this when the relay stops waiting for the consumer.
 pub fn Stopwatch.count_wait(edit self) { @elapsed += @lap() }

@@ -133,7 +133,7 @@ def prepare_output(kind, descriptor):
     if "foreign" in kind:
         os.fchmod(descriptor, 0)
         ctypes.CDLL(None).prctl(24, 1, 0, 0, 0)  # Even root then heeds that, lacking CAP_DAC_OVERRIDE.
-    if kind == "foreign terminal":
+    if kind == "foreign terminal":  # It's the relay's controlling terminal.
         os.setsid()
         signal.signal(signal.SIGHUP, signal.SIG_IGN)
         fcntl.ioctl(descriptor, termios.TIOCSCTTY, 0)

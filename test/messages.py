@@ -4,6 +4,7 @@ import fcntl
 import itertools
 import os
 import pty
+import resource
 import select
 import signal
 import subprocess
@@ -103,6 +104,10 @@ os.wait()
     read_until(output, b"low battery\r\n", 2)
 
 
+# This one isn't even the relay's controlling terminal.
+KINDS = [*OUTPUTS, "foreign terminal of another session"]
+
+
 def launch_on(kind, *arguments):
     """Returns the relay, and both ends of its standard output and error."""
     reader, writer = open_output(kind)
@@ -126,7 +131,7 @@ MESSAGES = [r'b"low battery\n"', r'b"x" * 200_000', r'b"\xff\x1b\n" * 1_000_000'
 
 
 def test_no_message_costs_a_record_whatever_standard_error_is_and_whatever_state_it_is_in():
-    for kind, state in itertools.product(OUTPUTS, ["unread", "full", "closed"]):
+    for kind, state in itertools.product(KINDS, ["unread", "full", "closed"]):
         with in_new_folder(f"a {kind} that's {state}"):
             consumer = chatty(f"[{', '.join(MESSAGES)}][int(number) % 3]")
             relay, output, writer = launch_on(kind, "--timeout", "1s", *consumer)
@@ -161,7 +166,7 @@ def test_a_message_costs_no_record_and_no_exit_code_if_standard_error_never_work
 def test_messages_appear_in_order_while_they_are_read():
     numbered = r'b"".join(b"%s %d\n" % (number, n) for n in range(10_000))'
     expected = b"".join(b"%d %d\n" % (number, n) for number in [1, 2, 3] for n in range(10_000))
-    for kind in OUTPUTS:
+    for kind in KINDS:
         with in_new_folder(kind):
             relay, output, writer = launch_on(kind, *chatty(numbered))
             send(b"warn", b"warn", b"warn")
@@ -173,6 +178,17 @@ def test_the_last_message_before_the_consumer_dies_appears_though_it_has_no_newl
     wait_for(lambda: read("log").count(b"exited with 1") >= 2)
     lines = [line.partition(b",")[0] for line in read("log").splitlines()[1:7]]
     assert lines == [b"first", b"no display", b"the consumer exited with 1"] * 2, lines
+
+
+def test_messages_appear_again_once_a_full_disk_has_room():
+    relay = start(*chatty(r'b"x" * 20_000 + b" " + number + b"\n"'))
+    wait_for(lambda: read("starts"))  # The consumer mustn't inherit the limit.
+    resource.prlimit(relay.pid, resource.RLIMIT_FSIZE, (10_000, resource.RLIM_INFINITY))
+    expect_acknowledged_at_once([b"warn"])
+    resource.prlimit(relay.pid, resource.RLIMIT_FSIZE, (resource.RLIM_INFINITY,) * 2)
+    send(b"warn")
+    wait_for(lambda: read("log").endswith(b"x 2\n"), 5)
+    assert stop(relay) == 0
 
 
 def test_a_stop_lets_a_reader_take_the_last_messages():
