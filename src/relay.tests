@@ -338,6 +338,65 @@ test "a long run of bad records doesn't hold up the good one behind it" with sce
   })
 }
 
+fn count_set_aside() -> Int {
+  Plotter.kept().count(entry => entry.content == :gap(:set_aside))
+}
+
+fn has_kept(text: Str) -> Bool {
+  Plotter.kept().any(entry => entry.content == :record(copy text.bytes))
+}
+
+fn start_in_flight() {
+  _ = start_with_room("")
+  transmit("alt=1")
+  expect becomes_true(1s, () => plotted() == "1=alt=1")
+}
+
+test "a fade holds up the last position for at most 20 seconds, and one for each bad line"
+    with scenarios {
+  set_time_limit(120s)
+  with_machine(() => {
+    (before, after) = each((20, 0), (60, 0), (20, 20))
+    start_in_flight()
+    transmit("poison ".repeat(before) + "alt=0" + " poison".repeat(after))
+    expect becomes_true(20s + 1s * (before + after), () => has_kept("alt=0"))
+    wait(1m)
+    expect count_set_aside() == before and plotted().ends_with(" {before + 2}=alt=0")
+  })
+}
+
+// Returns how often the consumer is started in the second minute from now.
+fn count_later_starts(each_second: Str) -> Int {
+  var starts = 0
+  for second in 0..120 {
+    if second == 60 { starts = Plotter.starts() }
+    transmit(each_second)
+    wait(900ms)
+  }
+
+  Plotter.starts() - starts
+}
+
+test "restarts slow down in a fade that has no end yet, and a good line still gets through"
+    with scenarios {
+  with_machine(() => {
+    start_in_flight()
+    transmit("poison ".repeat(20))
+    expect count_later_starts("") <= 13 and count_set_aside() == 0
+    transmit("alt=0")
+    expect becomes_true(40s, () => plotted().ends_with(" 22=alt=0"))
+  })
+}
+
+test "new lines don't speed up the restarts of a consumer that has begun to die on everything"
+    with scenarios {
+  with_machine(() => {
+    start_in_flight()
+    Plotter.set_mood(each(Mood.dies, :broken, :cannot_keep))
+    expect count_later_starts("alt=2") <= 13 and read_file("spool/set-aside") is none
+  })
+}
+
 test "gaps after a bad record don't delay its comparison" with scenarios {
   with_machine(() => {
     _ = start_command("")
