@@ -365,6 +365,47 @@ test "a fade holds up the last position for at most 20 seconds, and one for each
   })
 }
 
+type FadeLines = Int where 1 <= it <= 12
+type FadeSeconds = Int where 1 <= it <= 40
+type Signal = good | bad(FadeLines) | blank | too_long | silence(FadeSeconds)
+type Flight = List<Signal> where it.size <= 6
+
+// Returns how many bad lines it sent.
+fn play(signal: Signal) -> Int {
+  match signal {
+    :good => send_line("alt=2")
+    :bad(count) => for _ in 0..count { send_line("poison") }
+    :blank => send_line("")
+    :too_long => inbox.send(Arrivals { lines: [:too_long] })
+    :silence(seconds) => wait(1s * seconds)
+  }
+
+  if signal is :bad(count) { count } else { 0 }
+}
+
+test "whatever comes before and after a good record, it's delivered in time" (
+  before: Flight,
+  after: Flight,
+) with scenarios {
+  set_time_limit(120s)
+  with_machine(() => {
+    start_in_flight()
+    var bad_lines = 0
+    for signal in before { bad_lines += play(signal) }
+    waiting = bad_lines - count_set_aside()
+
+    send_line("alt=0")
+    var deadline = Clock.monotonic() + 20s + 1s * waiting
+    for signal in after {
+      if signal is not :silence(_) { deadline += 1s * play(signal) }
+    }
+
+    expect becomes_true(deadline - Clock.monotonic(), () => has_kept("alt=0"))
+    expect count_set_aside() >= bad_lines
+    expect (read_file("spool/set-aside") else "").lines().all(line => line.ends_with(" poison"))
+  })
+}
+
 // Returns how often the consumer is started in the second minute from now.
 fn count_later_starts(each_second: Str) -> Int {
   var starts = 0
