@@ -1,11 +1,10 @@
 # Notes
 
 ## Open questions
-- **What should the echo do when standard output can't keep up?** Here it leaves out the oldest lines,
-  so that it shows the present again as soon as it can. Waiting would hold up the feed.
-- **Which gives way on a slow disk, the echo's second or rule 4?** Here the second does. A number isn't
-  shown until it has been reserved on the disk, or a crash could give it to another line. Numbers are
-  reserved 1,000 ahead, so only a line that's beyond those waits.
+- **Should restarts slow down while garbled lines keep coming?** Here they don't, if the consumer still
+  passes its recent records. Any new line may be the good one, and only a new process can tell, so a
+  good record's deadline wins, and each new line costs three restarts. They slow to one in five
+  seconds once all that's waiting has been tried.
 
 ## Rules that must always hold
 1. The feed never has to wait for the consumer, whether that is slow, hung or dead.
@@ -79,7 +78,9 @@
   such spell counts for at most an eighth of `--timeout`, and for less if the line or the consumer's
   message is a long one. So a relay that's overloaded takes longer to notice a hang.
 - The pause before a restart doubles from 50 ms to 5 s while nothing is delivered. The relay never
-  gives up, even if the command is missing or exits with 0.
+  gives up, even if the command is missing or exits with 0. The pause is only 5 ms while a consumer
+  that passes its recent records is tried on each waiting record in turn, and for the eight restarts
+  after a record is set aside.
 - A bad record isn't set aside until a later one has arrived that isn't blank and that the consumer
   can handle. If the disk is full or failing, it goes to the log, and its gap says `disk-full`. If the
   file `set-aside` is locked or not writable, the record holds up delivery until that's put right.
@@ -89,6 +90,8 @@
 - The relay refuses to start if another one still has the spool after a second.
 - The relay refuses to start if the progress file is damaged. Removing it keeps what the segments
   hold, but numbers may then be reused.
+- The echo never waits for standard output, and leaves out the oldest lines first. On a slow disk, its
+  second gives way to rule 4. The owner has confirmed both.
 - The echo only leaves out lines that standard output has refused: those that have waited for it for a
   second, or that have 16M waiting behind them. The newest 64K are always kept, and a line that has
   been begun is finished before any other.

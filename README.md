@@ -108,6 +108,17 @@ spaces, tabs and carriage returns, is never one of those others. So a consumer t
 everything, or on what it has just been handling, loses nothing. One that acknowledges probes without
 trying them stays stuck on a bad record. There's no limit on how many records are set aside.
 
+**In a radio fade,** a good record that isn't blank is delivered within 20 seconds of arriving, plus
+one for each bad line that's waiting, before or after it. A consumer that fails on everything, or on all
+that's waiting, slows to one restart in five seconds, though each new line is tried promptly if it still
+passes its recent records. A fade can take longer, even many minutes, in these cases:
+- The consumer hasn't yet acknowledged a record that isn't blank in this run of the relay. Nothing then
+  shows that it works, so the search for a good record goes at the slow pace.
+- The consumer is slow to start, answer or fail. Each bad line takes up to eleven processes, and one
+  that hangs takes all of `--timeout`.
+- The consumer also fails on good records now and then.
+- The disk is slow, or the file `set-aside` is locked or not writable.
+
 ## How sure it is
 Each rule below is proved, up to the part that it says is only tested. They share one gap: the proofs
 cover each stage, and not the whole journey. That every line reaches the backlog, and comes out to the
@@ -144,7 +155,7 @@ consumer with the same text, is only tested.
   disk is full or failing. The proof can't tell why a consumer failed, so the record may still be a
   good one (see "Not guaranteed"). That the probes use the latest records, that a consumer has its
   full time before it's called hung, what the copy holds, and that a bad record is set aside in the
-  end are only tested.
+  end, and how soon, are only tested.
 - **A stop saves first.** It tries to save before it waits for the consumer. It counts as a success
   only if every unacknowledged number in the backlog is on the disk, and no writer was seen to be cut
   off. That the exit code follows from this, that a stop succeeds on a working disk, and emptying the

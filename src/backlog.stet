@@ -274,6 +274,8 @@ pub fn Backlog.set_aside(edit self, record: Entry) {
   @skipped = entries.gap(record.first, record.first, reason)
 }
 
+pub fn Backlog.has_set_aside(self, number: Number) -> Bool { @skipped?.first == number }
+
 pub fn Backlog.acknowledge(edit self, through: Number) {
   require @acknowledged < through < @next_number()
   claim @acknowledged == through

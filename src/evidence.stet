@@ -118,6 +118,16 @@ pub fn Comparison.finding(self) -> Finding {
   if @is_waiting { :failed_after_witness(@suspect.first) } else { :nothing }
 }
 
+// If the process ended now, this is the witness that it failed on after passing the recent records.
+pub fn Comparison.bad_witness(self) -> Number? {
+  claim if result is some(number) {
+    number == @witness.first and 0 < @recent.size <= @passed_probes < @controls()
+  }
+
+  has_passed_recent = not @recent.is_empty() and @passed_probes >= @recent.size
+  if has_passed_recent and @finding() is :failed_on_witness { @witness.first } else { none }
+}
+
 fn Comparison.current(self) -> read Entry {
   if @passed_probes < @recent.size { return @recent[@passed_probes] }
   if @passed_probes < @recent.size + witness_probes { @witness } else { @suspect }

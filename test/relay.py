@@ -45,6 +45,15 @@ def test_a_bad_record_is_set_aside():
     assert read("spool/set-aside") == b"record 2 poison\n"
 
 
+def test_a_fade_holds_up_the_last_position_for_under_a_second_a_line():
+    start("sh", os.path.join(os.path.dirname(__file__), "../examples/logger.sh"), "out")
+    send(b"alt=1")
+    expect_out(b"1 alt=1")
+    send(*[b"garbled"] * 60, b"alt=0", b"garbled")
+    wait_for(lambda: out_ends_with(b" alt=0\n"), 20 + 61)
+    expect_out(b"1 alt=1", *(b"lost %d %d set-aside" % (n, n) for n in range(2, 62)), b"62 alt=0")
+
+
 def test_a_disk_that_takes_no_segment_loses_only_what_it_reports():
     def limit_file_size():
         resource.setrlimit(resource.RLIMIT_FSIZE, (16 << 10, 16 << 10))
