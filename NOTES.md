@@ -27,7 +27,7 @@
 12. What the consumer prints on standard error costs no record, and never holds up the feed.
 
 ## Other rules
-- README.md's "Not guaranteed" gives the exceptions to rules 3 to 7, 10 and 11.
+- README.md's "Not guaranteed" gives the exceptions to rules 3 to 7, and 10 to 12.
 - A line with no newline is a `torn` gap, since it may have been cut short.
 - When the memory and the disk are both full, the newest records go.
 - A timed save begins once an unacknowledged line has waited five to six eighths of `--save-within`,
@@ -87,9 +87,15 @@
 - A segment that can't be read holds up delivery until it can, or until someone removes it.
 - If the folder `segments` is removed, it's made again at the next save, and that's logged. The
   records that went with it are a `damaged` gap.
+- If the spool is removed or renamed, the saved records that were waiting in it are a `damaged` gap. A
+  renamed spool isn't read or changed again. Neither makes a stop exit with 1, once it's been made again.
+- A progress file that's replaced by a sound one, such as an old copy, is made again too. Anything
+  else with its name is left alone.
+- A folder that takes the spool's place counts as another relay's if it's locked or has a progress
+  file, even if that relay has stopped. Until it goes, nothing is saved or set aside, as on a failing disk.
 - The relay refuses to start if another one still has the spool after a second.
-- The relay refuses to start if the progress file is damaged. Removing it keeps what the segments
-  hold, but numbers may then be reused.
+- The relay refuses to start if the progress file is damaged. Removing it while no relay runs
+  keeps what the segments hold, but numbers may then be reused.
 - The echo never waits for standard output, and leaves out the oldest lines first. On a slow disk, its
   second gives way to rule 4. The owner has confirmed both.
 - The echo only leaves out lines that standard output has refused: those that have waited for it for a

@@ -71,6 +71,12 @@ Each save merges the small files before it, so it writes a few kilobytes on aver
 lines. At the default `--memory`, the spool has at most ten files, plus one for each 100K. It can have
 more if the disk has no room for a merge, or after runs with a tiny `--memory`.
 
+If the progress file or the whole spool is removed or renamed, the relay makes it again within two
+seconds, or at a stop if that's sooner, and logs that. Saved records that went with it are a `damaged`
+gap. **A crash within those two seconds can reuse numbers,** and a second relay can take the spool in that
+time. If one has, or the spool can't be made, the relay leaves what's there alone, warns, and goes on as
+for a failing disk.
+
 ## Writing a consumer
 The consumer reads lines from its standard input. When it has dealt with one, it prints `ack N` on
 its standard output and flushes that, where N is the line's second word. Every line needs its own
@@ -97,7 +103,7 @@ numbers you already have, but never a probe.
 | `set-aside` | The record makes the consumer fail. It's kept in the spool's file `set-aside` |
 | `torn` | The line's start or end may be missing, and the log shows what arrived. That goes for the first line after a crash, if a writer was already at the pipe, and after a stop that broke a writer's pipe. Or a stop cut off a busy writer, whose last lines may be missing |
 | `too-long` | The line was longer than `--memory` |
-| `damaged` | A segment file was corrupted or removed, alone or with its folder |
+| `damaged` | A segment file was corrupted or removed, alone or with its folder or the spool |
 
 **Probes** tell a bad record from a broken consumer. Once two new processes have failed on the same
 record, the next is probed with the last five records that were acknowledged in this run of the
@@ -147,12 +153,12 @@ consumer with the same text, is only tested.
 - **Numbers are reserved before they're used.** No record or gap is sent until its numbers have been
   synced to the progress file, unless writing that file is failing. After a crash, the next run starts
   above every number that the file shows as reserved, and its gap covers no saved number. Reading the
-  file back, and the numbers in probes, are only tested.
+  file back, making it again if it's removed, and the numbers in probes are only tested.
 - **A record is set aside only on evidence.** That takes four processes that failed on it alone, and
   three that passed the other probes described above and then failed on its probe. A process that
   fails another probe, or passes this record, starts the count again. Each process counts once, and
   one that a stop ends doesn't count. The record is given up only once a copy has been written, or the
-  disk is full or failing. The proof can't tell why a consumer failed, so the record may still be a
+  disk is full or failing, or the spool is lost. The proof can't tell why a consumer failed, so the record may still be a
   good one (see "Not guaranteed"). That the probes use the latest records, that a consumer has its
   full time before it's called hung, what the copy holds, and that a bad record is set aside in the
   end, and how soon, are only tested.
@@ -180,6 +186,7 @@ Only tested: everything else, including that each loss is reported with the righ
 - src/relay.tests kills the relay, cuts the power, and slows or fails the disk on a simulated machine.
 - src/backlog.tests compares the backlog with a plain list, over many saves, stops and crashes.
 - src/segments.tests cuts merges short at each step, and counts the files and bytes of a long outage.
+- test/spool.py removes, renames and replaces the spool, and lets another relay take it.
 - src/feed.tests stops the feed or replaces its pipe at exact moments, while a writer is writing.
 - test/echo.py and test/messages.py print to files, and to pipes, terminals and sockets that are unread
   or closed.
@@ -200,8 +207,10 @@ Not guaranteed:
 - A consumer that has passed only heartbeats in this run of the relay, or as its last five records,
   can still have good records set aside if it fails on everything else.
 - Delivery goes on, with a warning, while the progress file can't be written. A crash in that time may
-  reuse numbers, and a consumer that skips the numbers it already has would then drop new records. If
-  the file is removed while the relay runs, that can happen with no warning.
+  reuse numbers, and a consumer that skips the numbers it already has would then drop new records. So may
+  the run after a stop that exits with 1 because the spool was lost.
+- Numbers can also be reused, with no warning, if the progress file or the spool goes while no relay
+  runs, or in the two seconds before a crash. A slow or stalled disk can make that time longer.
 - A stalled disk may hold up the feed. During a sync the feed is read until 8 MB has arrived, but
   during a write, a rename or a removal it has only the pipe's 64 KB.
 - The echo can end in the middle of a row, if the relay exits while a terminal or a socket is stalled

@@ -9,6 +9,7 @@ import ./lines { Line }
 import ./memory { Memory }
 import ./progress { Progress, ProgressFile, Status }
 import ./segments { Segments }
+import ./spool { Spool }
 
 const segment_bytes = 1 << 20
 
@@ -19,7 +20,7 @@ const numbers_per_reservation = 1000
 const pause_after_failed_spill = 100ms
 
 pub type Backlog {
-  folder: Path,
+  spool: Spool,
   file: ProgressFile,
   segments: Segments,
   memory: Memory,
@@ -64,8 +65,8 @@ table reason_for_missing(status: Status) -> Loss {
   :stopped                => :damaged
 }
 
-// The caller has to hold the folder's lock.
-pub fn Backlog.open(folder: Path, memory_bytes: Size) -> Backlog {
+// The caller has to have locked the spool.
+pub fn Backlog.open(take spool: Spool, memory_bytes: Size) -> Backlog {
   // It only discards what the last run recorded as acknowledged.
   claim before Segments.release_through(_, number) {
     any ProgressFile.open(_, _) returned file { number == file.latest.acknowledged }
@@ -83,9 +84,9 @@ pub fn Backlog.open(folder: Path, memory_bytes: Size) -> Backlog {
 
   claim if succeeds { result.has_reserved(result.next_number() - 1) }
 
-  var segments = Segments.open("{folder}/segments")
+  var segments = Segments.open("{spool.path}/segments")
   initial = Progress { status: if segments.last_number() > 0 { :running } else { :stopped } }
-  file = ProgressFile.open("{folder}/progress", initial)
+  file = ProgressFile.open(spool.progress_path(), initial)
   Progress { acknowledged, may_end_mid_line, follows_broken_pipe, .. } = file.latest
 
   follows_crash = file.latest.status is :running
@@ -103,7 +104,7 @@ pub fn Backlog.open(folder: Path, memory_bytes: Size) -> Backlog {
   segments.release_through(acknowledged)
   skipped = file.latest.set_aside.map(number => entries.gap(number, number, :set_aside))
   var backlog = Backlog {
-    folder,
+    spool,
     file,
     segments,
     memory,
@@ -230,6 +231,10 @@ pub fn Backlog.entry_at(edit self, number: Number) -> Entry? {
   if number >= @next_number() { return none }
   if @skipped is some(gap) and gap.first == number { return gap }
   entry = if number <= @segments.last_number() {
+    if @spool.is_lost {
+      return entries.gap(number, @segments.last_number(), :damaged)
+    }
+
     // A crash can lose the acknowledgments of segments that have already been removed.
     @segments.find(number, uncovered: if @follows_crash { :crash } else { :damaged })
   } else {
@@ -253,6 +258,7 @@ pub fn Backlog.set_aside(edit self, record: Entry) {
 
   // A record is only given up once its copy has been kept, or the disk is full or failing.
   claim @skipped == old @skipped
+    or @spool.is_lost
     or io.append_lines returned _
     or io.append_lines failed io.Error { reason: :full | :too_large | :read_only | :other, .. }
 
@@ -260,8 +266,11 @@ pub fn Backlog.set_aside(edit self, record: Entry) {
   record.write(edit line)
   Log.line("setting record {record.first} aside, since the consumer fails on it and handles others")
 
-  io.append_lines("{@folder}/set-aside", line, wait: 0s) catch e {
-    if e.reason is not :full | :too_large | :read_only | :other {
+  {
+    @spool.fail_if_lost()
+    io.append_lines("{@spool.path}/set-aside", line, wait: 0s)
+  } catch e {
+    if not @spool.is_lost and e.reason is not :full | :too_large | :read_only | :other {
       return Log.line("can't keep it ({e}), so it stays in the backlog")
     }
 
@@ -285,16 +294,26 @@ pub fn Backlog.acknowledge(edit self, through: Number) {
   if @memory.waiting.is_empty() { @log_dropped() }
 }
 
+// Makes the spool or its progress file again, if that has been removed or renamed. Call it often,
+// and before the spool is used after a wait, since another relay may have taken its path.
+pub fn Backlog.keep_spool(edit self) {
+  claim @acknowledged == old @acknowledged and @next_number() == (old self).next_number()
+
+  @spool.keep()
+  if not @spool.is_lost { @file.check_path() }
+  if @file.is_displaced { _ = @try_write_progress(:running, durable: true) }
+}
+
 // Records the progress, and removes delivered segments. Call it before showing the consumer
 // anything that was added since the last call.
 pub fn Backlog.checkpoint(edit self) {
   claim @acknowledged == old @acknowledged and @next_number() == (old self).next_number()
   claim @has_reserved(@next_number() - 1) or @is_progress_failing
-  claim if @is_progress_failing { ProgressFile.write failed }
+  claim if @is_progress_failing { @spool.is_lost or ProgressFile.write failed }
 
   // Without a sync, a power cut would make a delivered segment look like a lost one.
   _ = @try_write_progress(:running, durable: @segments.can_release(@acknowledged))
-  @segments.release_through(@acknowledged)
+  if not @spool.is_lost { @segments.release_through(@acknowledged) }
 }
 
 // Moves what's in memory to the disk, and returns whether all of it fit. A full memory makes a file
@@ -305,14 +324,20 @@ pub fn Backlog.spill(edit self, merges: Bool = true) -> Bool {
   claim @acknowledged == old @acknowledged and @next_number() == (old self).next_number()
 
   if @memory.waiting.is_empty() { return true }
+  @keep_spool()
   _ = @try_write_progress(:running, durable: true)
 
   var max_bytes = segment_bytes
   while not @memory.waiting.is_empty() {
     batch = @memory.oldest(max_bytes)
 
-    // Copying what has been acknowledged would keep its room from being given back.
-    @segments.save(batch, merges_after: if merges { @acknowledged } else { none }) catch e {
+    {
+      @keep_spool()
+      @spool.fail_if_lost()
+
+      // Copying what has been acknowledged would keep its room from being given back.
+      @segments.save(batch, merges_after: if merges { @acknowledged } else { none })
+    } catch e {
       if e.reason is :full and batch.size > 1 {
         max_bytes /= 2
         continue
@@ -341,8 +366,10 @@ pub fn Backlog.close(edit self) -> Bool {
 
   claim @acknowledged == old @acknowledged
 
+  @keep_spool()
   @checkpoint()
   is_saved = @spill()
+  @keep_spool()
   @log_dropped()
   if not is_saved {
     first = max(@memory.first_number(), @acknowledged + 1)
@@ -367,6 +394,7 @@ fn Backlog.log_dropped(edit self) {
 fn Backlog.write_progress(edit self, status: Status, durable: Bool) {
   claim if succeeds and status is :running { @has_reserved(@next_number() - 1) }
 
+  @spool.fail_if_lost()
   needs_numbers = @next_number() > @file.latest.reserved or @file.latest.status is not :running
   now = Progress {
     status,
@@ -388,7 +416,12 @@ fn Backlog.write_progress(edit self, status: Status, durable: Bool) {
 
   // A segment may already hold the record, so this is where a set-aside gap is saved.
   needs_sync = durable or needs_numbers or now.set_aside != @file.latest.set_aside
-  if durable or now != @file.latest { @file.write(now, needs_sync) }
+  was_displaced = @file.is_displaced
+  if durable or now != @file.latest or was_displaced { @file.write(now, needs_sync) }
+  if was_displaced {
+    @segments.replace_missing() catch e { Log.line("can't record which segments have gone: {e}") }
+    Log.line("the spool or its progress file was removed or renamed, so the relay made it again")
+  }
 }
 
 // Delivery goes on after a failure, since holding it up would lose records for certain.

@@ -4,7 +4,7 @@ import tasks
 with Fs, Disk, FileInfo, FileControl = FakeDisk.new(), Log = FakeLog.new()
 
 // This has room for three short records.
-fn open() -> Backlog { Backlog.open("spool", 220) }
+fn open() -> Backlog { Backlog.open(Spool.open("spool"), 220) }
 
 fn Backlog.add_all(edit self, texts: Str) {
   for text in texts.words() { @add(:whole(copy text.bytes)) }
@@ -92,7 +92,7 @@ test "numbers whose segment has gone aren't logged as recovered" {
 }
 
 test "a power cut never frees a number that the consumer may have seen" {
-  var backlog = Backlog.open("spool", 1 << 20)
+  var backlog = Backlog.open(Spool.open("spool"), 1 << 20)
   seen = each(1, 999, 1000, 1001, 2500)
   for _ in 0..seen { backlog.add_all("a") }
   Disk.restart(each(0..3))
@@ -251,6 +251,34 @@ test "a power cut after a failed sync doesn't make delivered records look damage
   Disk.restart(0)
   backlog = open()
   expect backlog.deliver_all() == "1-3:crash 4=d 5=e 6=f 7-1000:crash"
+}
+
+test "a spool that was made again outlasts a power cut" {
+  var backlog = open()
+  backlog.add_all("a b c d")
+  takes_segments = each(false, true)
+  io.remove_tree(if takes_segments { "spool" } else { "spool/progress" })
+  backlog.keep_spool()
+  Disk.restart(each(0..5))
+  backlog = open()
+  expect backlog.deliver_all()
+    == if takes_segments { "1-3:damaged 4-1000:crash" } else { "1=a 2=b 3=c 4-1000:crash" }
+}
+
+test "a progress file that a full disk has no room for is made again once there is room" {
+  var backlog = open()
+  io.remove("spool/progress")
+  Fs.free_bytes = 0
+  for _ in 0..3 {
+    backlog.keep_spool()
+    backlog.add_all("a")
+  }
+
+  expect backlog.is_progress_failing and backlog.deliver_all() == "1=a 2=a 3=a"
+  expect Log.lines.size == 1 and Log.lines[0].starts_with("can't record progress")
+
+  Fs.free_bytes = 1 << 20
+  expect backlog.close() and open().next_number() == 4
 }
 
 type Mishap = add_lines | save | deliver | remove_files | remove_folder | stop

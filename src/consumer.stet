@@ -102,7 +102,7 @@ pub fn Consumer.new(take options: Options) -> Consumer {
 }
 
 // Waits until `step` has something to do, or `latest` comes. Canceling it loses nothing.
-pub fn Consumer.wait(edit self, latest: MonotonicTime?) {
+pub fn Consumer.wait(edit self, latest: MonotonicTime) {
   if edit @state is :running(run) {
     run.stopwatch.count_absence(@options.timeout, run.awaited_bytes())
   }
@@ -115,7 +115,7 @@ pub fn Consumer.wait(edit self, latest: MonotonicTime?) {
   }
 
   if @is_backlog_unreadable { limit = min(limit, read_retry_interval) }
-  if latest is some(time) { limit = min(limit, time - Clock.monotonic()) }
+  limit = min(limit, latest - Clock.monotonic())
   tasks.limit_waits(max(limit, 1ms), () => {
     if @messages.is_empty() { return @process.wait() }
     _ = tasks.race(() => @process.wait(), () => @messages.wait_for_room())

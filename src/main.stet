@@ -17,6 +17,7 @@ import ./progress { ProgressFile }
 import ./relay
 import ./segments { Segments }
 import ./session { Session }
+import ./spool { Spool }
 
 // No record is set aside unless the evidence has just singled it out.
 claim before Backlog.set_aside(_, record) {
@@ -30,6 +31,11 @@ claim never uses Recent.add except [Session.acknowledge]
 
 // Once the segments are open, a file is only removed by releasing it or by saving another.
 claim never uses io.remove except [Segments.open, Segments.release_through, Segments.save]
+
+// Nothing is written to the spool's path if that was last found to lead somewhere else.
+claim before Segments.save(_, _, _) { last Spool.fail_if_lost returned _ }
+claim before ProgressFile.write(_, _, _) { last Spool.fail_if_lost returned _ }
+claim before io.append_lines(_, _) { last Spool.fail_if_lost returned _ }
 
 // What the next run relies on after a power cut is never written without a sync. Within a run, the
 // reserved numbers only grow.
@@ -77,16 +83,10 @@ Options is cli.Cli {
 
 type Timeout = Duration where it > 0s, "has to be more than 0s"
 
-data AlreadyRunning {}
-
-AlreadyRunning is Shown {
-  fn text(self) -> LogLine { "another relay is using the spool" }
-}
-
 // Returns whether everything that was waiting at the stop signal was saved.
 fn serve(
   feed_path: Path,
-  spool: Path,
+  spool_path: Path,
   memory_bytes: Size,
   save_within: Timeout,
   echoes: Bool,
@@ -99,15 +99,13 @@ fn serve(
   // Once they're in, it doesn't give up, which would throw their lines away.
   claim every Pipe.open(_) returned _ { succeeds }
 
-  io.make_folders(spool)
-
-  // The system releases the lock however this process ends, so it's never left stale. But a
-  // consumer that was just being started at a crash holds it for a moment longer.
-  _lock = io.lock("{spool}/", 1s) catch io.Error { reason: :busy, .. } { fail AlreadyRunning {} }
+  // A consumer that was just being started at a crash holds the lock for a moment longer.
+  var held = Spool.open(spool_path)
+  held.lock(1s)
 
   // A writer that comes while the backlog is being opened has to find a pipe to wait at.
   _ = Pipe.make(feed_path)
-  var backlog = Backlog.open(spool, memory_bytes)
+  var backlog = Backlog.open(held, memory_bytes)
 
   // A crash can come before a split line is recorded, and a pipe that was kept open has the rest.
   if backlog.follows_crash and feed.has_reader(feed_path) { backlog.set_may_end_mid_line(true) }

@@ -39,6 +39,8 @@ Damaged is Shown {
 pub type ProgressFile {
   path: Path,
   file: io.File?,  // none after a failure, which leaves a handle unusable
+  stat: io.Stat,
+  pub readonly is_displaced: Bool = false,  // the path was found not to lead to this file
   generation: Int,
   spare_slot: Int,
   pub readonly latest: Progress,  // what was written last, synced or not
@@ -48,25 +50,49 @@ pub type ProgressFile {
 pub fn ProgressFile.open(path: Path, initial: Progress) -> ProgressFile {
   claim before io.File.read_all(_) { io.File.sync returned _ }
 
-  if not io.exists(path) {
-    var fresh = encode(Slot { generation: 0, progress: initial })
-    fresh.grow_to(2 * slot_bytes, 0)
-    io.save(path, fresh)
-  }
+  if not io.exists(path) { create(path, Slot { generation: 0, progress: initial }) }
 
   file = io.open_to_write(path, create: false)
   file.sync()  // The last run may not have synced its newest slot.
-  slots = file.read_all().chunks(slot_bytes).map(stored => decode(stored))
-  if slots.size != 2 { fail Damaged {} }
-  newest = if (slots[1]?.generation else -1) > (slots[0]?.generation else -1) { 1 } else { 0 }
-  slot = slots[newest] else fail Damaged {}
+  (newest, slot) = find_newest(file.read_all())
   ProgressFile {
     path,
+    stat: file.stat(),
     file,
     generation: slot.generation,
     spare_slot: 1 - newest,
     latest: slot.progress,
   }
+}
+
+fn create(path: Path, slot: Slot) {
+  var stored = encode(slot)
+  stored.grow_to(slot_bytes, 0)
+  io.save(path, stored + stored)
+}
+
+// Returns the newest slot that's intact, after its position.
+fn find_newest(contents: [u8]) -> (Int, Slot) {
+  slots = contents.chunks(slot_bytes).map(stored => decode(stored))
+  if slots.size != 2 { fail Damaged {} }
+  newest = if (slots[1]?.generation else -1) > (slots[0]?.generation else -1) { 1 } else { 0 }
+  (newest, slots[newest] else fail Damaged {})
+}
+
+// If the file has been removed, renamed or replaced, the next write makes it again.
+pub fn ProgressFile.check_path(edit self) {
+  found = io.stat(@path) catch _ { return }
+  @is_displaced = found?.is_same_file(@stat) != true
+}
+
+// It replaces a progress file, such as an old copy, but leaves anything else alone.
+fn ProgressFile.make_again(edit self, progress: Progress) {
+  if io.exists(@path) { _ = find_newest(io.read(@path, max_bytes: 2 * slot_bytes)) }
+  create(@path, Slot { generation: @generation, progress })
+  file = io.open_to_write(@path, create: false)
+  @stat = file.stat()
+  @file = file
+  @is_displaced = false
 }
 
 // Without `durable`, it outlasts a kill but perhaps not a power cut.
@@ -86,6 +112,7 @@ pub fn ProgressFile.write(edit self, progress: Progress, durable: Bool) {
   claim @spare_slot == if succeeds and durable { 1 - old @spare_slot } else { old @spare_slot }
   claim if succeeds { @generation == old @generation + 1 }
 
+  if @is_displaced { @make_again(progress) }
   file = @file.take() else io.open_to_write(@path, create: false)
   @generation += 1
   file.write_at(@spare_slot * slot_bytes, encode(Slot { generation: @generation, progress }))

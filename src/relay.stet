@@ -6,6 +6,9 @@ import ./deadline { Deadline }
 import ./echo
 import ./inbox { Read }
 
+// How often the spool is checked for having been removed, while nothing else happens.
+const check_interval = 1s
+
 // Relays what arrives in the inbox until the feed is closed, and then saves what's left. Returns
 // whether all that the feed had accepted was saved.
 pub fn run(edit backlog: Backlog, take options: consumer.Options, save_within: Duration) -> Bool {
@@ -31,7 +34,9 @@ pub fn run(edit backlog: Backlog, take options: consumer.Options, save_within: D
     invariant consumer.agrees_with(backlog)
     invariant is_cut_off == any inbox.receive() returned some(last) { last.is_cut_off }
 
-    (_, received) = tasks.race(() => consumer.wait(deadline.next_save()), () => inbox.receive())
+    next_check = Clock.monotonic() + check_interval
+    latest = min(deadline.next_save() else next_check, next_check)
+    (_, received) = tasks.race(() => consumer.wait(latest), () => inbox.receive())
     woke_at = Clock.monotonic()
     var reads = List<Read>()
     if take received is some(arrivals) {
@@ -46,6 +51,7 @@ pub fn run(edit backlog: Backlog, take options: consumer.Options, save_within: D
       }
     }
 
+    backlog.keep_spool()
     if is_feed_open {
       consumer.step(edit backlog)
       allow_echo(backlog)

@@ -11,6 +11,7 @@ import ./echo { Echo, Pending }
 import ./entries { Entry }
 import ./inbox { Arrivals, Inbox, Tray }
 import ./lines { Line }
+import ./spool { Spool }
 
 // What the consumer does with a line, besides dying on "poison" and hanging on "tar".
 type Mood =
@@ -72,7 +73,10 @@ Flags is cli.Cli
 
 fn relay_main() -> u8 {
   flags = cli.read<Flags>("relay") catch e { return cli.report(e) }
-  var backlog = Backlog.open("spool", flags.memory) catch e { return io.report(1, "{e}") }
+  var backlog = (Backlog.open(Spool.open("spool"), flags.memory)) catch e {
+    return io.report(1, "{e}")
+  }
+
   options = consumer.Options { program: "plot", arguments: [], timeout: flags.timeout }
   is_saved = echo.during(
     flags.echo,

@@ -170,6 +170,20 @@ fn Segments.write(edit self, draft: Draft) {
   }
 }
 
+// Puts a `damaged` gap in place of each file that has gone. Otherwise the run after a crash would
+// blame that for the loss.
+pub fn Segments.replace_missing(self) {
+  io.make_folders(@folder)
+  for span in @spans {
+    if io.exists(@path_of(span)) { continue }
+    gap = entries.gap(span.first, span.last, :damaged)
+    io.save(@path_of(span), encode([gap]), durable: false)  // A torn one reads as the same gap.
+    Log.line("{name_of(span)} has gone, so the consumer will get a gap")
+  }
+
+  io.sync(@folder)
+}
+
 // Returns the entry that covers `number`. What is missing or damaged is a gap, but a file that
 // can't be read just now is a failure.
 // Numbers that no file covers are a gap for the reason `uncovered`.

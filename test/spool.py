@@ -12,12 +12,15 @@ from harness import *
 MADE = b"made it again"
 
 
-def shell(script):
+def while_suspended(relay, script):
+    """Runs a command of several steps, without the relay making anything again between them."""
+    relay.send_signal(signal.SIGSTOP)
     subprocess.run(script, shell=True, check=True)
+    relay.send_signal(signal.SIGCONT)
 
 
-def start_and_deliver_two(*options):
-    relay = start(*options, *LOGGER)
+def start_and_deliver_two():
+    relay = start(*LOGGER)
     send(*altitudes(2))
     expect_out(*as_records(altitudes(2)))
     time.sleep(0.2)
@@ -33,7 +36,7 @@ def test_a_kill_reuses_no_number_once_what_was_removed_has_been_made_again():
     for mishap in ["rm spool/progress", "rm -r spool", "mv spool old"]:
         with in_new_folder(mishap.replace("/", " ")):
             relay = start_and_deliver_two()
-            shell(mishap)
+            while_suspended(relay, mishap)
             wait_for(lambda: MADE in read("log"), 2)
             expect_a_second_relay_to_be_refused()
             stop(relay, signal.SIGKILL)
@@ -47,7 +50,7 @@ def test_a_stop_straight_after_a_removal_reuses_no_number_and_leaves_no_gap():
     for mishap in ["rm spool/progress", "rm -r spool", "mv spool old"]:
         with in_new_folder(mishap.replace("/", " ")):
             relay = start_and_deliver_two()
-            shell(mishap)
+            while_suspended(relay, mishap)
             assert stop(relay) == 0 and MADE in read("log")
 
             start(*LOGGER)
@@ -79,7 +82,7 @@ MISHAPS = [
     ("rm -r spool/*", True),
     ("mv spool old; rm -r old", True),
     ("mv spool old", True),
-    ("mkdir new; mv spool old; mv -T new spool || true", True),
+    ("mv spool old; mkdir -p spool", True),
 ]
 
 
@@ -90,7 +93,7 @@ def test_whatever_goes_and_however_the_run_ends_each_number_keeps_its_record_or_
             relay = start("--save-within", "100ms", "--memory", "16K", *MUTE)
             send(*sent[:500])
             wait_for(lambda: is_saved_through(500))
-            shell(mishap)
+            while_suspended(relay, mishap)
             wait_for(lambda: MADE in read("log"), 2)
             send(*sent[500:])
             wait_for(lambda: is_saved_through(1500))
@@ -103,16 +106,15 @@ def test_whatever_goes_and_however_the_run_ends_each_number_keeps_its_record_or_
 
 
 def is_saved_through(number):
-    return any(name.endswith(f"{number:012}.seg") for name in os.listdir("spool/segments"))
+    return any(pathlib.Path("spool/segments").glob(f"*-{number:012}.seg"))
 
 
 def test_records_that_went_with_the_spool_are_damaged_even_if_a_crash_comes_next():
     relay = start("--save-within", "100ms", *MUTE)
     send(*altitudes(2))
     wait_for(lambda: is_saved_through(2))
-    shell("mv spool old")
+    os.rename("spool", "old")
     wait_for(lambda: MADE in read("log"), 2)
-    time.sleep(0.2)
     stop(relay, signal.SIGKILL)
 
     start(*LOGGER)
@@ -142,9 +144,9 @@ def test_whatever_has_taken_the_spool_is_left_alone_and_delivery_goes_on():
             send(*altitudes(2))
             wait_for(lambda: is_saved_through(2))
             relay.send_signal(signal.SIGSTOP)
-            shell("mv spool old")
+            os.rename("spool", "old")
             if intruder == "a file":
-                shell("echo notes > spool")
+                pathlib.Path("spool").write_text("notes")
             elif intruder == "a relay":
                 start_another_relay()
             else:
@@ -181,12 +183,6 @@ def test_what_is_in_the_way_is_left_alone_and_once_it_has_gone_no_number_is_reus
             stop(relay, signal.SIGKILL)
             start(*LOGGER)
             expect_out(*as_records(altitudes(1500)), b"gap 1501 2500 crash")
-
-
-def while_suspended(relay, script):
-    relay.send_signal(signal.SIGSTOP)
-    shell(script)
-    relay.send_signal(signal.SIGCONT)
 
 
 run_tests(globals())
