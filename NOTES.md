@@ -5,6 +5,9 @@
   passes its recent records. Any new line may be the good one, and only a new process can tell, so a
   good record's deadline wins, and each new line costs three restarts. They slow to one in five
   seconds once all that's waiting has been tried.
+- **May a stop exit with 1, where it used to exit with 0, to keep half a line out?** Here it may. If a
+  writer gets in just as a stop opens the pipe again to empty it, nothing shows where that writer
+  began. Rule 7 wins, so what the pipe then holds is given up, with a `torn` gap.
 
 ## Rules that must always hold
 1. The feed never has to wait for the consumer, whether that is slow, hung or dead.
@@ -58,8 +61,7 @@
   can't tell, it assumes a broken pipe: a pipe that was removed, or that it may not write to, counts as
   having no other reader, and the latter as having a writer until one has been seen to leave.
 - A stop that breaks the pipe for a busy writer counts as such a stop even if the writer leaves. If a
-  line comes while the stop is still reading, that's the torn one. If it comes so soon that it can't be
-  told from what the pipe had kept, the stop gives up both, with a `torn` gap, and exits with 1.
+  line comes while the stop is still reading, that's the torn one.
 - A writer that opens the pipe before the relay has seen the last one leave continues that one's line.
 - A stop finishes reading the feed, saves, and closes the consumer's input. The consumer gets SIGTERM
   a second later. A hung one gets it at once. SIGKILL follows after another second.

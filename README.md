@@ -33,7 +33,8 @@ SIGTERM, SIGINT or SIGHUP saves what's waiting, and the next run delivers it. Th
 0 if everything was saved, 1 if it may not have been or the relay couldn't start, and 2 for a wrong
 option. A busy writer that keeps the pipe open, writes whole lines and leaves at its first broken pipe
 loses no line that the pipe accepted, whatever the pipe's size. Where the relay can't be sure, as with
-a writer that keeps retrying, the records end with a `torn` gap, and it exits with 1.
+a writer that keeps retrying, or one that gets in just as the stop empties the pipe, the records end
+with a `torn` gap, and it exits with 1.
 
 A stop breaks the pipe of a writer that has it open, unless something else has it open for reading.
 That writer may lose the start of a line and send the rest later. So the next line that's read on that
@@ -154,6 +155,9 @@ consumer with the same text, is only tested.
   synced to the progress file, unless writing that file is failing. After a crash, the next run starts
   above every number that the file shows as reserved, and its gap covers no saved number. Reading the
   file back, making it again if it's removed, and the numbers in probes are only tested.
+- **A spool that's lost gets no new data.** While its path was last found to lead to something that
+  the relay doesn't hold, the relay starts no save of records, progress or a record that's set aside.
+  Noticing that, making the spool again, and reading and removing nothing there are only tested.
 - **A record is set aside only on evidence.** That takes four processes that failed on it alone, and
   three that passed the other probes described above and then failed on its probe. A process that
   fails another probe, or passes this record, starts the count again. Each process counts once, and
@@ -220,6 +224,7 @@ Not guaranteed:
   can't write to it without waiting. A stall there can hold up the feed, or make a stop exit with 101.
 - The relay's own log can still wait for a stalled terminal, or suspend a relay that's in the background
   under `stty tostop`. A file that standard error is sent to can hold up the feed if its disk stalls.
+- A save that's under way when the spool is renamed may end up in whatever takes its place at once.
 - What's written to the feed's path while that isn't a pipe is not relayed. If `echo > feed` comes
   before a removed pipe is made again, it makes a plain file, which the log warns of and which you have
   to remove.

@@ -47,12 +47,14 @@ def expect_acknowledged_at_once(lines, earlier=()):
     assert read("starts") == b"x" and not os.path.exists("spool/set-aside")
 
 
-def test_a_message_costs_no_record_once_the_echo_has_filled_the_pipe():
-    reader, writer = os.pipe()
-    launch("--echo", "--timeout", "1s", *chatty(), stdout=writer, stderr=writer)
-    send(*altitudes(10_000))
-    expect_out(*as_records(altitudes(10_000)))
-    expect_acknowledged_at_once([b"warn", b"alt=0"], altitudes(10_000))
+def test_a_message_costs_no_record_once_the_echo_has_filled_the_output():
+    for kind in ["pipe", "terminal"]:
+        with in_new_folder(kind):
+            reader, writer = open_output(kind)
+            launch("--echo", "--timeout", "1s", *chatty(), stdout=writer, stderr=writer)
+            send(*altitudes(10_000))
+            expect_out(*as_records(altitudes(10_000)))
+            expect_acknowledged_at_once([b"warn", b"alt=0"], altitudes(10_000))
 
 
 def take_terminal():
