@@ -1,3 +1,4 @@
+import codec
 import system { FakeDisk, FakeLog }
 import tasks
 
@@ -48,6 +49,31 @@ test "after a stop, the next run resumes at the first unacknowledged record" {
   backlog = open()
   backlog.add_all("e")
   expect backlog.deliver_all() == "2=b 3=c 4=d 5=e"
+}
+
+// These are the bytes of a real spool. Its run was sent three lines, had the first acknowledged,
+// and broke its writer's pipe as it stopped.
+test "a spool that an earlier build wrote still opens, and means the same" {
+  var stored = List<u8>()
+  for slot in [
+    "002086be4daf8236044e8504877c08481e243ce99fa4cdeed45fe9e019e8030100c032a30104",
+    "0020294398d58236044e8505877c08481e243ce99fa4cdeed45fe9e019e8030100c0ac9d0104",
+  ] {
+    stored.append(codec.from_hex(slot) else panic("it's written in hex"))
+    stored.grow_to(stored.size.round_up(4096), 0)
+  }
+
+  io.make_folders("spool/segments")
+  io.save("spool/progress", stored)
+  io.save(
+    "spool/segments/000000000002-000000000003.seg",
+    "bdf25e5d record 2 b\nead84f20 record 3 c\n",
+  )
+
+  var backlog = open()
+  expect backlog.follows_broken_pipe and not backlog.may_end_mid_line and not backlog.follows_crash
+  backlog.add_all("d")
+  expect backlog.deliver_all() == "2=b 3=c 4=d"
 }
 
 test "stops that each save a little don't each leave a file" {

@@ -17,9 +17,9 @@ def is_accepted(writer, data):
         return False
 
 
-def stop_under_a_quiet_writer():
+def stop_under_a_quiet_writer(*options):
     """Returns the writer, which has sent one line."""
-    relay = start(*LOGGER)
+    relay = start(*options, *LOGGER)
     writer = os.open("feed", os.O_WRONLY)
     os.write(writer, b"alt=1\n")
     expect_out(b"record 1 alt=1")
@@ -36,6 +36,34 @@ def test_the_rest_of_a_line_that_met_a_broken_pipe_is_a_gap():
     expect_out(b"record 1 alt=1", b"gap 2 2 torn", b"record 3 alt=3")
     assert b"450" in read("log")
     os.close(writer)
+
+
+def test_a_line_that_is_too_long_takes_the_place_of_the_torn_one():
+    os.close(stop_under_a_quiet_writer("--memory", "1K"))
+    start("--memory", "1K", *LOGGER)
+    send(b"x" * 2000, b"alt=3")
+    expect_out(b"record 1 alt=1", b"gap 2 2 too-long", b"record 3 alt=3")
+
+
+def test_the_echo_skips_the_torn_line():
+    os.close(stop_under_a_quiet_writer("--memory", "1K"))
+    with open("echo", "wb") as echo:
+        relay = start("--echo", *LOGGER, stdout=echo)
+    send(b"450", b"alt=3")
+    expect_out(b"record 1 alt=1", b"gap 2 2 torn", b"record 3 alt=3")
+    assert stop(relay) == 0 and read("echo") == b"3 alt=3\n"
+
+
+def test_a_progress_file_that_is_made_again_does_not_forget_the_broken_pipe():
+    os.close(stop_under_a_quiet_writer("--memory", "1K"))
+    relay = start(*LOGGER)
+    os.remove("spool/progress")
+    wait_for(lambda: b"made it again" in read("log"), 3)
+    assert stop(relay) == 0
+
+    start(*LOGGER)
+    send(b"450", b"alt=3")
+    expect_out(b"record 1 alt=1", b"gap 2 2 torn", b"record 3 alt=3")
 
 
 def has_reader(writer):

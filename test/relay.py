@@ -112,6 +112,46 @@ def test_a_consumer_that_is_missing_at_first_is_caught_up():
     expect_out(b"record 1 a")
 
 
+def test_the_consumers_arguments_are_not_taken_for_the_relays():
+    with open("echo", "wb") as echo:
+        script = r'printf "[%s]" "$@" > arguments; while read -r _ n _; do echo ack $n; echo $n > out; done'
+        start("sh", "-c", script, "sh", "--echo", "", "--feed", "x", stdout=echo)
+    send(b"alt=1")
+    expect_out(b"1")
+    assert read("arguments") == b"[--echo][][--feed][x]"
+    assert read("echo") == b"" and not os.path.lexists("x")
+
+
+def test_a_consumer_that_exits_with_0_after_each_line_gets_each_record_once():
+    relay = start("sh", "-c", 'read -r kind n text && echo "$kind $n $text" >> out && echo ack $n')
+    send(*altitudes(3))
+    expect_out(*as_records(altitudes(3)))
+    assert stop(relay) == 0 and not os.path.exists("spool/set-aside")
+    expect_out(*as_records(altitudes(3)))
+
+
+def test_output_that_is_not_the_next_acknowledgment_is_warned_of_once_and_counts_for_nothing():
+    relay = start("--timeout", "1h", "sh", "-c", "read -r line; echo ack 2; echo ok; cat > /dev/null")
+    send(*altitudes(2))
+    wait_for(lambda: b"ignoring output" in read("log"))
+    assert stop(relay) == 0
+    [warning] = [line for line in read("log").splitlines() if b"ignoring output" in line]
+    assert b"ack 2" in warning, warning
+
+    start(*LOGGER)
+    expect_out(*as_records(altitudes(2)))
+
+
+def test_sighup_does_not_stop_a_relay_that_was_started_to_ignore_it():
+    relay = start(*LOGGER, preexec_fn=lambda: signal.signal(signal.SIGHUP, signal.SIG_IGN))
+    relay.send_signal(signal.SIGHUP)
+    time.sleep(1)
+    assert relay.poll() is None
+    send(b"alt=1")
+    expect_out(b"record 1 alt=1")
+    assert stop(relay) == 0
+
+
 def test_a_pipe_that_is_made_again_is_followed():
     start(*LOGGER)
     os.mkfifo("new")
