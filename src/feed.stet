@@ -1,14 +1,8 @@
 // Drains the named pipe into the inbox.
-import exec
-import file_details
-import io
-import net
-import system
 import tasks
 import ./inbox { Arrivals }
 import ./lines { Line, Splitter }
-
-const max_chunk_bytes = 256 << 10
+import ./pipes { Chunk, Closed, Pipe }
 
 // How often the feed's path is checked for having lost its pipe.
 const check_interval = 1s
@@ -24,150 +18,6 @@ const busy_time = 100ms
 
 // How long a stop gives a busy writer to find the pipe broken, and leave.
 const refusal_time = 250ms
-
-// How long a consumer that's being started may still have the relay's descriptors.
-const starting_time = 100ms
-
-pub data NotAPipe {}
-
-NotAPipe is Shown {
-  fn text(self) -> LogLine { "the feed isn't a named pipe" }
-}
-
-// The pipe is kept open only for reading, so that a writer's exit shows as the end of a stream.
-// Otherwise a line that it left unfinished would be joined to the next writer's first.
-pub type Pipe {
-  stream: net.Conn,
-  stat: io.Stat,
-  // A reader is only told that a pipe has no writer once it has seen one. This one has, so it tells
-  // whether there's a writer now. Nothing is read from it.
-  lookout: net.Conn? = none,
-}
-
-// Makes the pipe if it's missing, but lets no writer in.
-pub fn Pipe.make(path: Path) -> io.Stat {
-  _ = make_if_missing(path)
-  stat_pipe(path)
-}
-
-// Returns whether it made a pipe.
-fn make_if_missing(path: Path) -> Bool {
-  if io.exists(path) { return false }
-  file_details.make_pipe(path, 0o666) catch io.Error { reason: :exists, .. } { return false }
-  true
-}
-
-fn stat_pipe(path: Path) -> io.Stat {
-  stat = io.stat(path) else fail io.error(path, :missing)
-  if stat.kind is not :pipe { fail NotAPipe {} }
-  stat
-}
-
-// Makes the pipe if it's missing. It doesn't wait for a writer.
-pub fn Pipe.open(path: Path) -> Pipe { Pipe.open_existing(path, Pipe.make(path)) }
-
-fn Pipe.open_existing(path: Path, stat: io.Stat) -> Pipe {
-  first = open_end(path, stat, :reads)
-
-  // Writers are in by now, so this doesn't give up. It just can't tell that there are none.
-  fresh = Pipe.open_with_lookout(path, stat) catch _ { return Pipe { stream: first, stat } }
-
-  // The first stream saw the relay's own writer leave, which would pass for the end of a stream.
-  // But if a real writer has been in, only the first is sure to see that one leave.
-  if fresh.is_unused() { fresh } else { Pipe { ..fresh, stream: first } }
-}
-
-fn Pipe.open_with_lookout(path: Path, stat: io.Stat) -> Pipe {
-  lookout = open_end(path, stat, :reads)
-
-  // Now the lookout has seen a writer. If the relay may not write, it has to wait for a real one.
-  Net.close(open_end(path, stat, :writes)) catch io.Error { reason: :denied, .. } {}
-  Pipe { stream: open_end(path, stat, :reads), stat, lookout }
-}
-
-// Fails unless `path` still names the pipe that `stat` describes.
-fn open_end(path: Path, stat: io.Stat, way: exec.Direction) -> net.Conn {
-  end = match take Exec.open_stream(path, way) {
-    :ok(stream) => stream
-    :failed(reason) => fail io.error(path, reason)
-  }
-
-  if io.stat(path)?.is_same_file(stat) != true { fail io.error(path, :changed) }
-  end
-}
-
-// Whether it's certain that no writer has the pipe open, and that there's nothing to read.
-fn Pipe.is_unused(self) -> Bool {
-  // The lookout's input is either bytes, which the stream then has too, or the lack of a writer.
-  @lookout is some(lookout) and Net.peek(lookout) is :has_input and Net.peek(@stream) is :quiet
-}
-
-data Chunk {
-  bytes: List<u8> = [],
-  is_last: Bool = false,   // the last writer has closed the pipe
-  has_more: Bool = false,  // the pipe wasn't emptied, so this may end in the middle of a write
-}
-
-// Returns what the pipe holds, or a fair share of it. It never waits, so no other task runs in the
-// meantime.
-fn Pipe.read(self) -> Chunk {
-  // A first read may be short. Emptying the pipe keeps lines that were written whole in one piece.
-  var bytes = List<u8>()
-  while bytes.size < max_chunk_bytes {
-    :ok(size) = Net.read_some(@stream, edit bytes, max_chunk_bytes)
-      else return Chunk { bytes, is_last: true }
-
-    if size == 0 { return Chunk { bytes } }
-  }
-
-  Chunk { bytes, has_more: true }
-}
-
-// Empties a pipe of any size, unless a writer keeps up with that for all of `closing_time`.
-fn Pipe.read_all(self) -> Chunk {
-  deadline = Clock.monotonic() + closing_time
-  var bytes = List<u8>()
-  loop {
-    chunk = @read()
-    bytes.extend(chunk.bytes)
-    if not chunk.has_more or Clock.monotonic() >= deadline { return Chunk { ..chunk, bytes } }
-  }
-}
-
-// `rest` is what the pipe still held.
-data Closed { rest: Chunk, may_have_writer: Bool }
-
-// What a writer adds between the last read and the close stays in the pipe, and is lost once
-// nothing has that open.
-fn Pipe.close(self) -> Closed {
-  was_unused = @is_unused()
-  rest = @read()
-  Net.close(@stream)
-  if @lookout is some(lookout) { Net.close(lookout) }
-  Closed { rest, may_have_writer: not rest.is_last and not (was_unused and rest.bytes.is_empty()) }
-}
-
-// A pipe can only be opened for writing while it has a reader.
-pub fn has_reader(path: Path) -> Bool { Exec.open_stream(path, :writes) is :ok(_) }
-
-// Whether something else keeps the pipe open for reading, now that the relay has closed it.
-fn has_lasting_reader(path: Path) -> Bool {
-  if not has_reader(path) or is_own_descriptor(path) { return false }
-  _ = tasks.sleep(starting_time)
-  has_reader(path)
-}
-
-// With a path such as /dev/stdin, the relay itself is a reader, until it exits.
-fn is_own_descriptor(path: Path) -> Bool {
-  // Only a path that isn't a link is invalid. A link that's in /proc can't be read.
-  target = file_details.link_target(path) catch e { return e.reason is not :invalid }
-  target.starts_with("/proc/") or target.starts_with("pipe:")
-}
-
-// Whether `path` still leads to this pipe. If that can't be found out, it's taken to.
-fn Pipe.is_at(self, path: Path) -> Bool {
-  (io.stat(path) catch _ { return true })?.is_same_file(@stat) == true
-}
 
 // One pipe, and how far its writer has got.
 type Source {
@@ -312,37 +162,29 @@ fn Feed.read_until_quiet(edit self, path: Path) -> Bool {
 // writing. So this holds it open that way, closes it for reading until its writers have had time to
 // leave, and then reads the rest. Returns whether they were refused, and the pipe is open again.
 fn Feed.turn_writers_away(edit self, at: Int, path: Path) -> Bool {
-  stat = @sources[at].pipe.stat
-  keeper = open_end(path, stat, :writes) catch _ { return false }
+  held = @sources[at].pipe.hold(path) catch _ { return false }
   @pass_on(@sources[at].split(@sources[at].pipe.close().rest))
   _ = tasks.sleep(refusal_time)
 
-  were_refused = not has_reader(path)
-  last_write = written_at(path)
-  stream = open_end(path, stat, :reads) catch _ {
+  were_refused = not pipes.has_reader(path)
+  last_write = pipes.written_at(path)
+  @sources[at].pipe.reopen(path, held) catch _ {
     @sources[at].has_lost_bytes = true
     @sources[at].follows_broken_pipe = true
     return false
   }
 
-  lookout: net.Conn? = open_end(path, stat, :reads) catch _ { none }
-  Net.close(keeper)
-  @sources[at].pipe = Pipe { stream, stat, lookout }
   if not were_refused { return false }
 
   // If a writer gets in before this read is over, nothing shows which line follows the break.
-  kept = @sources[at].pipe.read_all()
-  if not kept.bytes.is_empty() and written_at(path) != last_write {
+  kept = @sources[at].pipe.read_all(closing_time)
+  if not kept.bytes.is_empty() and pipes.written_at(path) != last_write {
     @sources[at].has_lost_bytes = true
   }
 
   @pass_on(@sources[at].split_after_refusal(kept))
   @sources[at].follows_broken_pipe = true
   true
-}
-
-fn written_at(path: Path) -> system.FileTime? {
-  (io.stat(path) catch _ { none })?.modified
 }
 
 fn Source.split_after_refusal(edit self, kept: Chunk) -> List<Line> {
@@ -360,7 +202,7 @@ fn Feed.close_pipes(edit self, path: Path) {
     Closed { rest, may_have_writer } = source.pipe.close()
     is_still_writing = not (source.is_quiet() and rest.bytes.is_empty())
     is_named = source.pipe.is_at(path)
-    is_kept = (is_still_writing or may_have_writer) and is_named and has_lasting_reader(path)
+    is_kept = (is_still_writing or may_have_writer) and is_named and pipes.has_lasting_reader(path)
     arrivals.lines.append(source.split(rest))
 
     if source.follows_broken_pipe or (may_have_writer and not is_kept) {
@@ -388,7 +230,7 @@ fn Feed.close_pipes(edit self, path: Path) {
 
 // Passes on what the pipes hold, after waiting for one to have something. Returns whether any did.
 fn Feed.read(edit self, path: Path, wait: Duration) -> Bool {
-  streams = @sources.map(source => source.pipe.stream.id())
+  streams = @sources.map(source => source.pipe.id())
   _ = tasks.limit_waits(wait, () => Net.wait_for_any(streams, []))
 
   var lines = List<Line>(), has_bytes = false
@@ -436,14 +278,13 @@ fn Feed.follow(edit self, path: Path) {
 fn Source.is_abandoned(self) -> Bool { not @is_named and (@has_ended or @pipe.is_unused()) }
 
 fn Feed.open(edit self, path: Path) {
-  if make_if_missing(path) {
+  if pipes.make_if_missing(path) {
     Log.line("the feed's pipe was removed, so the relay made it again")
   }
 
-  stat = stat_pipe(path)
-  if edit @sources.first_where(source => source.pipe.stat.is_same_file(stat)) is some(source) {
-    // The old stream stays open until there's a new one, so a writer never finds that nobody reads.
-    if source.has_ended { source.pipe.stream = open_end(path, stat, :reads) }
+  stat = pipes.stat_pipe(path)
+  if edit @sources.first_where(source => source.pipe.is_same_file(stat)) is some(source) {
+    if source.has_ended { source.pipe.renew(path) }
     source.has_ended = false
   } else {
     pipe = Pipe.open_existing(path, stat)

@@ -1,6 +1,9 @@
 // These tests use a simulated pipe, so that a write can come at an exact moment of a stop.
 // The scripts in test/ use real ones.
 import exec { FakeExec, FakeStreams, Scripts }
+import file_details
+import io
+import net
 import system { FakeDisk, FakeLog }
 import ./inbox { Inbox, Tray }
 
@@ -12,19 +15,8 @@ with Inbox = Tray.new(max_bytes: 1)
 
 // Returns the feed, and the writer's end of its pipe.
 fn open_feed(starts_mid_line: Bool = false) -> (Feed, net.Conn) {
-  file_details.make_pipe("feed", 0o666)
-  stat = io.stat("feed") else panic("the pipe was just made")
-  :ok(stream, writer) = take Exec.pipe() else panic("a simulated pipe can always be made")
-  (
-    Feed.new(
-      Pipe { stream, stat },
-      100,
-      starts_mid_line,
-      follows_crash: false,
-      follows_broken_pipe: false,
-    ),
-    writer,
-  )
+  (pipe, writer) = pipes.simulate_at("feed")
+  (Feed.new(pipe, 100, starts_mid_line, follows_crash: false, follows_broken_pipe: false), writer)
 }
 
 // What reached the inbox, in brief, as in "a b torn:c", and how long that took.

@@ -11,8 +11,9 @@ import ./backlog { Backlog }
 import ./consumer { Consumer }
 import ./echo
 import ./evidence { Evidence, Recent }
-import ./feed { Feed, Pipe }
+import ./feed { Feed }
 import ./inbox { Inbox, Tray }
+import ./pipes { Pipe }
 import ./progress { ProgressFile }
 import ./relay
 import ./segments { Segments }
@@ -108,7 +109,7 @@ fn serve(
   var backlog = Backlog.open(held, memory_bytes)
 
   // A crash can come before a split line is recorded, and a pipe that was kept open has the rest.
-  if backlog.follows_crash and feed.has_reader(feed_path) { backlog.set_may_end_mid_line(true) }
+  if backlog.follows_crash and pipes.has_reader(feed_path) { backlog.set_may_end_mid_line(true) }
 
   pipe = Pipe.open(feed_path) catch e {
     // The next run has to hear of a crash just if this one did.
