@@ -10,6 +10,7 @@ import ./memory { Memory }
 import ./progress { Progress, ProgressFile, Status }
 import ./segments { Segments }
 import ./spool { Spool }
+import ./tearing { Handover }
 
 const segment_bytes = 1 << 20
 
@@ -25,8 +26,7 @@ pub type Backlog {
   segments: Segments,
   memory: Memory,
   pub readonly acknowledged: Int,
-  pub readonly may_end_mid_line: Bool,
-  pub readonly follows_broken_pipe: Bool,
+  pub readonly handover: Handover,
   skipped: Entry?,  // the gap that stands in for the record that was set aside most recently
   pub readonly follows_crash: Bool,
   is_spill_failing: Bool = false,
@@ -109,8 +109,7 @@ pub fn Backlog.open(take spool: Spool, memory_bytes: Size) -> Backlog {
     segments,
     memory,
     acknowledged,
-    may_end_mid_line,
-    follows_broken_pipe,
+    handover: Handover { may_end_mid_line, follows_broken_pipe },
     skipped,
     follows_crash,
   }
@@ -167,16 +166,11 @@ pub fn Backlog.safe_through(self) -> Int {
   max(@memory.first_number() - 1, @acknowledged)
 }
 
-pub fn Backlog.set_may_end_mid_line(edit self, may_end_mid_line: Bool) {
+// It's saved with the next checkpoint.
+pub fn Backlog.set_handover(edit self, handover: Handover) {
   claim @acknowledged == old @acknowledged
 
-  @may_end_mid_line = may_end_mid_line
-}
-
-pub fn Backlog.set_follows_broken_pipe(edit self, follows_broken_pipe: Bool) {
-  claim @acknowledged == old @acknowledged
-
-  @follows_broken_pipe = follows_broken_pipe
+  @handover = handover
 }
 
 // Gives the line the next number, as a record if it's whole and there's room, or else as a gap.
@@ -410,8 +404,8 @@ fn Backlog.write_progress(edit self, status: Status, durable: Bool) {
     } else {
       none
     },
-    may_end_mid_line: @may_end_mid_line,
-    follows_broken_pipe: @follows_broken_pipe,
+    may_end_mid_line: @handover.may_end_mid_line,
+    follows_broken_pipe: @handover.follows_broken_pipe,
   }
 
   // A segment may already hold the record, so this is where a set-aside gap is saved.

@@ -71,7 +71,7 @@ test "a spool that an earlier build wrote still opens, and means the same" {
   )
 
   var backlog = open()
-  expect backlog.follows_broken_pipe and not backlog.may_end_mid_line and not backlog.follows_crash
+  expect backlog.handover == Handover { follows_broken_pipe: true } and not backlog.follows_crash
   backlog.add_all("d")
   expect backlog.deliver_all() == "2=b 3=c 4=d"
 }
@@ -199,18 +199,22 @@ test "a stop on a full disk makes room by removing what was just acknowledged" {
   expect backlog.deliver_all() == "4=d"
 }
 
-test "the next run is told if a line may have been left half read" {
+test "the next run is told if a line may have been left half read, or a pipe broken" {
   var backlog = open()
-  may_end_mid_line = each(true, false)
+  handover = Handover {
+    may_end_mid_line: each(true, false),
+    follows_broken_pipe: each(true, false),
+  }
+
   backlog.add(:torn([]))
-  backlog.set_may_end_mid_line(may_end_mid_line)
+  backlog.set_handover(handover)
   match each(0..3) {
     0 => backlog.checkpoint()
     1 => expect backlog.spill()
     else => expect backlog.close()
   }
 
-  expect open().may_end_mid_line == may_end_mid_line
+  expect open().handover == handover
 }
 
 test "the search for a record passes over any number of gaps" {

@@ -3,6 +3,7 @@ import tasks
 import ./inbox { Arrivals }
 import ./lines { Line, Splitter }
 import ./pipes { Chunk, Closed, Pipe }
+import ./tearing { Handover }
 
 // How often the feed's path is checked for having lost its pipe.
 const check_interval = 1s
@@ -97,21 +98,21 @@ pub type Feed {
   warning: Text? = none,  // why the feed's path can't be read, once that has been logged
 }
 
-// `starts_mid_line` says that the last run may have left part of a line in the pipe.
 pub fn Feed.new(
   take pipe: Pipe,
   max_line_bytes: Size,
-  starts_mid_line: Bool,
+  handover: Handover,
   follows_crash: Bool,
-  follows_broken_pipe: Bool,
 ) -> Feed {
+  Handover { may_end_mid_line, follows_broken_pipe } = handover
+
   // A crash can come before a split line is recorded, and a writer that outlived it has the rest.
   doubts_first_line = follows_crash and not pipe.is_unused()
-  splitter = Splitter.new(max_line_bytes, lacks_start: starts_mid_line or doubts_first_line)
+  splitter = Splitter.new(max_line_bytes, lacks_start: may_end_mid_line or doubts_first_line)
   source = Source {
     pipe,
     splitter,
-    splits_lines: starts_mid_line,
+    splits_lines: may_end_mid_line,
     doubts_first_line,
     follows_broken_pipe,
   }
@@ -206,11 +207,12 @@ fn Feed.close_pipes(edit self, path: Path) {
     arrivals.lines.append(source.split(rest))
 
     if source.follows_broken_pipe or (may_have_writer and not is_kept) {
-      arrivals.follows_broken_pipe = true
+      arrivals.handover.follows_broken_pipe = true
     }
 
     if is_named {
-      arrivals.may_end_mid_line = source.has_lost_bytes or not source.splitter.is_at_line_start()
+      arrivals.handover.may_end_mid_line =
+        source.has_lost_bytes or not source.splitter.is_at_line_start()
     }
 
     var last = source.finish_line()
@@ -224,7 +226,7 @@ fn Feed.close_pipes(edit self, path: Path) {
   }
 
   tear_first(edit arrivals.lines, edit @follows_broken_pipe)
-  if @follows_broken_pipe { arrivals.follows_broken_pipe = true }
+  if @follows_broken_pipe { arrivals.handover.follows_broken_pipe = true }
   inbox.send(arrivals)
 }
 
@@ -256,7 +258,7 @@ fn Feed.pass_on(edit self, take lines: List<Line>) {
   may_end_mid_line = @sources.any(
     source => source.is_named and (source.splits_lines or source.splitter.is_mid_line())
   )
-  inbox.send(Arrivals { lines, may_end_mid_line, follows_broken_pipe })
+  inbox.send(Arrivals { lines, handover: Handover { may_end_mid_line, follows_broken_pipe } })
 }
 
 // Keeps a pipe open at `path`, and closes those that have lost both that name and their writers.

@@ -14,9 +14,9 @@ with Fs, Disk, FileInfo, FileControl = FakeDisk.new(), Log = FakeLog.new()
 with Inbox = Tray.new(max_bytes: 1)
 
 // Returns the feed, and the writer's end of its pipe.
-fn open_feed(starts_mid_line: Bool = false) -> (Feed, net.Conn) {
+fn open_feed(handover: Handover = Handover {}) -> (Feed, net.Conn) {
   (pipe, writer) = pipes.simulate_at("feed")
-  (Feed.new(pipe, 100, starts_mid_line, follows_crash: false, follows_broken_pipe: false), writer)
+  (Feed.new(pipe, 100, handover, follows_crash: false), writer)
 }
 
 // What reached the inbox, in brief, as in "a b torn:c", and how long that took.
@@ -38,7 +38,7 @@ fn receive_all(pause: Duration) -> Received {
     if arrivals.is_last {
       return Received {
         lines: shown.join(" "),
-        may_end_mid_line: arrivals.may_end_mid_line,
+        may_end_mid_line: arrivals.handover.may_end_mid_line,
         is_cut_off: arrivals.is_cut_off,
         time: Clock.monotonic() - start,
       }
@@ -59,7 +59,7 @@ fn warnings_after(edit feed: Feed, reads: [Str]) -> List<Bool> {
   reads.map(text => {
     lines = feed.sources[0].split(Chunk { bytes: copy text.bytes, is_last: text == "" })
     feed.pass_on(lines)
-    (inbox.receive() else panic("each read is passed on")).may_end_mid_line
+    (inbox.receive() else panic("each read is passed on")).handover.may_end_mid_line
   })
 }
 
@@ -71,7 +71,7 @@ test "once a writer has split a line, a crash may be in the middle of one until 
 }
 
 test "a writer that split a line in the last run may do so again" with Inbox = Tray.new() {
-  var (feed, _writer) = open_feed(starts_mid_line: true)
+  var (feed, _writer) = open_feed(Handover { may_end_mid_line: true })
   expect warnings_after(edit feed, ["a\n", "b\n", ""]) == [true, true, false]
 }
 
@@ -115,7 +115,7 @@ test "a stop doesn't wait for the line of a writer that has gone" {
 }
 
 test "a run that reads nothing passes on the last run's warning" {
-  var (feed, _writer) = open_feed(starts_mid_line: true)
+  var (feed, _writer) = open_feed(Handover { may_end_mid_line: true })
   received = stop(edit feed)
   expect received.lines == "" and received.may_end_mid_line
 }

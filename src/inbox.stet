@@ -3,6 +3,7 @@
 import tasks
 import ./echo
 import ./lines { Line }
+import ./tearing { Handover }
 
 // The reader only waits if this much arrives while the disk is busy.
 const max_waiting_bytes = 8 << 20
@@ -17,11 +18,8 @@ pub data Read { count: Int, at: MonotonicTime }
 
 pub data Arrivals {
   lines: List<Line> = [],
-  reads: List<Read> = [],  // `send` fills this in
-  // Whether the next run of the relay may find the rest of a line at the front of the pipe.
-  may_end_mid_line: Bool = false,
-  // Whether a stop may have left a writer with a broken pipe, and no line has been read since.
-  follows_broken_pipe: Bool = false,
+  reads: List<Read> = [],            // `send` fills this in
+  handover: Handover = Handover {},  // what the next run has to know, if these are the last lines
   is_last: Bool = false,
   // Whether the stop may have lost lines that the pipe had accepted. Only the last arrivals say so.
   is_cut_off: Bool = false,
@@ -93,7 +91,7 @@ pub fn receive() -> Arrivals? {
 
 test "lines that wait are received together, in order, with their times" with Inbox = Tray.new() {
   start = Clock.monotonic()
-  send(Arrivals { lines: [:whole([1])], may_end_mid_line: true })
+  send(Arrivals { lines: [:whole([1])], handover: Handover { may_end_mid_line: true } })
   _ = tasks.sleep(1s)
   send(Arrivals { lines: [:whole([2])], is_last: true })
   reads = [Read { count: 1, at: start }, Read { count: 1, at: start + 1s }]

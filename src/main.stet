@@ -19,6 +19,7 @@ import ./relay
 import ./segments { Segments }
 import ./session { Session }
 import ./spool { Spool }
+import ./tearing { Handover }
 
 // No record is set aside unless the evidence has just singled it out.
 claim before Backlog.set_aside(_, record) {
@@ -109,7 +110,9 @@ fn serve(
   var backlog = Backlog.open(held, memory_bytes)
 
   // A crash can come before a split line is recorded, and a pipe that was kept open has the rest.
-  if backlog.follows_crash and pipes.has_reader(feed_path) { backlog.set_may_end_mid_line(true) }
+  if backlog.follows_crash and pipes.has_reader(feed_path) {
+    backlog.set_handover(Handover { ..backlog.handover, may_end_mid_line: true })
+  }
 
   pipe = Pipe.open(feed_path) catch e {
     // The next run has to hear of a crash just if this one did.
@@ -117,10 +120,7 @@ fn serve(
     fail e
   }
 
-  var source = Feed.new(
-    pipe, memory_bytes, backlog.may_end_mid_line, backlog.follows_crash,
-    backlog.follows_broken_pipe,
-  )
+  var source = Feed.new(pipe, memory_bytes, backlog.handover, backlog.follows_crash)
 
   // From here on, a log that nobody reads is dropped, so that it can't hold up the feed.
   _serving = serving.begin()

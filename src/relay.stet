@@ -42,8 +42,7 @@ pub fn run(edit backlog: Backlog, take options: consumer.Options, save_within: D
     if take received is some(arrivals) {
       is_feed_open = not arrivals.is_last
       if arrivals.is_cut_off { is_cut_off = true }
-      backlog.set_may_end_mid_line(arrivals.may_end_mid_line)
-      backlog.set_follows_broken_pipe(arrivals.follows_broken_pipe)
+      backlog.set_handover(arrivals.handover)
       reads = take arrivals.reads
       for line in take arrivals.lines {
         backlog.add(line)

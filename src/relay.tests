@@ -12,6 +12,7 @@ import ./entries { Entry }
 import ./inbox { Arrivals, Inbox, Tray }
 import ./lines { Line }
 import ./spool { Spool }
+import ./tearing { Handover }
 
 // What the consumer does with a line, besides dying on "poison" and hanging on "tar".
 type Mood =
@@ -826,7 +827,8 @@ test "gaps are saved with their reasons, and the next run starts after what was 
     transmit("alt=1 alt=2")
     Plotter.set_mood(:hangs)
     transmit("alt=3")
-    inbox.send(Arrivals { lines: [:too_long, :whole("alt=5".bytes)], may_end_mid_line: true })
+    handover = Handover { may_end_mid_line: true }
+    inbox.send(Arrivals { lines: [:too_long, :whole("alt=5".bytes)], handover })
     wait(2s)
     _ = crash_and_restart(relay)
     expect_plotted("1=alt=1 2=alt=2 3=alt=3 4-4:too-long 5=alt=5 6-1000:crash")
