@@ -1,9 +1,9 @@
 // Drains the named pipe into the inbox.
 import tasks
 import ./inbox { Arrivals }
-import ./lines { Line, Splitter }
+import ./lines { Line }
 import ./pipes { Chunk, Closed, Pipe }
-import ./tearing { Handover }
+import ./tearing { Doubt, Framer, Handover }
 
 // How often the feed's path is checked for having lost its pipe.
 const check_interval = 1s
@@ -23,13 +23,7 @@ const refusal_time = 250ms
 // One pipe, and how far its writer has got.
 type Source {
   pipe: Pipe,
-  splitter: Splitter,
-  // Whether a write by this writer has ended in the middle of a line. A crash then may do so too.
-  splits_lines: Bool = false,
-  // A writer may have outlived a crash, and nothing has been read since.
-  doubts_first_line: Bool = false,
-  // A stop may have broken this pipe in the middle of the line that comes next.
-  follows_broken_pipe: Bool = false,
+  framer: Framer,
   heard_at: MonotonicTime? = none,
   reads: Int = 0,  // how many reads have had bytes from this writer
   // A stop turned the writer away, and it didn't leave.
@@ -45,35 +39,14 @@ fn Source.split(edit self, chunk: Chunk) -> List<Line> {
   if not chunk.bytes.is_empty() {
     @heard_at = Clock.monotonic()
     @reads += 1
-    @doubts_first_line = false
 
     // Part of a line may have been refused, and nothing shows where the next write began.
-    if @has_outstayed_refusal and @splits_lines { @has_lost_bytes = true }
+    if @has_outstayed_refusal and @framer.splits_lines { @has_lost_bytes = true }
   }
 
   if @has_lost_bytes { return [] }
-
-  var lines = @splitter.push(chunk.bytes)
-  if @splitter.is_mid_line() and not chunk.has_more { @splits_lines = true }
-  if chunk.is_last and not @doubts_first_line {
-    lines.append(@finish_line())
-    @splits_lines = false
-    @reads = 0
-  }
-
-  tear_first(edit lines, edit @follows_broken_pipe)
-  lines
-}
-
-// The first line after a broken pipe may lack its start. The later ones are sound.
-fn tear_first(edit lines: List<Line>, edit follows_broken_pipe: Bool) {
-  if lines.is_empty() or not follows_broken_pipe { return }
-  follows_broken_pipe = false
-  if lines[0] is :whole(text) { lines[0] = :torn(copy text) }
-}
-
-fn Source.finish_line(edit self) -> List<Line> {
-  if @splitter.finish() is some(line) { [line] } else { [] }
+  if chunk.is_last { @reads = 0 }
+  @framer.push(chunk)
 }
 
 fn Source.was_heard_within(self, time: Duration) -> Bool {
@@ -92,8 +65,7 @@ pub type Feed {
   // The pipe that has the feed's name, and those that have lost it but may still have a writer.
   sources: List<Source>,
   max_line_bytes: Size,
-  // A writer whose pipe an earlier run broke may come back to any of the pipes.
-  follows_broken_pipe: Bool,
+  doubt: Doubt,
   empty_ends: Int = 0,    // how many reads in a row have found nothing but the end of a stream
   warning: Text? = none,  // why the feed's path can't be read, once that has been logged
 }
@@ -104,20 +76,8 @@ pub fn Feed.new(
   handover: Handover,
   follows_crash: Bool,
 ) -> Feed {
-  Handover { may_end_mid_line, follows_broken_pipe } = handover
-
-  // A crash can come before a split line is recorded, and a writer that outlived it has the rest.
-  doubts_first_line = follows_crash and not pipe.is_unused()
-  splitter = Splitter.new(max_line_bytes, lacks_start: may_end_mid_line or doubts_first_line)
-  source = Source {
-    pipe,
-    splitter,
-    splits_lines: may_end_mid_line,
-    doubts_first_line,
-    follows_broken_pipe,
-  }
-
-  Feed { sources: [source], max_line_bytes, follows_broken_pipe }
+  framer = Framer.resume(max_line_bytes, handover, follows_crash and not pipe.is_unused())
+  Feed { sources: [Source { pipe, framer }], max_line_bytes, doubt: Doubt.for_whole_feed(handover) }
 }
 
 // Reads from one writer after another until the task is canceled.
@@ -150,7 +110,7 @@ fn Feed.read_until_quiet(edit self, path: Path) -> Bool {
     is_silent = not @read(path, quiet_time)
 
     // A writer's exit doesn't mean that the feed is quiet, since the next may be right behind it.
-    is_quiet = @sources.all(source => source.is_quiet() and not source.splitter.is_mid_line())
+    is_quiet = @sources.all(source => source.is_quiet() and not source.framer.is_mid_line())
     if (is_silent and is_quiet)
         or Clock.monotonic() >= deadline
         or @sources.any(source => source.has_lost_bytes) {
@@ -171,7 +131,7 @@ fn Feed.turn_writers_away(edit self, at: Int, path: Path) -> Bool {
   last_write = pipes.written_at(path)
   @sources[at].pipe.reopen(path, held) catch _ {
     @sources[at].has_lost_bytes = true
-    @sources[at].follows_broken_pipe = true
+    @sources[at].framer.note_broken_pipe()
     return false
   }
 
@@ -184,7 +144,7 @@ fn Feed.turn_writers_away(edit self, at: Int, path: Path) -> Bool {
   }
 
   @pass_on(@sources[at].split_after_refusal(kept))
-  @sources[at].follows_broken_pipe = true
+  @sources[at].framer.note_broken_pipe()
   true
 }
 
@@ -193,41 +153,37 @@ fn Source.split_after_refusal(edit self, kept: Chunk) -> List<Line> {
   @heard_at = Clock.monotonic()  // It couldn't be heard until now.
 
   // A writer that kept the pipe full may not have been seen to split lines before.
-  if kept.has_more or (kept.bytes.last() is some(byte) and byte != '\n') { @splits_lines = true }
+  if kept.has_more or (kept.bytes.last() is some(byte) and byte != '\n') {
+    @framer.note_split_line()
+  }
+
   @split(kept)
 }
 
 fn Feed.close_pipes(edit self, path: Path) {
-  var arrivals = Arrivals { is_last: true }
+  var lines = List<Line>(), may_end_mid_line = false, is_cut_off = false
   for edit source in @sources {
     Closed { rest, may_have_writer } = source.pipe.close()
     is_still_writing = not (source.is_quiet() and rest.bytes.is_empty())
     is_named = source.pipe.is_at(path)
     is_kept = (is_still_writing or may_have_writer) and is_named and pipes.has_lasting_reader(path)
-    arrivals.lines.append(source.split(rest))
-
-    if source.follows_broken_pipe or (may_have_writer and not is_kept) {
-      arrivals.handover.follows_broken_pipe = true
-    }
-
+    lines.append(source.split(rest))
+    if may_have_writer and not is_kept { source.framer.note_broken_pipe() }
     if is_named {
-      arrivals.handover.may_end_mid_line =
-        source.has_lost_bytes or not source.splitter.is_at_line_start()
+      may_end_mid_line = source.has_lost_bytes or source.framer.may_stop_mid_line()
     }
 
-    var last = source.finish_line()
+    unfinished = source.framer.finish()
     if source.has_lost_bytes or (is_still_writing and not is_kept) {
       Log.line("the stop cut off a writer, so its last lines may be lost")
-      arrivals.is_cut_off = true
-      if last.is_empty() { last.push(:torn([])) }  // An unfinished line is a gap already.
+      is_cut_off = true
+      lines.push(unfinished else :torn([]))  // An unfinished line is a gap already.
+    } else if unfinished is some(line) {
+      lines.push(line)
     }
-
-    arrivals.lines.append(last)
   }
 
-  tear_first(edit arrivals.lines, edit @follows_broken_pipe)
-  if @follows_broken_pipe { arrivals.handover.follows_broken_pipe = true }
-  inbox.send(arrivals)
+  inbox.send(Arrivals { ..@arrivals_of(lines, may_end_mid_line), is_last: true, is_cut_off })
 }
 
 // Passes on what the pipes hold, after waiting for one to have something. Returns whether any did.
@@ -253,12 +209,16 @@ fn Feed.read(edit self, path: Path, wait: Duration) -> Bool {
 }
 
 fn Feed.pass_on(edit self, take lines: List<Line>) {
-  tear_first(edit lines, edit @follows_broken_pipe)
-  follows_broken_pipe = @follows_broken_pipe or @sources.any(source => source.follows_broken_pipe)
-  may_end_mid_line = @sources.any(
-    source => source.is_named and (source.splits_lines or source.splitter.is_mid_line())
-  )
-  inbox.send(Arrivals { lines, handover: Handover { may_end_mid_line, follows_broken_pipe } })
+  may_end_mid_line = @sources.any(source => source.is_named and source.framer.may_crash_mid_line())
+  inbox.send(@arrivals_of(lines, may_end_mid_line))
+}
+
+// Every line goes through here on its way to the inbox.
+fn Feed.arrivals_of(edit self, take lines: List<Line>, may_end_mid_line: Bool) -> Arrivals {
+  @doubt.tear_first(edit lines)
+  follows_broken_pipe =
+    @doubt.follows_broken_pipe or @sources.any(source => source.framer.doubt.follows_broken_pipe)
+  Arrivals { lines, handover: Handover { may_end_mid_line, follows_broken_pipe } }
 }
 
 // Keeps a pipe open at `path`, and closes those that have lost both that name and their writers.
@@ -290,7 +250,7 @@ fn Feed.open(edit self, path: Path) {
     source.has_ended = false
   } else {
     pipe = Pipe.open_existing(path, stat)
-    @sources.push(Source { pipe, splitter: Splitter.new(@max_line_bytes) })
+    @sources.push(Source { pipe, framer: Framer.new(@max_line_bytes) })
   }
 
   @warning = none

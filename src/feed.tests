@@ -24,20 +24,13 @@ data Received { lines: Text, may_end_mid_line: Bool, is_cut_off: Bool, time: Dur
 
 fn receive_all(pause: Duration) -> Received {
   start = Clock.monotonic()
-  var shown = List<Text>()
+  var received = List<Line>()
   loop {
     arrivals = inbox.receive() else panic("nothing cancels this")
-    for line in arrivals.lines {
-      shown.push(match line {
-        :whole(text) => "{text.utf8_lossy()}"
-        :torn(text) => "torn:{text.utf8_lossy()}"
-        :too_long => "too-long"
-      })
-    }
-
+    received.extend(arrivals.lines)
     if arrivals.is_last {
       return Received {
-        lines: shown.join(" "),
+        lines: lines.in_brief(received),
         may_end_mid_line: arrivals.handover.may_end_mid_line,
         is_cut_off: arrivals.is_cut_off,
         time: Clock.monotonic() - start,

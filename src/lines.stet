@@ -1,4 +1,5 @@
 // Cuts a stream of bytes into lines, and never passes off part of a line as a whole one.
+// Whether the stream itself began in the middle of a line is for src/tearing.stet to say.
 
 pub type Line =
   | whole(List<u8>)  // without its newline
@@ -9,7 +10,6 @@ pub type Splitter {
   max_line_bytes: Size,
   partial: List<u8> = [],
   is_too_long: Bool = false,
-  lacks_start: Bool,
   // all that was pushed since the last line ended
   unfinished: ProofOnly<List<u8>> = proof_only([]),
 }
@@ -29,12 +29,10 @@ pub spec fn Splitter.reports(self, line: Line, text: [u8], is_cut: Bool) -> Bool
 // The stream from the start of the unfinished line, with `bytes` added, cut at each newline.
 pub spec fn Splitter.parts_with(self, bytes: [u8]) -> [[u8]] { (@unfinished + bytes).parts('\n') }
 
-// With `lacks_start`, the stream may begin in the middle of a line, so its first line is torn.
-pub fn Splitter.new(max_line_bytes: Size, lacks_start: Bool = false) -> Splitter {
-  claim result.unfinished.is_empty()
-  claim result.max_line_bytes == max_line_bytes and result.lacks_start == lacks_start
+pub fn Splitter.new(max_line_bytes: Size) -> Splitter {
+  claim result.unfinished.is_empty() and result.max_line_bytes == max_line_bytes
 
-  Splitter { max_line_bytes, lacks_start }
+  Splitter { max_line_bytes }
 }
 
 pub fn Splitter.is_mid_line(self) -> Bool {
@@ -43,31 +41,24 @@ pub fn Splitter.is_mid_line(self) -> Bool {
   not @partial.is_empty() or @is_too_long
 }
 
-// Whether the next byte is known to begin a line.
-pub fn Splitter.is_at_line_start(self) -> Bool { not @is_mid_line() and not @lacks_start }
-
 // Returns the lines that these bytes complete.
 pub fn Splitter.push(edit self, bytes: [u8]) -> List<Line> {
   spec parts = (old self).parts_with(bytes)
 
   // Wherever the reads end, each newline gives one line, which is all that came since the last.
   claim result.size == parts.size - 1 and @unfinished == parts[parts.size - 1]
-  claim every at, line in result { @reports(line, parts[at], at == 0 and old @lacks_start) }
-  claim @lacks_start == (old @lacks_start and result.is_empty())
+  claim every at, line in result { @reports(line, parts[at], false) }
   claim @max_line_bytes == old @max_line_bytes
 
   var lines = List<Line>(), at = 0
   while bytes[at..].find('\n') is some(size) {
     // The lines so far report the first parts, and what's left of the stream makes up the others.
-    invariant every done, line in lines {
-      @reports(line, parts[done], done == 0 and old @lacks_start)
-    }
+    invariant every done, line in lines { @reports(line, parts[done], false) }
 
     invariant parts[lines.size..] == @parts_with(bytes[at..])
-    invariant @lacks_start == (old @lacks_start and lines.is_empty())
 
     @keep(bytes[at..at + size])
-    lines.push(@end_line())
+    lines.push(@end_line(is_cut: false))
     at += size + 1
   }
 
@@ -79,17 +70,9 @@ pub fn Splitter.push(edit self, bytes: [u8]) -> List<Line> {
 pub fn Splitter.finish(edit self) -> Line? {
   claim (result is none) == (old @unfinished).is_empty()
   claim if result is some(line) { @reports(line, old @unfinished, true) }
-  claim @unfinished.is_empty() and not @lacks_start
+  claim @unfinished.is_empty()
 
-  if not @is_mid_line() {
-    @lacks_start = false
-    return none
-  }
-
-  match @end_line() {
-    :whole(text) | :torn(text) => :torn(text)
-    :too_long => :too_long
-  }
+  if @is_mid_line() { @end_line(is_cut: true) } else { none }
 }
 
 fn Splitter.keep(edit self, bytes: [u8]) {
@@ -104,10 +87,9 @@ fn Splitter.keep(edit self, bytes: [u8]) {
   }
 }
 
-fn Splitter.end_line(edit self) -> Line {
+fn Splitter.end_line(edit self, is_cut: Bool) -> Line {
   @unfinished = proof_only([])
   text = replace(edit @partial, [])
-  lacks_start = replace(edit @lacks_start, false)
   if replace(edit @is_too_long, false) { return :too_long }
-  if lacks_start { :torn(text) } else { :whole(text) }
+  if is_cut { :torn(text) } else { :whole(text) }
 }

@@ -1,3 +1,14 @@
+// Shows lines as in "a b torn:c".
+pub fn in_brief(lines: [Line]) -> Text {
+  lines
+    .map(line => match line {
+      :whole(text) => "{text.utf8_lossy()}"
+      :torn(text) => "torn:{text.utf8_lossy()}"
+      :too_long => "too-long"
+    })
+    .join(" ")
+}
+
 fn whole(text: Str) -> Line { :whole(copy text.bytes) }
 fn torn(text: Str) -> Line { :torn(copy text.bytes) }
 
@@ -13,11 +24,6 @@ test "a line that one writer left unfinished isn't joined to the next writer's" 
   expect splitter.finish() == torn("b")
   expect splitter.push("c\n") == [whole("c")]
   expect splitter.finish() is none
-}
-
-test "a stream that may lack its start has a torn first line" {
-  var splitter = Splitter.new(9, lacks_start: true)
-  expect splitter.push("a\nb\n") == [torn("a"), whole("b")]
 }
 
 type Byte = letter | newline

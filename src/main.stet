@@ -19,7 +19,6 @@ import ./relay
 import ./segments { Segments }
 import ./session { Session }
 import ./spool { Spool }
-import ./tearing { Handover }
 
 // No record is set aside unless the evidence has just singled it out.
 claim before Backlog.set_aside(_, record) {
@@ -109,9 +108,11 @@ fn serve(
   _ = Pipe.make(feed_path)
   var backlog = Backlog.open(held, memory_bytes)
 
-  // A crash can come before a split line is recorded, and a pipe that was kept open has the rest.
-  if backlog.follows_crash and pipes.has_reader(feed_path) {
-    backlog.set_handover(Handover { ..backlog.handover, may_end_mid_line: true })
+  // Another reader can only be seen before the relay is one itself.
+  if backlog.follows_crash {
+    backlog.set_handover(
+      backlog.handover.after_crash(has_other_reader: pipes.has_reader(feed_path))
+    )
   }
 
   pipe = Pipe.open(feed_path) catch e {
