@@ -5,18 +5,14 @@ import io
 import system
 import tasks
 import ./backlog { Backlog }
-import ./entries { Entry, Number }
+import ./entries { Number }
 import ./evidence { Comparison, Evidence, Finding, Recent }
 import ./lines { Splitter }
 import ./messages { Messages }
-import ./pace { Pace }
+import ./pace { Pace, restarts_per_suspect, restarts_per_witness }
+import ./search { Search }
 import ./session { Session }
 import ./stopwatch { Stopwatch }
-
-// How many restarts it takes to try another witness, and to get from setting one record aside to
-// setting the next aside.
-const restarts_per_witness = 3
-const restarts_per_suspect = 8
 
 // How long the consumer gets to exit, after its input is closed and again after SIGTERM.
 const grace = 1s
@@ -79,11 +75,7 @@ pub type Consumer {
   pace: Pace = Pace.new(),
   evidence: Evidence = Evidence.new(),
   recent: Recent = Recent.new(),
-  witness: Number? = none,  // the record that the suspect is compared with, until that fails too
-  // The records after the suspect, up to this one, have made a working consumer fail.
-  searched_through: Int = 0,
-  next_in_turn: Number = 1,     // where the search for a witness goes on, when it isn't drawing one
-  draws_witness: Bool = false,  // whether the latest witness was drawn at random
+  search: Search = Search.new(),
   is_backlog_unreadable: Bool = false,
   is_finishing: Bool = false,  // the relay is stopping, so an exit is no record's fault
 }
@@ -203,38 +195,7 @@ fn Consumer.plan_comparison(edit self, edit backlog: Backlog) -> Comparison? {
 
   suspect = try backlog.entry_at(first)
   if suspect.content is :gap(_) { return none }
-
-  witness = if @witness is some(kept) and kept > first {
-    try (backlog.record_from(kept) else backlog.record_from(first + 1))
-  } else {
-    try (@untried_witness(edit backlog) else @guess_witness(edit backlog))
-  }
-
-  @witness = witness.first
-  Comparison.new(@recent, witness, suspect)
-}
-
-// Returns the first record after the suspect that a working consumer hasn't failed on. Without
-// recent records, nothing would show that it works.
-fn Consumer.untried_witness(self, edit backlog: Backlog) -> Entry? {
-  if @recent.records.is_empty() { return none }
-  backlog.record_from(max(@searched_through, backlog.acknowledged + 1) + 1)
-}
-
-// These are drawn at random and taken in turn, alternately. A draw gets past a whole run of bad
-// records, but it mostly lands just after a wide gap if there is one.
-fn Consumer.guess_witness(edit self, edit backlog: Backlog) -> Entry? {
-  second = backlog.acknowledged + 2
-  @draws_witness = not @draws_witness
-  choice = if @draws_witness {
-    second + Random.below(backlog.next_number() - second)
-  } else {
-    max(@next_in_turn, second)
-  }
-
-  witness = try (backlog.record_from(choice) else backlog.record_from(second))
-  if not @draws_witness { @next_in_turn = witness.first + 1 }
-  witness
+  Comparison.new(@recent, try @search.choose_witness(@recent, edit backlog), suspect)
 }
 
 fn Consumer.handle_events(edit self, edit backlog: Backlog) {
@@ -298,10 +259,8 @@ fn Consumer.handle_exit(edit self, status: exec.ExitStatus, edit backlog: Backlo
   :running(run) = replace(edit @state, :resting(Clock.monotonic())) else panic("a child exits once")
 
   // The consumer has just shown that it works, so there's no call to go slowly.
-  if run.finding() is :failed_after_witness(_) { @pace.reset() }
-  if not @is_finishing and run.comparison?.bad_witness() is some(number) {
-    @search_past(number, edit backlog)
-  }
+  if run.finding() is :failed_after_controls(_) { @pace.reset() }
+  if not @is_finishing and run.comparison is some(probes) { @advance_search(probes, edit backlog) }
 
   pause = @pace.next_pause()
   if not run.is_ending {
@@ -314,17 +273,17 @@ fn Consumer.handle_exit(edit self, status: exec.ExitStatus, edit backlog: Backlo
   if not @is_finishing { @weigh(run, edit backlog) }
 }
 
-// The consumer works, so the search for a witness goes quickly until every record has been tried.
-fn Consumer.search_past(edit self, bad_witness: Number, edit backlog: Backlog) {
-  @searched_through = max(@searched_through, bad_witness)
-  untried = @untried_witness(edit backlog) catch io.Error(_) { none }
-  if untried is not none { @pace.hurry(restarts_per_witness) }
+fn Consumer.advance_search(edit self, probes: Comparison, edit backlog: Backlog) {
+  @search.note_exit(probes)
+
+  // The consumer works and the witness was bad, so the next is tried promptly.
+  if probes.bad_witness() is not none and @search.can_sweep(@recent, edit backlog) {
+    @pace.hurry(restarts_per_witness)
+  }
 }
 
 fn Consumer.weigh(edit self, run: Run, edit backlog: Backlog) {
-  finding = run.finding()
-  if finding is :failed_on_witness { @witness = none }
-  if @evidence.add(finding) is not none {
+  if @evidence.add(run.finding()) is not none {
     comparison = run.comparison else panic("only a comparison singles a record out")
     backlog.set_aside(comparison.suspect)
     if backlog.has_set_aside(comparison.suspect.first) { @pace.hurry(restarts_per_suspect) }

@@ -3,9 +3,9 @@
 // Failing on the same record again and again proves nothing, since a consumer that dies on
 // everything does that too. So the record, the suspect, is compared with a later one, the witness.
 // A broken consumer may still pass a witness, such as a heartbeat, so it also has to pass what it
-// has lately been handling. One process is probed with those records, then with the witness several
-// times, and then with the suspect. A probe isn't a delivery, so nothing gets out of order if the
-// suspect turns out to be fine.
+// has lately been handling. Those records and the witness are the controls. One process is probed
+// with the recent records, then with the witness several times, and then with the suspect. A probe
+// isn't a delivery, so nothing gets out of order if the suspect turns out to be fine.
 import ./entries { Entry, Number }
 
 // A consumer that dies at random is very unlikely to get through this many probes of the witness,
@@ -13,15 +13,22 @@ import ./entries { Entry, Number }
 const witness_probes = 5
 const comparisons_needed = 3
 
+// A single failure leads to no probes.
+pub const failures_before_comparison = 2
+
+// Those lone failures, the comparisons, and a real try between each comparison and the next.
+pub const failures_to_blame =
+  failures_before_comparison + comparisons_needed + (comparisons_needed - 1)
+
 const max_recent_records = 5
 
 // What the end of one consumer process shows. Hanging counts as failing.
 pub type Finding =
-  | nothing                       // it was sent no record
-  | passed                        // it handled the first unacknowledged line
-  | failed_alone(Number)          // on the only record that it was sent
-  | failed_on_witness             // or on a recent record, so it may fail on everything
-  | failed_after_witness(Number)  // on the suspect, having passed every other probe
+  | nothing                        // it was sent no record
+  | passed                         // it handled the first unacknowledged line
+  | failed_alone(Number)           // on the only record that it was sent
+  | failed_on_control              // the witness or a recent record, so it may fail on everything
+  | failed_after_controls(Number)  // on the suspect, having passed every other probe
 
 // Whether it's a record with something in it besides spaces, tabs and carriage returns.
 pub spec fn has_substance(entry: Entry) -> Bool {
@@ -104,18 +111,18 @@ pub fn Comparison.awaited_bytes(self) -> Int {
 // What it would show if the process ended now.
 pub fn Comparison.finding(self) -> Finding {
   claim match result {
-    :failed_on_witness => @passed_probes < @controls()
+    :failed_on_control => @passed_probes < @controls()
     :nothing => @passed_probes == @controls() and not @is_waiting
-    :failed_after_witness(number) =>
+    :failed_after_controls(number) =>
       @passed_probes == @controls() and @is_waiting and number == @suspect.first
     :passed => @passed_probes > @controls()
     :failed_alone(_) => false
   }
 
   before_suspect = @recent.size + witness_probes
-  if @passed_probes < before_suspect { return :failed_on_witness }
+  if @passed_probes < before_suspect { return :failed_on_control }
   if @passed_probes > before_suspect { return :passed }
-  if @is_waiting { :failed_after_witness(@suspect.first) } else { :nothing }
+  if @is_waiting { :failed_after_controls(@suspect.first) } else { :nothing }
 }
 
 // If the process ended now, this is the witness that it failed on after passing the recent records.
@@ -125,7 +132,7 @@ pub fn Comparison.bad_witness(self) -> Number? {
   }
 
   has_passed_recent = not @recent.is_empty() and @passed_probes >= @recent.size
-  if has_passed_recent and @finding() is :failed_on_witness { @witness.first } else { none }
+  if has_passed_recent and @finding() is :failed_on_control { @witness.first } else { none }
 }
 
 fn Comparison.current(self) -> read Entry {
@@ -143,21 +150,23 @@ pub type Evidence {
 
 pub fn Evidence.new() -> Evidence { Evidence {} }
 
-// A single failure leads to no probes, and each comparison follows a real try of the suspect.
-pub fn Evidence.needs_comparison(self) -> Bool { @lone_failures >= @comparisons + 2 }
+// Each comparison follows a real try of the suspect.
+pub fn Evidence.needs_comparison(self) -> Bool {
+  @lone_failures >= @comparisons + failures_before_comparison
+}
 
 // Returns the record that's now singled out, if there is one.
 pub fn Evidence.add(edit self, finding: Finding) -> Number? {
-  // A record is only blamed after four failures alone, and three just after a witness passed.
+  // A record is only blamed after four failures alone, and three just after the controls passed.
   claim if result is some(blamed) {
-    finding == :failed_after_witness(blamed)
+    finding == :failed_after_controls(blamed)
       and blamed == old @suspect
       and old @lone_failures >= 4
       and old @comparisons >= 2
   }
 
   // That much is always enough.
-  claim if finding == :failed_after_witness(old @suspect)
+  claim if finding == :failed_after_controls(old @suspect)
       and old @comparisons == 2
       and old @lone_failures >= 4 {
     result is not none
@@ -166,22 +175,22 @@ pub fn Evidence.add(edit self, finding: Finding) -> Number? {
   // Only a record's own failures count against it.
   claim if @comparisons > 0 { @suspect == old @suspect }
   claim @comparisons
-    <= old @comparisons + if finding == :failed_after_witness(@suspect) { 1 } else { 0 }
+    <= old @comparisons + if finding == :failed_after_controls(@suspect) { 1 } else { 0 }
   claim @lone_failures
     <= (if @suspect == old @suspect { old @lone_failures } else { 0 })
       + if finding == :failed_alone(@suspect) { 1 } else { 0 }
 
   // A consumer that fails on another record, or passes this one, wipes the slate clean.
-  claim if finding is :passed | :failed_on_witness { @lone_failures == 0 and @comparisons == 0 }
+  claim if finding is :passed | :failed_on_control { @lone_failures == 0 and @comparisons == 0 }
 
   match finding {
     :nothing => {}
-    :passed | :failed_on_witness => self = Evidence {}
+    :passed | :failed_on_control => self = Evidence {}
     :failed_alone(number) => {
       if number != @suspect { self = Evidence { suspect: number } }
       @lone_failures += 1
     }
-    :failed_after_witness(number) => if number == @suspect and @needs_comparison() {
+    :failed_after_controls(number) => if number == @suspect and @needs_comparison() {
       @comparisons += 1
       if @comparisons >= comparisons_needed {
         self = Evidence {}

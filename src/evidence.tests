@@ -36,11 +36,11 @@ test "the recent records are probed before the witness, and failing one shows no
   var probes = comparison(recent)
   for number in [2, 3, 4, 5, 6, 9, 9, 9, 9, 9] {
     probes.send(edit out)
-    expect probes.finding() == :failed_on_witness and probes.acknowledge(number)
+    expect probes.finding() == :failed_on_control and probes.acknowledge(number)
   }
 
   probes.send(edit out)
-  expect probes.finding() == :failed_after_witness(7)
+  expect probes.finding() == :failed_after_controls(7)
   expect out.starts_with("probe 2 old\nprobe 3 old\n") and out.ends_with("probe 7 bad\n")
 }
 
@@ -51,6 +51,7 @@ test "a record that always fails while another passes is blamed at its seventh f
   }
 
   expect evidence.add(run_once(evidence, number => number == 7)) == 7
+  expect failures_to_blame == 7
 }
 
 test "an outage blames nothing, at whichever line it ends" {

@@ -1,11 +1,23 @@
 // Decides how long to pause before each restart of the consumer.
+import ./evidence
 
 // The pause doubles for as long as nothing is delivered.
 const shortest_pause = 50ms
 const longest_pause = 5s
 
-// Each bad line of a fade takes eleven restarts, and may hold up a good one for only a second.
+// A bad witness wipes out the evidence, so trying the next takes the lone failures again, and a
+// comparison.
+pub const restarts_per_witness = evidence.failures_before_comparison + 1
+
+// One process takes the gap for the record that was set aside, and the others fail on the next.
+pub const restarts_per_suspect = 1 + evidence.failures_to_blame
+
+// Each bad line of a fade is tried as a witness and then as the suspect, and all those restarts may
+// hold up a good line for only a second.
 const hurried_pause = 5ms
+
+// NOTES.md gives these counts, and README.md gives their sum.
+expect (restarts_per_witness, restarts_per_suspect) == (3, 8)
 
 pub type Pace { pause: Duration = shortest_pause, hurried_restarts: Size = 0 }
 
