@@ -5,6 +5,7 @@
 // there becomes a gap.
 import io
 import ./entries { Entry, Loss, Number }
+import ./health { Health }
 import ./lines { Line }
 import ./memory { Memory }
 import ./progress { Progress, ProgressFile, Status }
@@ -18,8 +19,6 @@ const segment_bytes = 1 << 20
 // a crash. Reserving more at once takes fewer syncs, and makes a crash's gap wider.
 const numbers_per_reservation = 1000
 
-const pause_after_failed_spill = 100ms
-
 pub type Backlog {
   spool: Spool,
   file: ProgressFile,
@@ -29,18 +28,13 @@ pub type Backlog {
   pub readonly handover: Handover,
   skipped: Entry?,  // the gap that stands in for the record that was set aside most recently
   pub readonly follows_crash: Bool,
-  is_spill_failing: Bool = false,
-  spill_failed_at: MonotonicTime? = none,  // when a full memory failed to spill, until one works
-  pub readonly is_progress_failing: Bool = false,
-  has_warned_of_progress: Bool = false,
-  dropped: Int = 0,  // the lines that there was no room for, since that was last logged
+  pub readonly health: Health = Health.new(),
 }
   // Memory takes over where the segments or the acknowledgments end.
   claim @segments.last_number() < @memory.first_number()
   claim @memory.first_number() <= max(@segments.last_number(), @acknowledged) + 1
   claim @acknowledged < @memory.next_number
   claim if @skipped is some(gap) { gap.first == gap.last }
-  claim @is_spill_failing or @spill_failed_at is none
 
   // Nothing is let go of until it has been acknowledged, and no number is handed out twice.
   claim every method {
@@ -144,17 +138,19 @@ pub fn Backlog.next_number(self) -> Number { @memory.next_number }
 // The numbers up to this one may be shown, even before their lines have been added. As with
 // delivery, that goes on while the progress file is failing.
 pub fn Backlog.showable_through(self) -> Int {
-  claim result <= 0 or @has_reserved(result) or (@is_progress_failing and result < @next_number())
+  claim result <= 0
+    or @has_reserved(result)
+    or (@health.is_progress_failing and result < @next_number())
 
   // No line is held back once a checkpoint has been made for it.
   claim every number: Int {
     if @has_reserved(number) { number <= result }
   }
 
-  claim if @is_progress_failing { result >= @next_number() - 1 }
+  claim if @health.is_progress_failing { result >= @next_number() - 1 }
 
   reserved = if @file.latest.status is :running { @file.latest.reserved } else { 0 }
-  if @is_progress_failing { max(reserved, @next_number() - 1) } else { reserved }
+  if @health.is_progress_failing { max(reserved, @next_number() - 1) } else { reserved }
 }
 
 // Every number up to this one has been saved or acknowledged.
@@ -182,20 +178,16 @@ pub fn Backlog.add(edit self, take line: Line) {
   claim @memory.waiting.last() is some(newest) and match newest.content {
     :record(text) => old line == :whole(text)
     :gap(reason) =>
-      old line is not :whole(_) or (reason is :disk_full and @spill_failed_at is not none)
+      old line is not :whole(_) or (reason is :disk_full and @health.overflowed_at is not none)
   }
 
   text: [u8] = if line is :whole(bytes) { bytes } else { [] }
-  if not @memory.has_room_for(text) and @may_try_spill() {
-    if not @spill(merges: false) { @spill_failed_at = Clock.monotonic() }
+  if not @memory.has_room_for(text) and @health.may_spill_for_room() {
+    if not @spill(merges: false) { @health.note_overflow() }
   }
 
   if not @memory.has_room_for(text) {
-    if @dropped == 0 {
-      Log.line("memory and disk are full, so record {@next_number()} is lost")
-    }
-
-    @dropped += 1
+    @health.note_dropped(@next_number())
     return @memory.add_gap(1, :disk_full)
   }
 
@@ -285,7 +277,7 @@ pub fn Backlog.acknowledge(edit self, through: Number) {
 
   @acknowledged = through
   @memory.release_through(through)
-  if @memory.waiting.is_empty() { @log_dropped() }
+  if @memory.waiting.is_empty() { @health.log_dropped() }
 }
 
 // Makes the spool or its progress file again, if that has been removed or renamed. Call it often,
@@ -302,8 +294,8 @@ pub fn Backlog.keep_spool(edit self) {
 // anything that was added since the last call.
 pub fn Backlog.checkpoint(edit self) {
   claim @acknowledged == old @acknowledged and @next_number() == (old self).next_number()
-  claim @has_reserved(@next_number() - 1) or @is_progress_failing
-  claim if @is_progress_failing { @spool.is_lost or ProgressFile.write failed }
+  claim @has_reserved(@next_number() - 1) or @health.is_progress_failing
+  claim if @health.is_progress_failing { @spool.is_lost or ProgressFile.write failed }
 
   // Without a sync, a power cut would make a delivered segment look like a lost one.
   _ = @try_write_progress(:running, durable: @segments.can_release(@acknowledged))
@@ -314,7 +306,7 @@ pub fn Backlog.checkpoint(edit self) {
 // of a fair size by itself, so it needs no `merges` with earlier ones.
 pub fn Backlog.spill(edit self, merges: Bool = true) -> Bool {
   claim result == @memory.waiting.is_empty()
-  claim result or @is_spill_failing
+  claim result or @health.is_spill_failing
   claim @acknowledged == old @acknowledged and @next_number() == (old self).next_number()
 
   if @memory.waiting.is_empty() { return true }
@@ -337,16 +329,14 @@ pub fn Backlog.spill(edit self, merges: Bool = true) -> Bool {
         continue
       }
 
-      if not replace(edit @is_spill_failing, true) { Log.line("can't save the backlog: {e}") }
+      @health.note_spill_failed(e)
       return false
     }
 
     @memory.release_through(batch[batch.size - 1].last)
   }
 
-  if replace(edit @is_spill_failing, false) { Log.line("the backlog can be saved again") }
-  @spill_failed_at = none
-  @log_dropped()
+  @health.note_spill_worked()
   true
 }
 
@@ -364,7 +354,7 @@ pub fn Backlog.close(edit self) -> Bool {
   @checkpoint()
   is_saved = @spill()
   @keep_spool()
-  @log_dropped()
+  @health.log_dropped()
   if not is_saved {
     first = max(@memory.first_number(), @acknowledged + 1)
     Log.line("couldn't save {first} to {@next_number() - 1}, so the next run will report a gap")
@@ -372,17 +362,6 @@ pub fn Backlog.close(edit self) -> Bool {
 
   status: Status = if is_saved { :stopped } else { :stopped_with_full_disk }
   @try_write_progress(status, durable: true) and is_saved
-}
-
-fn Backlog.may_try_spill(self) -> Bool {
-  failed_at = @spill_failed_at else return true
-  Clock.monotonic() - failed_at >= pause_after_failed_spill
-}
-
-fn Backlog.log_dropped(edit self) {
-  if @dropped > 0 { Log.line("lines lost to the full disk: {@dropped}") }
-
-  @dropped = 0
 }
 
 fn Backlog.write_progress(edit self, status: Status, durable: Bool) {
@@ -421,16 +400,10 @@ fn Backlog.write_progress(edit self, status: Status, durable: Bool) {
 // Delivery goes on after a failure, since holding it up would lose records for certain.
 fn Backlog.try_write_progress(edit self, status: Status, durable: Bool) -> Bool {
   @write_progress(status, durable) catch e {
-    if not replace(edit @has_warned_of_progress, true) {
-      Log.line("can't record progress, so a crash now may repeat records or reuse numbers: {e}")
-    }
-
-    @is_progress_failing = true
+    @health.note_progress_failed("{e}")
     return false
   }
 
-  // Between a failing spill's tries, a write with no sync doesn't show that the disk works.
-  if durable or not @is_spill_failing { @has_warned_of_progress = false }
-  @is_progress_failing = false
+  @health.note_progress_worked(durable)
   true
 }

@@ -304,7 +304,7 @@ test "a progress file that a full disk has no room for is made again once there 
     backlog.add_all("a")
   }
 
-  expect backlog.is_progress_failing and backlog.deliver_all() == "1=a 2=a 3=a"
+  expect backlog.health.is_progress_failing and backlog.deliver_all() == "1=a 2=a 3=a"
   expect Log.lines.size == 1 and Log.lines[0].starts_with("can't record progress")
 
   Fs.free_bytes = 1 << 20

@@ -312,9 +312,10 @@ fn Consumer.stop_if_hung(edit self) {
 }
 
 fn Consumer.send_entries(edit self, edit backlog: Backlog) {
-  proved require backlog.has_reserved(backlog.next_number() - 1) or backlog.is_progress_failing
+  proved require backlog.has_reserved(backlog.next_number() - 1)
+    or backlog.health.is_progress_failing
   claim before Session.send(_, entry, _) {
-    (old backlog).has_reserved(entry.last) or old backlog.is_progress_failing
+    (old backlog).has_reserved(entry.last) or old backlog.health.is_progress_failing
   }
 
   :running(run) = edit @state else return
