@@ -11,6 +11,7 @@ import ./memory { Memory }
 import ./progress { Progress, ProgressFile, Status }
 import ./segments { Segments }
 import ./spool { Spool }
+import ./store { Store }
 import ./tearing { Handover }
 
 const segment_bytes = 1 << 20
@@ -20,9 +21,7 @@ const segment_bytes = 1 << 20
 const numbers_per_reservation = 1000
 
 pub type Backlog {
-  spool: Spool,
-  file: ProgressFile,
-  segments: Segments,
+  store: Store,
   memory: Memory,
   pub readonly acknowledged: Int,
   pub readonly handover: Handover,
@@ -31,8 +30,8 @@ pub type Backlog {
   pub readonly health: Health = Health.new(),
 }
   // Memory takes over where the segments or the acknowledgments end.
-  claim @segments.last_number() < @memory.first_number()
-  claim @memory.first_number() <= max(@segments.last_number(), @acknowledged) + 1
+  claim @store.segments.last_number() < @memory.first_number()
+  claim @memory.first_number() <= max(@store.segments.last_number(), @acknowledged) + 1
   claim @acknowledged < @memory.next_number
   claim if @skipped is some(gap) { gap.first == gap.last }
 
@@ -44,12 +43,12 @@ pub type Backlog {
   }
 
 pub spec fn Backlog.holds(self, number: Int) -> Bool {
-  @segments.covers(number) or @memory.first_number() <= number < @memory.next_number
+  @store.segments.covers(number) or @memory.first_number() <= number < @memory.next_number
 }
 
 // Whether a crash now would be noticed, and the next run would use no number up to this one again.
 pub spec fn Backlog.has_reserved(self, number: Int) -> Bool {
-  @file.latest.status is :running and number <= @file.latest.reserved
+  @store.file.latest.status is :running and number <= @store.file.latest.reserved
 }
 
 // What it means when the last run used numbers that aren't in any segment.
@@ -78,29 +77,26 @@ pub fn Backlog.open(take spool: Spool, memory_bytes: Size) -> Backlog {
 
   claim if succeeds { result.has_reserved(result.next_number() - 1) }
 
-  var segments = Segments.open("{spool.path}/segments")
-  initial = Progress { status: if segments.last_number() > 0 { :running } else { :stopped } }
-  file = ProgressFile.open(spool.progress_path(), initial)
-  Progress { acknowledged, may_end_mid_line, follows_broken_pipe, .. } = file.latest
+  var store = Store.open(spool)
+  last_run = store.file.latest
+  Progress { acknowledged, may_end_mid_line, follows_broken_pipe, .. } = last_run
 
-  follows_crash = file.latest.status is :running
-  if follows_crash { log_recovered(segments, acknowledged) }
+  follows_crash = last_run.status is :running
+  if follows_crash { log_recovered(store.segments, acknowledged) }
 
-  var memory = Memory.new(memory_bytes, max(acknowledged, segments.last_number()) + 1)
-  missing = count_missing(file.latest, memory.next_number)
+  var memory = Memory.new(memory_bytes, max(acknowledged, store.segments.last_number()) + 1)
+  missing = count_missing(last_run, memory.next_number)
   if missing > 0 {
-    reason = reason_for_missing(file.latest.status)
+    reason = reason_for_missing(last_run.status)
     first = memory.next_number
     memory.add_gap(missing, reason)
     Log.line("the last run left a gap from {first} to {memory.next_number - 1}: {reason.word}")
   }
 
-  segments.release_through(acknowledged)
-  skipped = file.latest.set_aside.map(number => entries.gap(number, number, :set_aside))
+  store.release_through(acknowledged)
+  skipped = last_run.set_aside.map(number => entries.gap(number, number, :set_aside))
   var backlog = Backlog {
-    spool,
-    file,
-    segments,
+    store,
     memory,
     acknowledged,
     handover: Handover { may_end_mid_line, follows_broken_pipe },
@@ -108,7 +104,7 @@ pub fn Backlog.open(take spool: Spool, memory_bytes: Size) -> Backlog {
     follows_crash,
   }
 
-  backlog.write_progress(:running, durable: true)
+  backlog.update_store(:running, durable: true)
   backlog
 }
 
@@ -149,14 +145,14 @@ pub fn Backlog.showable_through(self) -> Int {
 
   claim if @health.is_progress_failing { result >= @next_number() - 1 }
 
-  reserved = if @file.latest.status is :running { @file.latest.reserved } else { 0 }
+  reserved = if @store.file.latest.status is :running { @store.file.latest.reserved } else { 0 }
   if @health.is_progress_failing { max(reserved, @next_number() - 1) } else { reserved }
 }
 
 // Every number up to this one has been saved or acknowledged.
 pub fn Backlog.safe_through(self) -> Int {
   claim every number: Int {
-    if @holds(number) and @acknowledged < number <= result { @segments.covers(number) }
+    if @holds(number) and @acknowledged < number <= result { @store.segments.covers(number) }
   }
 
   max(@memory.first_number() - 1, @acknowledged)
@@ -216,13 +212,9 @@ pub fn Backlog.entry_at(edit self, number: Number) -> Entry? {
 
   if number >= @next_number() { return none }
   if @skipped is some(gap) and gap.first == number { return gap }
-  entry = if number <= @segments.last_number() {
-    if @spool.is_lost {
-      return entries.gap(number, @segments.last_number(), :damaged)
-    }
-
+  entry = if number <= @store.segments.last_number() {
     // A crash can lose the acknowledgments of segments that have already been removed.
-    @segments.find(number, uncovered: if @follows_crash { :crash } else { :damaged })
+    @store.find(number, uncovered: if @follows_crash { :crash } else { :damaged })
   } else {
     try @memory.find(number)
   }
@@ -244,7 +236,7 @@ pub fn Backlog.set_aside(edit self, record: Entry) {
 
   // A record is only given up once its copy has been kept, or the disk is full or failing.
   claim @skipped == old @skipped
-    or @spool.is_lost
+    or @store.spool.is_lost
     or io.append_lines returned _
     or io.append_lines failed io.Error { reason: :full | :too_large | :read_only | :other, .. }
 
@@ -252,11 +244,8 @@ pub fn Backlog.set_aside(edit self, record: Entry) {
   record.write(edit line)
   Log.line("setting record {record.first} aside, since the consumer fails on it and handles others")
 
-  {
-    @spool.fail_if_lost()
-    io.append_lines("{@spool.path}/set-aside", line, wait: 0s)
-  } catch e {
-    if not @spool.is_lost and e.reason is not :full | :too_large | :read_only | :other {
+  @store.append_set_aside(line) catch e {
+    if not @store.is_disk_at_fault(e) {
       return Log.line("can't keep it ({e}), so it stays in the backlog")
     }
 
@@ -280,14 +269,13 @@ pub fn Backlog.acknowledge(edit self, through: Number) {
   if @memory.waiting.is_empty() { @health.log_dropped() }
 }
 
-// Makes the spool or its progress file again, if that has been removed or renamed. Call it often,
-// and before the spool is used after a wait, since another relay may have taken its path.
+// Makes the spool or its progress file again, if that has been removed or renamed. Call it after
+// each wait for lines or for the consumer. A save looks again for itself.
 pub fn Backlog.keep_spool(edit self) {
   claim @acknowledged == old @acknowledged and @next_number() == (old self).next_number()
 
-  @spool.keep()
-  if not @spool.is_lost { @file.check_path() }
-  if @file.is_displaced { _ = @try_write_progress(:running, durable: true) }
+  @store.keep()
+  if @store.needs_rebuilding() { _ = @try_update_store(:running, durable: true) }
 }
 
 // Records the progress, and removes delivered segments. Call it before showing the consumer
@@ -295,11 +283,11 @@ pub fn Backlog.keep_spool(edit self) {
 pub fn Backlog.checkpoint(edit self) {
   claim @acknowledged == old @acknowledged and @next_number() == (old self).next_number()
   claim @has_reserved(@next_number() - 1) or @health.is_progress_failing
-  claim if @health.is_progress_failing { @spool.is_lost or ProgressFile.write failed }
+  claim if @health.is_progress_failing { @store.spool.is_lost or ProgressFile.write failed }
 
   // Without a sync, a power cut would make a delivered segment look like a lost one.
-  _ = @try_write_progress(:running, durable: @segments.can_release(@acknowledged))
-  if not @spool.is_lost { @segments.release_through(@acknowledged) }
+  _ = @try_update_store(:running, durable: @store.segments.can_release(@acknowledged))
+  @store.release_through(@acknowledged)
 }
 
 // Moves what's in memory to the disk, and returns whether all of it fit. A full memory makes a file
@@ -310,20 +298,15 @@ pub fn Backlog.spill(edit self, merges: Bool = true) -> Bool {
   claim @acknowledged == old @acknowledged and @next_number() == (old self).next_number()
 
   if @memory.waiting.is_empty() { return true }
-  @keep_spool()
-  _ = @try_write_progress(:running, durable: true)
+  _ = @save_progress(:running)
 
   var max_bytes = segment_bytes
   while not @memory.waiting.is_empty() {
     batch = @memory.oldest(max_bytes)
+    @keep_spool()  // It may have gone during the last sync.
 
-    {
-      @keep_spool()
-      @spool.fail_if_lost()
-
-      // Copying what has been acknowledged would keep its room from being given back.
-      @segments.save(batch, merges_after: if merges { @acknowledged } else { none })
-    } catch e {
+    // Copying what has been acknowledged would keep its room from being given back.
+    @store.save(batch, merges_after: if merges { @acknowledged } else { none }) catch e {
       if e.reason is :full and batch.size > 1 {
         max_bytes /= 2
         continue
@@ -344,16 +327,15 @@ pub fn Backlog.spill(edit self, merges: Bool = true) -> Bool {
 pub fn Backlog.close(edit self) -> Bool {
   claim if result {
     every number: Int {
-      if (old self).holds(number) and number > @acknowledged { @segments.covers(number) }
+      if (old self).holds(number) and number > @acknowledged { @store.segments.covers(number) }
     }
   }
 
   claim @acknowledged == old @acknowledged
 
-  @keep_spool()
+  @keep_spool()  // It may have gone while the stop waited for the consumer.
   @checkpoint()
   is_saved = @spill()
-  @keep_spool()
   @health.log_dropped()
   if not is_saved {
     first = max(@memory.first_number(), @acknowledged + 1)
@@ -361,14 +343,22 @@ pub fn Backlog.close(edit self) -> Bool {
   }
 
   status: Status = if is_saved { :stopped } else { :stopped_with_full_disk }
-  @try_write_progress(status, durable: true) and is_saved
+  @save_progress(status) and is_saved
 }
 
-fn Backlog.write_progress(edit self, status: Status, durable: Bool) {
+// It looks for the spool first, since another relay may have taken its path while lines were being
+// added or saved.
+fn Backlog.save_progress(edit self, status: Status) -> Bool {
+  @keep_spool()
+  @try_update_store(status, durable: true)
+}
+
+// Brings the store up to date with all but the lines, and reserves more numbers if they're needed.
+fn Backlog.update_store(edit self, status: Status, durable: Bool) {
   claim if succeeds and status is :running { @has_reserved(@next_number() - 1) }
 
-  @spool.fail_if_lost()
-  needs_numbers = @next_number() > @file.latest.reserved or @file.latest.status is not :running
+  latest = @store.file.latest
+  needs_numbers = @next_number() > latest.reserved or latest.status is not :running
   now = Progress {
     status,
     acknowledged: @acknowledged,
@@ -376,7 +366,7 @@ fn Backlog.write_progress(edit self, status: Status, durable: Bool) {
     reserved: if needs_numbers {
       @next_number() - 1 + numbers_per_reservation
     } else {
-      @file.latest.reserved
+      latest.reserved
     },
     set_aside: if @skipped is some(gap) and gap.content is :gap(:set_aside) {
       gap.first
@@ -388,18 +378,13 @@ fn Backlog.write_progress(edit self, status: Status, durable: Bool) {
   }
 
   // A segment may already hold the record, so this is where a set-aside gap is saved.
-  needs_sync = durable or needs_numbers or now.set_aside != @file.latest.set_aside
-  was_displaced = @file.is_displaced
-  if durable or now != @file.latest or was_displaced { @file.write(now, needs_sync) }
-  if was_displaced {
-    @segments.replace_missing() catch e { Log.line("can't record which segments have gone: {e}") }
-    Log.line("the spool or its progress file was removed or renamed, so the relay made it again")
-  }
+  needs_sync = durable or needs_numbers or now.set_aside != latest.set_aside
+  @store.record_or_rebuild(now, durable: needs_sync)
 }
 
 // Delivery goes on after a failure, since holding it up would lose records for certain.
-fn Backlog.try_write_progress(edit self, status: Status, durable: Bool) -> Bool {
-  @write_progress(status, durable) catch e {
+fn Backlog.try_update_store(edit self, status: Status, durable: Bool) -> Bool {
+  @update_store(status, durable) catch e {
     @health.note_progress_failed("{e}")
     return false
   }
