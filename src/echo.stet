@@ -5,12 +5,10 @@
 import tasks
 import ./entries { Number }
 import ./lines { Line }
+import ./outlet
 import ./rows { Row, Rows }
 import ./screen { Screen }
 import ./unprinted { Unprinted }
-
-// How long a stop waits for standard output to take what's left.
-const closing_time = 1s
 
 const allowed = tasks.Notify.new()
 
@@ -62,7 +60,7 @@ fn print_until_canceled() {
   }
 
   tasks.uncanceled(
-    closing_time,
+    outlet.closing_time,
     () => loop {
       print_allowed(edit screen, edit unprinted)
       if unprinted.is_empty() or screen.is_failing or tasks.is_canceled() { break }

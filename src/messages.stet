@@ -4,18 +4,13 @@ import exec
 import net
 import tasks
 import unix
+import ./outlet
 
 // Once this much is waiting for room, later messages are dropped.
 const max_waiting_bytes = 1 << 20
 
 // How much is printed at a time, where each byte takes a write of its own.
 const max_single_bytes = 1024
-
-// How soon a relay that's in the background looks at its terminal again.
-const retry_interval = 100ms
-
-// How long a stop waits for standard error to take what's left.
-const closing_time = 1s
 
 pub type Messages {
   stream: net.ConnId?,  // none if the relay has no standard error
@@ -26,12 +21,11 @@ pub type Messages {
 }
 
 pub fn Messages.open() -> Messages {
-  if take Exec.open_stream("/dev/stderr", :writes) is :ok(own) {
-    return Messages { stream: own.into_id() }
+  match outlet.open("/dev/stderr", :error) {
+    :own(stream) => Messages { stream }
+    :shared(stream) => Messages { stream, takes_single_bytes: Exec.modes(stream) is :ok(_) }
+    :missing => Messages { stream: none }
   }
-
-  :ok(stream) = Exec.standard_stream(:error) else return Messages { stream: none }
-  Messages { stream, takes_single_bytes: Exec.modes(stream) is :ok(_) }
 }
 
 pub fn Messages.is_empty(self) -> Bool { @waiting.is_empty() }
@@ -68,16 +62,12 @@ pub fn Messages.print(edit self) {
 
 // Waits until `print` is worth trying again.
 pub fn Messages.wait_for_room(self) {
-  if @stream is some(stream) and not would_suspend_relay(stream) {
-    _ = Net.wait_for_any([], [stream])
-  } else {
-    _ = tasks.sleep(retry_interval)
-  }
+  outlet.wait(@stream, is_held_up: @stream is some(stream) and would_suspend_relay(stream))
 }
 
 pub fn Messages.close(edit self) {
   tasks.limit_waits(
-    closing_time,
+    outlet.closing_time,
     () => while not @is_empty() and not tasks.is_canceled() {
       @wait_for_room()
       @print()

@@ -8,9 +8,7 @@ import io
 import net
 import system
 import tasks
-
-// How soon an output that has failed, or can't say when it has room, is tried again.
-const retry_interval = 100ms
+import ./outlet
 
 pub type Screen {
   stream: net.ConnId?,  // none unless it's a pipe, a terminal or a socket
@@ -20,15 +18,13 @@ pub type Screen {
 pub fn Screen.open() -> Screen { Screen { stream: open_stream() } }
 
 fn open_stream() -> net.ConnId? {
-  if take Exec.open_stream("/dev/stdout", :writes) is :ok(stream) { return stream.into_id() }
-
-  // A socket can't be opened again, and nor can another user's pipe or terminal.
-  :ok(shared_stream) = Exec.standard_stream(:output) else return none
-  if stat()?.kind is some(:pipe | :socket) { return shared_stream }
-
-  // Only the relay's controlling terminal has a foreground job, and anyone may open their own.
-  if Exec.foreground(shared_stream) is not :ok(_) { return none }
-  if take Exec.open_stream("/dev/tty", :writes) is :ok(stream) { stream.into_id() } else { none }
+  match outlet.open("/dev/stdout", :output) {
+    :own(stream) => stream
+    :shared(stream) if stat()?.kind is some(:pipe | :socket) => stream
+    // Only the relay's controlling terminal has a foreground job, and anyone may open their own.
+    :shared(stream) if Exec.foreground(stream) is :ok(_) => outlet.open_own("/dev/tty")
+    :shared(_) | :missing => none
+  }
 }
 
 fn stat() -> io.Stat? {
@@ -48,7 +44,7 @@ pub fn Screen.write_some(edit self, bytes: [u8]) -> Int {
   }
 
   before = stat()
-  match tasks.limit_waits(retry_interval, () => Stdout.write_unbuffered(bytes, 0)) {
+  match tasks.limit_waits(outlet.retry_interval, () => Stdout.write_unbuffered(bytes, 0)) {
     :done => {
       @is_failing = false
       bytes.size
@@ -67,13 +63,7 @@ pub fn Screen.write_some(edit self, bytes: [u8]) -> Int {
 }
 
 // Waits until a write is worth trying again.
-pub fn Screen.wait(self) {
-  if @stream is some(stream) and not @is_failing {
-    _ = Net.wait_for_any([], [stream])
-  } else {
-    _ = tasks.sleep(retry_interval)
-  }
-}
+pub fn Screen.wait(self) { outlet.wait(@stream, is_held_up: @is_failing) }
 
 fn Screen.note_failure(edit self, reason: system.FsError) {
   if not replace(edit @is_failing, true) { Log.line("can't print the echo: {reason}") }
