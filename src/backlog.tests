@@ -14,18 +14,14 @@ fn Backlog.add_all(edit self, texts: Str) {
 
 // Acknowledges everything, and returns it in brief, as in "1=a 2-3:torn".
 fn Backlog.deliver_all(edit self) -> Text {
-  var shown = List<Text>()
+  var delivered = List<Entry>()
   while @entry_at(@acknowledged + 1) is some(entry) {
-    shown.push(match entry.content {
-      :record(text) => "{entry.first}={text.utf8_lossy()}"
-      :gap(reason) => "{entry.first}-{entry.last}:{reason.word}"
-    })
-
+    delivered.push(entry)
     @acknowledge(entry.last)
   }
 
   @checkpoint()
-  shown.join(" ")
+  entries.in_brief(delivered)
 }
 
 fn segment_count() -> Int { io.list_names("spool/segments").size }

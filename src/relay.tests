@@ -1,123 +1,17 @@
-// These tests run the relay and a consumer as processes of a simulated machine. They put lines
-// straight into the inbox, since it has no named pipes. The scripts in test/ use real ones.
-import cli
-import io
 import sim
 import server/scenarios {
   DiskFault, HostProcess, becomes_true, count_writes_containing, main_host, power_loss, read_file,
   set_disk_fault, start_command, wait,
 }
-import ./echo { Echo, Pending }
-import ./entries { Entry }
 import ./inbox { Arrivals, Inbox, Tray }
 import ./lines { Line }
-import ./spool { Spool }
+import ./machine {
+  Mood, Plot, Plotter, altitudes, expect_accounted_for, expect_plotted, plotted, send_line,
+  start_with_room, stop, transmit, transmit_lines, with_machine,
+}
 import ./tearing { Handover }
 
-// What the consumer does with a line, besides dying on "poison" and hanging on "tar".
-type Mood =
-  | works
-  | slow(Duration)
-  | dies
-  | hangs
-  | dies_after_each
-  | cannot_keep
-  | broken  // it dies on every record and probe but "hb" and blank ones
-
-// What the consumer has kept, over all of its runs.
-shared type Plot { mood: Mood = :works, kept: List<Entry> = [], starts: Int = 0 }
-
-shared port Plotter = Plot { mood, set_mood, keep, kept, note_start, starts }
-
-fn Plot.mood(self) -> Mood { @mood }
-fn Plot.set_mood(edit self, mood: Mood) { @mood = mood }
-fn Plot.keep(edit self, entry: Entry) { @kept.push(entry) }
-fn Plot.kept(self) -> List<Entry> { @kept }
-fn Plot.note_start(edit self) { @starts += 1 }
-fn Plot.starts(self) -> Int { @starts }
-
-with Inbox = Tray.new(), Echo = Pending.new(), Plotter = Plot {}
-
-const blanks = ascii_set(" \t\r")
-
-fn plot() -> u8 {
-  Plotter.note_start()
-  var input = io.stdin()
-  while (input.read_until('\n') catch _ { return 2 }) is some(line) {
-    probe = line.strip_prefix("probe ")
-    entry = entries.parse(if probe is some(rest) { concat(["record ", rest]) } else { line })
-      else panic("the relay sent a broken line")
-    mood = Plotter.mood()
-    if mood is :dies or line.ends_with("poison") { return 1 }
-    if mood is :broken and entry.content is :record(text) {
-      if text != "hb".bytes and not text.trim_chars(blanks).is_empty() { return 1 }
-    }
-
-    if mood is :hangs or line.ends_with("tar") { _ = tasks.sleep(forever) }
-    if mood is :slow(time) { _ = tasks.sleep(time) }
-    if probe is none {
-      if mood is :cannot_keep { return 1 }
-      Plotter.keep(entry)
-    }
-
-    io.write_stdout("plotting\nack {entry.first}\n") catch _ { return 2 }
-    if mood is :dies_after_each { return 1 }
-  }
-
-  0
-}
-
-// By default, the memory has room for three short records.
-data Flags { memory: Size = 220, timeout: Duration = 10s, save_within: Duration = 2s, echo: Bool }
-
-Flags is cli.Cli
-
-fn relay_main() -> u8 {
-  flags = cli.read<Flags>("relay") catch e { return cli.report(e) }
-  var backlog = (Backlog.open(Spool.open("spool"), flags.memory)) catch e {
-    return io.report(1, "{e}")
-  }
-
-  options = consumer.Options { program: "plot", arguments: [], timeout: flags.timeout }
-  is_saved = echo.during(
-    flags.echo,
-    backlog.next_number(),
-    () => run(edit backlog, options, flags.save_within),
-  )
-  if is_saved { 0 } else { 1 }
-}
-
-fn with_machine(scene: fn()) {
-  scenarios.run(relay_main, autostart: false, other_programs: _ => plot(), scene)
-}
-
-fn transmit(texts: Str) { transmit_lines(texts.words().list()) }
-
-fn transmit_lines(texts: [Str]) {
-  inbox.send(Arrivals { lines: texts.map(text => :whole(copy text.bytes)) })
-  wait(100ms)
-}
-
-fn stop(relay: HostProcess) -> Int? {
-  inbox.send(Arrivals { is_last: true })
-  relay.wait_for_exit(5s)
-}
-
-// Returns what the consumer has kept, in brief, as in "1=a 2-3:torn".
-fn plotted() -> Text {
-  Plotter.kept()
-    .map(entry => match entry.content {
-      :record(text) => "{entry.first}={text.utf8_lossy()}"
-      :gap(reason) => "{entry.first}-{entry.last}:{reason.word}"
-    })
-    .join(" ")
-}
-
-fn expect_plotted(expected: Str) {
-  _ = becomes_true(3m, () => plotted() == expected)
-  wait(10s)
-  expect plotted() == expected
-}
+with Inbox = Tray.new(), Plotter = Plot.new()
 
 test "a healthy consumer gets each record once, and isn't restarted while the feed is quiet"
     with scenarios {
@@ -615,33 +509,6 @@ test "a later line is evidence against a record just if it isn't blank" with sce
   })
 }
 
-// Checks what the consumer kept against the lines that were sent, which are all different. Lines
-// may be repeated after a crash, or lost in a gap, but not skipped, reordered or renumbered.
-fn expect_accounted_for(sent: [Str]) {
-  var texts = Map<Int, List<u8>>(), highest = 0, next_line = 0, has_gap = false
-  for entry in Plotter.kept() {
-    expect entry.first <= highest + 1
-    match entry.content {
-      :gap(reason) => {
-        expect reason is :crash | :disk_full
-        if entry.last > highest { has_gap = true }
-      }
-      :record(text) => if entry.first <= highest {
-        expect texts.get(entry.first) == text
-      } else {
-        position = sent.find_where(line => line.bytes == text) else panic("it was never sent")
-        expect position == next_line or (has_gap and position > next_line)
-        texts[entry.first] = text
-        (next_line, has_gap) = (position + 1, false)
-      }
-    }
-
-    highest = max(highest, entry.last)
-  }
-
-  expect next_line == sent.size
-}
-
 test "whatever fails, each line arrives in order or is reported in a gap" with scenarios {
   set_time_limit(120s)
   with_machine(() => {
@@ -748,16 +615,10 @@ test "a disk that fills and empties loses only what it reports" with scenarios {
   })
 }
 
-fn start_with_room(flags: Str) -> HostProcess { start_command("--memory 4194304 {flags}") }
-
-fn altitudes(last: Int) -> Text { List.filled_by(last, at => "alt={at + 1}").join(" ") }
-
 // The records of `altitudes`, as they're plotted.
 fn plotted_altitudes(last: Int) -> Text {
   List.filled_by(last, at => "{at + 1}=alt={at + 1} ").join("")
 }
-
-fn send_line(text: Str) { inbox.send(Arrivals { lines: [:whole(copy text.bytes)] }) }
 
 // Ends the relay by a kill or a power cut, and starts the next run with a consumer that works.
 fn crash_and_restart(relay: HostProcess) -> HostProcess {
