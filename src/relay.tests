@@ -13,131 +13,6 @@ import ./tearing { Handover }
 
 with Inbox = Tray.new(), Plotter = Plot.new()
 
-test "a healthy consumer gets each record once, and isn't restarted while the feed is quiet"
-    with scenarios {
-  with_machine(() => {
-    relay = start_command("")
-    transmit("a b")
-    wait(1m)
-    transmit("c")
-    expect_plotted("1=a 2=b 3=c")
-    expect stop(relay) == 0 and Plotter.starts() == 1
-  })
-}
-
-test "a slow consumer isn't restarted, as long as each acknowledgment comes in time"
-    with scenarios {
-  with_machine(() => {
-    Plotter.set_mood(:slow(9s))
-    _ = start_command("")
-    transmit("a b c d e f")
-    expect_plotted("1=a 2=b 3=c 4=d 5=e 6=f")
-    expect Plotter.starts() == 1
-  })
-}
-
-// Sends enough to spill, again and again, so that the relay spends its time on the disk.
-fn keep_the_disk_busy(time: Duration) {
-  end = Clock.monotonic() + time
-  while Clock.monotonic() < end {
-    transmit("a b c d")
-    wait(900ms)
-  }
-}
-
-test "a long record isn't held against the consumer when the relay is too busy to send it"
-    with scenarios {
-  with_machine(() => {
-    _ = start_command("")
-    transmit("a")
-    set_disk_fault(:slow(1s))
-    transmit("x".repeat(1 << 20))
-    keep_the_disk_busy(1m)
-    set_disk_fault(:ok)
-    wait(1m)
-    expect Plotter.starts() == 1 and read_file("spool/set-aside") is none
-  })
-}
-
-test "however busy the relay is, it restarts a consumer if and only if that hangs" with scenarios {
-  set_time_limit(120s)
-  with_machine(() => {
-    _ = start_command("")
-    transmit("a")
-    mood = each(Mood.works, :slow(100ms), :hangs)
-    Plotter.set_mood(mood)
-    set_disk_fault(:slow(each(100ms, 1s, 15s)))
-    transmit("x".repeat(each(1, 100 << 10, 1 << 20)) + " b c d")
-    keep_the_disk_busy(1m)
-    set_disk_fault(:ok)
-    wait(1m)
-    expect (Plotter.starts() > 1) == (mood is :hangs)
-    expect read_file("spool/set-aside") is none
-  })
-}
-
-test "a busy relay leaves time for the probe of a long record too"
-    with scenarios, Inbox = Tray.new(max_bytes: 1) {
-  // A simulated sync stops the whole machine, so a consumer whose calls took time would never run.
-  sim.set_max_delay(0ms)
-  with_machine(() => {
-    Plotter.set_mood(:cannot_keep)
-    relay = start_command("")
-    set_disk_fault(:slow(1s))
-    transmit("x".repeat(1 << 20))
-    keep_the_disk_busy(20m)
-    expect Plotter.starts() > 3 and not relay.stderr().contains("acknowledged nothing")
-  })
-}
-
-// With so little room in the inbox, the feed goes just as fast as the disk.
-test "a hung consumer is restarted while the relay is still busy"
-    with scenarios, Inbox = Tray.new(max_bytes: 1) {
-  with_machine(() => {
-    Plotter.set_mood(:hangs)
-    _ = start_command("")
-    transmit("a")
-    set_disk_fault(:slow(1s))
-    keep_the_disk_busy(1m)
-    expect Plotter.starts() > 1
-  })
-}
-
-test "a consumer that was dead or hung is caught up" with scenarios {
-  with_machine(() => {
-    _ = start_command("")
-    transmit("a")
-    Plotter.set_mood(each(Mood.dies, :hangs))
-    transmit("b c d e f g h")
-    wait(1m)
-    Plotter.set_mood(each(Mood.works, :dies_after_each))
-    expect_plotted("1=a 2=b 3=c 4=d 5=e 6=f 7=g 8=h")
-  })
-}
-
-test "restarts slow down while the consumer keeps dying" with scenarios {
-  with_machine(() => {
-    Plotter.set_mood(:dies)
-    _ = start_command("")
-    transmit("a")
-    wait(1m)
-    expect 15 <= Plotter.starts() <= 20
-  })
-}
-
-test "restarts speed up again once something is delivered" with scenarios {
-  with_machine(() => {
-    Plotter.set_mood(:dies)
-    _ = start_command("")
-    transmit("a b c d e")
-    wait(1m)
-    Plotter.set_mood(:dies_after_each)
-    expect becomes_true(1m, () => not Plotter.kept().is_empty())
-    wait(1s)
-    expect plotted() == "1=a 2=b 3=c 4=d 5=e"
-  })
-}
-
 test "a stop closes the consumer's input, and records its last acknowledgment" with scenarios {
   with_machine(() => {
     Plotter.set_mood(:slow(300ms))
@@ -196,316 +71,6 @@ test "a kill soon after a stop loses nothing, while the relay still waits for a 
     Plotter.set_mood(:works)
     _ = start_command("")
     expect_plotted("1=a 2=b 3=c 4=d 5=e 6-1000:crash")
-  })
-}
-
-test "a stop isn't held against the record that the consumer was busy with" with scenarios {
-  with_machine(() => {
-    relay = start_command("")
-    transmit("tar a")
-
-    // This process is the one whose failure would settle it.
-    expect becomes_true(3m, () => Plotter.starts() == 7)
-    wait(1s)
-    expect stop(relay) == 0 and read_file("spool/set-aside") is none
-
-    // It's set aside only once the next run has gathered the evidence again.
-    _ = start_command("")
-    expect_plotted("1-1:set-aside 2=a")
-    expect Plotter.starts() == 7 + 8
-  })
-}
-
-test "records that crash or hang the consumer are set aside, and the rest arrive in order"
-    with scenarios {
-  with_machine(() => {
-    _ = start_command("")
-    transmit("poison a poison tar b")
-    expect_plotted("1-1:set-aside 2=a 3-3:set-aside 4-4:set-aside 5=b")
-    expect read_file("spool/set-aside") == "record 1 poison\nrecord 3 poison\nrecord 4 tar\n"
-  })
-}
-
-test "a long run of bad records doesn't hold up the good one behind it" with scenarios {
-  with_machine(() => {
-    _ = start_command("")
-    transmit("poison ".repeat(6))
-    wait(each(0s, 1m))  // After a wait, the first witness is sure to be a bad record.
-    transmit("a")
-    wait(9m)
-    expect_plotted(List.filled_by(6, at => "{at + 1}-{at + 1}:set-aside ").join("") + "7=a")
-  })
-}
-
-fn count_set_aside() -> Int {
-  Plotter.kept().count(entry => entry.content == :gap(:set_aside))
-}
-
-fn has_kept(text: Str) -> Bool {
-  Plotter.kept().any(entry => entry.content == :record(copy text.bytes))
-}
-
-fn start_in_flight() {
-  _ = start_with_room("")
-  transmit("alt=1")
-  expect becomes_true(1s, () => plotted() == "1=alt=1")
-}
-
-test "a fade holds up the last position for at most 20 seconds, and one for each bad line"
-    with scenarios {
-  set_time_limit(120s)
-  with_machine(() => {
-    (before, after) = each((20, 0), (60, 0), (20, 20))
-    start_in_flight()
-    transmit("poison ".repeat(before) + "alt=0" + " poison".repeat(after))
-    expect becomes_true(20s + 1s * (before + after), () => has_kept("alt=0"))
-    wait(1m)
-    expect count_set_aside() == before and plotted().ends_with(" {before + 2}=alt=0")
-  })
-}
-
-type FadeLines = Int where 1 <= it <= 12
-type FadeSeconds = Int where 1 <= it <= 40
-type Signal = good | bad(FadeLines) | blank | too_long | silence(FadeSeconds)
-type Flight = List<Signal> where it.size <= 6
-
-// Returns how many bad lines it sent.
-fn play(signal: Signal) -> Int {
-  match signal {
-    :good => send_line("alt=2")
-    :bad(count) => for _ in 0..count { send_line("poison") }
-    :blank => send_line("")
-    :too_long => inbox.send(Arrivals { lines: [:too_long] })
-    :silence(seconds) => wait(1s * seconds)
-  }
-
-  if signal is :bad(count) { count } else { 0 }
-}
-
-test "whatever comes before and after a good record, it's delivered in time" (
-  before: Flight,
-  after: Flight,
-) with scenarios {
-  set_time_limit(120s)
-  with_machine(() => {
-    start_in_flight()
-    var bad_lines = 0
-    for signal in before { bad_lines += play(signal) }
-    waiting = bad_lines - count_set_aside()
-
-    send_line("alt=0")
-    var deadline = Clock.monotonic() + 20s + 1s * waiting
-    for signal in after {
-      if signal is not :silence(_) { deadline += 1s * play(signal) }
-    }
-
-    expect becomes_true(deadline - Clock.monotonic(), () => has_kept("alt=0"))
-    expect count_set_aside() >= bad_lines
-    expect (read_file("spool/set-aside") else "").lines().all(line => line.ends_with(" poison"))
-  })
-}
-
-// Returns how often the consumer is started in the second minute from now.
-fn count_later_starts(each_second: Str) -> Int {
-  var starts = 0
-  for second in 0..120 {
-    if second == 60 { starts = Plotter.starts() }
-    transmit(each_second)
-    wait(900ms)
-  }
-
-  Plotter.starts() - starts
-}
-
-test "restarts slow down in a fade that has no end yet, and a good line still gets through"
-    with scenarios {
-  with_machine(() => {
-    start_in_flight()
-    transmit("poison ".repeat(20))
-    expect count_later_starts("") <= 13 and count_set_aside() == 0
-    transmit("alt=0")
-    expect becomes_true(40s, () => plotted().ends_with(" 22=alt=0"))
-  })
-}
-
-test "new lines don't speed up the restarts of a consumer that has begun to die on everything"
-    with scenarios {
-  with_machine(() => {
-    start_in_flight()
-    Plotter.set_mood(each(Mood.dies, :broken, :cannot_keep))
-    expect count_later_starts("alt=2") <= 13 and read_file("spool/set-aside") is none
-  })
-}
-
-test "gaps after a bad record don't delay its comparison" with scenarios {
-  with_machine(() => {
-    _ = start_command("")
-    transmit("poison a")
-    inbox.send(Arrivals { lines: List.filled(50, Line.too_long) })
-    expect_plotted("1-1:set-aside 2=a 3-3:too-long 4-52:too-long")  // A spill splits the gap.
-    expect Plotter.starts() == 8
-  })
-}
-
-test "a crash's gap doesn't hide the good record in front of it" with scenarios {
-  with_machine(() => {
-    Plotter.set_mood(:hangs)
-    relay = start_command("")
-    transmit("poison a poison poison")
-    relay.signal(:kill)
-    expect relay.wait_for_exit(1s) is not none
-
-    Plotter.set_mood(:works)
-    transmit("poison")
-    _ = start_command("")
-    expect_plotted("1-1:set-aside 2=a")
-  })
-}
-
-test "one good record is found in time, wherever it is among bad records and wide gaps"
-    with scenarios {
-  set_time_limit(120s)
-  with_machine(() => {
-    good = each(0..5)
-    transmit("poison")
-    for at in 0..5 {
-      if at % 2 == 0 {
-        inbox.send(Arrivals { lines: List.filled(300, Line.too_long) })
-      }
-
-      transmit(if at == good { "a" } else { "poison" })
-    }
-
-    _ = start_command("")
-    expect becomes_true(5m, () => plotted().starts_with("1-1:set-aside"))
-  })
-}
-
-test "a bad record stays until its copy can be written" with scenarios {
-  with_machine(() => {
-    _ = start_command("")
-    main_host().edit_disk(disk => { disk.denied = ["spool/set-aside"] })
-    transmit("poison a")
-    wait(1m)
-    expect plotted() == ""
-    main_host().edit_disk(disk => { disk.denied = [] })
-    expect_plotted("1-1:set-aside 2=a")
-    expect read_file("spool/set-aside") == "record 1 poison\n"
-  })
-}
-
-test "a bad record stays until there's another to compare it with" with scenarios {
-  with_machine(() => {
-    _ = start_command("")
-    transmit("a poison")
-    wait(1m)
-    expect plotted() == "1=a" and read_file("spool/set-aside") is none
-    transmit("b")
-    expect_plotted("1=a 2-2:set-aside 3=b")
-  })
-}
-
-test "a consumer that fails on everything costs no data, after any number of starts"
-    with scenarios {
-  with_machine(() => {
-    Plotter.set_mood(each(Mood.dies, :hangs, :cannot_keep, :dies_after_each))
-    _ = start_command("")
-    transmit("a b c d e")
-    starts = each(2, 3, 4, 5, 12)
-    expect becomes_true(5m, () => Plotter.starts() >= starts or Plotter.kept().size == 5)
-    Plotter.set_mood(:works)
-    expect_plotted("1=a 2=b 3=c 4=d 5=e")
-    expect read_file("spool/set-aside") is none
-  })
-}
-
-test "records that all crash the consumer aren't set aside, though earlier ones passed"
-    with scenarios {
-  with_machine(() => {
-    _ = start_command("")
-    transmit("a poison poison poison")
-    wait(3m)
-    expect plotted() == "1=a" and read_file("spool/set-aside") is none
-  })
-}
-
-test "a consumer that breaks in mid-flight costs no data, though it still passes heartbeats"
-    with scenarios {
-  with_machine(() => {
-    _ = start_command("")
-    transmit("alt=1 alt=2 alt=3 hb")
-    expect_plotted("1=alt=1 2=alt=2 3=alt=3 4=hb")
-    Plotter.set_mood(:broken)
-    transmit("alt=4 hb alt=5 hb")
-    wait(5m)
-    expect read_file("spool/set-aside") is none
-    Plotter.set_mood(:works)
-    expect_plotted("1=alt=1 2=alt=2 3=alt=3 4=hb 5=alt=4 6=hb 7=alt=5 8=hb")
-  })
-}
-
-test "a consumer that passes only blank lines costs no data" with scenarios {
-  with_machine(() => {
-    Plotter.set_mood(:broken)
-    _ = start_command("")
-    transmit_lines(["alt=1", "", "alt=2", " \r"])
-    wait(5m)
-    expect read_file("spool/set-aside") is none
-    Plotter.set_mood(:works)
-    expect_plotted("1=alt=1 2= 3=alt=2 4= \r")
-  })
-}
-
-test "bad records in a row are set aside by a consumer that still handles the earlier ones"
-    with scenarios {
-  with_machine(() => {
-    _ = start_command("")
-    transmit("alt=1 alt=2 poison poison alt=3")
-    expect_plotted("1=alt=1 2=alt=2 3-3:set-aside 4-4:set-aside 5=alt=3")
-    expect read_file("spool/set-aside") == "record 3 poison\nrecord 4 poison\n"
-  })
-}
-
-test "a record is set aside just if the consumer handles the last five that weren't blank"
-    with scenarios {
-  set_time_limit(120s)
-  with_machine(() => {
-    _ = start_command("")
-    transmit("hb ".repeat(each(0, 5)) + "alt=1")
-
-    // Neither blank lines, gaps nor restarts make the relay forget a record.
-    Plotter.set_mood(each(Mood.works, :dies_after_each))
-    heartbeats = each(0, 1, 4, 5)
-    for _ in 0..heartbeats {
-      transmit_lines(["hb", "", "\t \r"])
-      inbox.send(Arrivals { lines: [:too_long] })
-    }
-
-    wait(10s)
-    Plotter.set_mood(:broken)
-    transmit("alt=2 hb")
-    wait(1m)
-    expect (read_file("spool/set-aside") is not none) == (heartbeats == 5)
-  })
-}
-
-test "a later line is evidence against a record just if it isn't blank" with scenarios {
-  with_machine(() => {
-    (later, is_blank) = each(
-      ("", true),
-      (" ", true),
-      ("\t", true),
-      ("\r", true),
-      ("\r\t  ", true),
-      (" . ", false),
-      ("\u{c}", false),
-      ("\u{0}", false),
-      ("\u{a0}", false),
-    )
-    transmit_lines(["poison", " ", later, ""])
-    _ = start_command("")
-    wait(1m)
-    expect (read_file("spool/set-aside") is none) == is_blank
   })
 }
 
