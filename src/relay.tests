@@ -1,15 +1,9 @@
-import sim
-import server/scenarios {
-  DiskFault, HostProcess, becomes_true, count_writes_containing, main_host, power_loss, read_file,
-  set_disk_fault, start_command, wait,
-}
+// What a stop saves, and what the relay reports when its machine fails.
+import server/scenarios { main_host, power_loss, start_command, wait }
 import ./inbox { Arrivals, Inbox, Tray }
-import ./lines { Line }
 import ./machine {
-  Mood, Plot, Plotter, altitudes, expect_accounted_for, expect_plotted, plotted, send_line,
-  start_with_room, stop, transmit, transmit_lines, with_machine,
+  Plot, Plotter, expect_accounted_for, expect_plotted, plotted, stop, transmit, with_machine,
 }
-import ./tearing { Handover }
 
 with Inbox = Tray.new(), Plotter = Plot.new()
 
@@ -96,32 +90,6 @@ test "whatever fails, each line arrives in order or is reported in a gap" with s
   })
 }
 
-test "whatever fails during timed saves, what was saved earlier arrives, and the rest is reported"
-    with scenarios {
-  set_time_limit(120s)
-  with_machine(() => {
-    Plotter.set_mood(:hangs)
-    _ = start_with_room("--save-within 200ms --timeout 1h")
-    transmit("a b")
-    wait(200ms)
-    simulate(
-      () => for text in ["c", "d e", "f"] {
-        transmit(text)
-        wait(200ms)
-      }
-    )
-
-    power_loss()
-    Plotter.set_mood(:works)
-    _ = start_command("")
-    wait(1s)
-    transmit("last")
-    wait(10s)
-    expect plotted().starts_with("1=a 2=b ")
-    expect_accounted_for("a b c d e f last".words().list())
-  })
-}
-
 test "whatever fails during a stop, nothing is lost silently, and nothing at all if it exits with 0"
     with scenarios {
   set_time_limit(120s)
@@ -177,310 +145,5 @@ test "a disk that fills and empties loses only what it reports" with scenarios {
     wait(10s)
     transmit("i")
     expect_plotted("1=a 2=b 3=c 4=d 5=e 6=f 7-8:disk-full 9=i")
-  })
-}
-
-// The records of `altitudes`, as they're plotted.
-fn plotted_altitudes(last: Int) -> Text {
-  List.filled_by(last, at => "{at + 1}=alt={at + 1} ").join("")
-}
-
-// Ends the relay by a kill or a power cut, and starts the next run with a consumer that works.
-fn crash_and_restart(relay: HostProcess) -> HostProcess {
-  if each(true, false) { relay.signal(:kill) } else { power_loss() }
-  expect relay.wait_for_exit(1s) is not none
-  Plotter.set_mood(:works)
-  start_command("")
-}
-
-test "lines that have waited for the set time outlast a crash, whatever the consumer is doing"
-    with scenarios {
-  with_machine(() => {
-    Plotter.set_mood(each(Mood.dies, :hangs, :slow(1m), :cannot_keep))
-    relay = start_with_room("--save-within 1s --timeout 1h")
-    wait(each(0s, 20s))
-    transmit(altitudes(100))
-    wait(900ms)
-    _ = crash_and_restart(relay)
-    expect_plotted(plotted_altitudes(100) + "101-1000:crash")
-  })
-}
-
-test "lines that haven't waited for half the set time fall in the crash's gap" with scenarios {
-  with_machine(() => {
-    Plotter.set_mood(:dies)
-    relay = start_with_room("--save-within 1h")
-    transmit(altitudes(100))
-    wait(each(2s, 29m))
-    _ = crash_and_restart(relay)
-    expect_plotted("1-1000:crash")
-  })
-}
-
-test "lines that keep coming don't put off the save of earlier ones" with scenarios {
-  with_machine(() => {
-    Plotter.set_mood(:hangs)
-    relay = start_with_room("--save-within 1s")
-    count = each(10, 13, 17, 50)
-    for line in altitudes(count).words() { transmit(line) }
-    _ = crash_and_restart(relay)
-    wait(10s)
-    saved = Plotter.kept().size - 1
-    expect saved >= count - 9 and plotted() == plotted_altitudes(saved) + "{saved + 1}-1000:crash"
-  })
-}
-
-test "a line that's read while the disk is busy counts from then" with scenarios {
-  with_machine(() => {
-    Plotter.set_mood(:hangs)
-    relay = start_with_room("--save-within 8s --timeout 1h")
-    wait(1s)
-    set_disk_fault(:slow(7s))
-    send_line("a")
-    wait(7s)
-    send_line("b")  // The save of the first line has begun, and goes on for six more seconds.
-    set_disk_fault(:ok)
-    wait(8s)
-    _ = crash_and_restart(relay)
-    expect_plotted("1=a 2=b 3-1000:crash")
-  })
-}
-
-test "gaps are saved with their reasons, and the next run starts after what was acknowledged"
-    with scenarios {
-  with_machine(() => {
-    relay = start_command("--memory 1024 --save-within 1s --timeout 1h")
-    transmit("alt=1 alt=2")
-    Plotter.set_mood(:hangs)
-    transmit("alt=3")
-    handover = Handover { may_end_mid_line: true }
-    inbox.send(Arrivals { lines: [:too_long, :whole("alt=5".bytes)], handover })
-    wait(2s)
-    _ = crash_and_restart(relay)
-    expect_plotted("1=alt=1 2=alt=2 3=alt=3 4-4:too-long 5=alt=5 6-1000:crash")
-  })
-}
-
-test "the gap that a run starts with is saved too" with scenarios {
-  with_machine(() => {
-    Plotter.set_mood(:dies)
-    relay = start_command("")
-    transmit("a")
-    main_host().edit_disk(disk => { disk.free_bytes = 0 })
-    expect stop(relay) == 1
-
-    main_host().edit_disk(disk => { disk.free_bytes = 1 << 20 })
-    second = start_command("")
-    wait(2s)
-    _ = crash_and_restart(second)
-    expect_plotted("1-1:disk-full 2-1001:crash")
-  })
-}
-
-test "no record is written while each is acknowledged within half the set time" with scenarios {
-  with_machine(() => {
-    (mood, interval) =
-      each<(Mood, Duration)>((:works, 50ms), (:slow(45ms), 50ms), (:slow(490ms), 500ms))
-    Plotter.set_mood(mood)
-    _ = start_with_room("--save-within 1s")
-    for line in altitudes(100).words() {
-      send_line(line)
-      wait(interval)
-    }
-
-    expect_plotted(plotted_altitudes(100).trim())
-    expect count_writes_containing("alt=") == 0
-  })
-}
-
-test "on a slow disk, saves end once the consumer has caught up" with scenarios {
-  // A simulated sync stops the whole machine, so the consumer can't catch up during one.
-  sim.set_max_delay(0ms)
-  with_machine(() => {
-    Plotter.set_mood(:dies)
-    _ = start_with_room("--save-within 1s")
-    transmit("a")
-    set_disk_fault(:slow(500ms))
-    for _ in 0..20 { transmit("b") }
-    Plotter.set_mood(:works)
-    for _ in 0..200 { transmit("c") }
-    for _ in 0..50 { transmit("alt=1") }
-    expect count_writes_containing("alt=") == 0
-  })
-}
-
-test "lines are still saved for the next run after the segments are removed" with scenarios {
-  with_machine(() => {
-    Plotter.set_mood(:dies)
-    relay = start_with_room("--save-within 1s")
-    transmit("a")
-    wait(1s)
-    scenarios.remove_file("spool/segments/000000000001-000000000001.seg")
-    transmit("b")
-    wait(1s)
-    _ = crash_and_restart(relay)
-    expect_plotted("1-1:crash 2=b 3-1000:crash")
-  })
-}
-
-test "a power cut at any step of a timed save harms no earlier line, and damages nothing"
-    with scenarios {
-  set_time_limit(120s)
-  with_machine(() => {
-    Plotter.set_mood(:dies)
-    relay = start_with_room("--save-within 1s")
-    transmit("alt=1")
-    wait(2s)
-    step = each(0..12)
-    main_host().edit_disk(disk => {
-      disk.garbles_torn_writes = true
-      disk.power_loss_after = step
-    })
-
-    transmit("alt=2")
-    wait(1s)
-    relay.signal(:kill)
-    expect relay.wait_for_exit(1s) is not none
-    seed = each(0..5)
-    main_host().edit_disk(disk => disk.restart(seed))
-
-    Plotter.set_mood(:works)
-    _ = start_command("")
-    wait(10s)
-    is_saved = plotted() == "1=alt=1 2=alt=2 3-1000:crash"
-    expect is_saved or plotted() == "1=alt=1 2-1000:crash"
-    if step is 0 | 11 { expect is_saved == (step == 11) }
-  })
-}
-
-fn count_in_log(relay: HostProcess, text: Str) -> Int { relay.stderr().count(text) }
-
-test "a timed save that fails warns once, and works again with no more lines" with scenarios {
-  with_machine(() => {
-    Plotter.set_mood(each(Mood.dies, :hangs))
-    relay = start_with_room("--save-within 1s --timeout 1h")
-    transmit("alt=1")
-    wait(2s)
-    set_disk_fault(each(DiskFault.full, :error))
-    transmit("alt=2 alt=3")
-    wait(5s)
-    expect count_in_log(relay, "can't save") == 1 and count_in_log(relay, "can't record") <= 1
-    expect count_in_log(relay, "saved again") == 0
-
-    set_disk_fault(:ok)
-    is_mended = each(true, false)
-    if is_mended {
-      wait(1s)
-      expect count_in_log(relay, "saved again") == 1
-    }
-
-    _ = crash_and_restart(relay)
-    expect_plotted(
-      if is_mended { plotted_altitudes(3) + "4-1000:crash" } else { "1=alt=1 2-1000:crash" }
-    )
-  })
-}
-
-test "delivery goes on while timed saves fail, with one warning of each kind" with scenarios {
-  with_machine(() => {
-    Plotter.set_mood(:slow(1s))
-    relay = start_with_room("--save-within 1s")
-    wait(1s)
-    set_disk_fault(each(DiskFault.full, :error))
-    transmit(altitudes(10))
-    expect_plotted(plotted_altitudes(10).trim())
-    expect count_in_log(relay, "can't save") == 1 and count_in_log(relay, "can't record") <= 1
-  })
-}
-
-// The relay has to be running before a line is sent, as it is when it reads a real pipe.
-fn start_with_echo(flags: Str) -> HostProcess {
-  relay = start_command("--echo {flags}")
-  wait(1s)
-  relay
-}
-
-// The rows of `altitudes`, as they're echoed.
-fn echoed_altitudes(last: Int) -> Text {
-  List.filled_by(last, at => "{at + 1} alt={at + 1}\n").join("")
-}
-
-test "the echo doesn't wait for a save on a slow disk" with scenarios {
-  with_machine(() => {
-    Plotter.set_mood(:dies)
-    relay = start_with_echo("--save-within 1s")
-    set_disk_fault(:slow(3s))
-    for number in 1..=20 {
-      send_line("alt={number}")
-      wait(900ms)
-      expect relay.stdout() == echoed_altitudes(number)
-    }
-  })
-}
-
-test "the echo goes on past the reserved numbers while the disk fails" with scenarios {
-  with_machine(() => {
-    Plotter.set_mood(:dies)
-    relay = start_with_echo("")
-    set_disk_fault(each(DiskFault.full, :error))
-    transmit(altitudes(1200))
-    expect relay.stdout() == echoed_altitudes(1200)
-  })
-}
-
-test "a number that the echo has shown isn't used again after a power cut" with scenarios {
-  with_machine(() => {
-    Plotter.set_mood(:hangs)
-    relay = start_with_echo("--memory 4194304 --save-within 1h")
-    set_disk_fault(:slow(10s))
-    transmit(altitudes(1200))
-    is_reserved = each(false, true)
-    wait(if is_reserved { 11s } else { 5s })
-    expect relay.stdout() == echoed_altitudes(if is_reserved { 1200 } else { 1000 })
-
-    power_loss()
-    set_disk_fault(:ok)
-    Plotter.set_mood(:works)
-    next = start_with_echo("")
-    transmit("a")
-    last_lost = if is_reserved { 2200 } else { 1000 }
-    expect_plotted("1-{last_lost}:crash {last_lost + 1}=a")
-    expect next.stdout() == "{last_lost + 1} a\n"
-  })
-}
-
-test "a stop shows its last lines, though their numbers weren't yet reserved" with scenarios {
-  with_machine(() => {
-    relay = start_with_echo("--memory 4194304")
-    lines = altitudes(1200).words().map(text => Line.whole(copy text.bytes))
-    inbox.send(Arrivals { lines, is_last: true })
-    expect relay.wait_for_exit(5s) == 0 and relay.stdout() == echoed_altitudes(1200)
-  })
-}
-
-test "the echo shows each whole line under the number that the consumer gets" (
-  batches: List<List<Line>>,
-) with scenarios {
-  with_machine(() => {
-    relay = start_with_echo("")
-    var expected = List<Text>(), echoed = "", number = 0
-    for batch in batches.first_items(4) {
-      var lines = List<Line>()
-      for line in batch.first_items(5) {
-        number += 1
-        lines.push(if line is :whole(_) { :whole("n{number}".bytes) } else { line })
-        if line is :whole(_) {
-          expected.push("{number}=n{number}")
-          echoed.add("{number} n{number}\n")
-        }
-      }
-
-      inbox.send(Arrivals { lines })
-      wait(100ms)
-      expect relay.stdout() == echoed
-    }
-
-    wait(5s)
-    expect plotted().words().filter(word => word.contains("=")).join(" ") == expected.join(" ")
   })
 }
