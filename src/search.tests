@@ -52,13 +52,18 @@ fn count_later_starts(each_second: Str) -> Int {
   Plotter.starts() - starts
 }
 
-test "a long run of bad records doesn't hold up the good one behind it" with scenarios {
+// Unlike in the fades below, nothing has been acknowledged yet. So nothing shows that the consumer
+// works, and the witness is guessed at the slow pace.
+test "before anything is acknowledged, a good record behind bad ones is found slowly but surely"
+    with scenarios {
   with_machine(() => {
     _ = start_command("")
     transmit("poison ".repeat(6))
     wait(each(0s, 1m))  // After a wait, the first witness is sure to be a bad record.
     transmit("a")
-    wait(9m)
+
+    // A guess takes three restarts of 5 s, and every second guess takes the next record in turn.
+    expect becomes_true(6 * 2 * 3 * 5s + 30s, () => has_kept("a"))
     expect_plotted(List.filled_by(6, at => "{at + 1}-{at + 1}:set-aside ").join("") + "7=a")
   })
 }
