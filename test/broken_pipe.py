@@ -28,6 +28,14 @@ def stop_under_a_quiet_writer(*options):
     return writer
 
 
+def stop_under_a_busy_writer(relay, line=b"alt=1", pause=0.001):
+    """Returns the writer, as soon as it has found the pipe broken."""
+    writer = os.open("feed", os.O_WRONLY)
+    fcntl.fcntl(writer, fcntl.F_SETPIPE_SZ, 1 << 20)
+    write_through_a_stop(relay, writer, itertools.repeat(line + b"\n"), pause, stop_after=100)
+    return writer
+
+
 def test_the_rest_of_a_line_that_met_a_broken_pipe_is_a_gap():
     writer = stop_under_a_quiet_writer()
     assert not is_accepted(writer, b"alt=31")
@@ -124,23 +132,11 @@ def test_a_kill_in_the_middle_of_a_stop_does_not_forget_the_broken_pipe():
     assert last_texts(1) == [b"torn"], read("out")
 
 
-def write_until_a_stop_refuses(relay, line=b"alt=1", pause=0.001):
-    writer = os.open("feed", os.O_WRONLY)
-    fcntl.fcntl(writer, fcntl.F_SETPIPE_SZ, 1 << 20)
-    for count in itertools.count():
-        if not is_accepted(writer, line + b"\n"):
-            return writer
-        if count == 100:
-            relay.terminate()
-        if pause:
-            time.sleep(pause)
-
-
 def test_the_rest_of_a_busy_writers_line_is_torn_whichever_run_reads_it():
     for run in ["this", "the next"]:
         with in_new_folder(f"{run} run"):
             relay = start(*MUTE)
-            writer = write_until_a_stop_refuses(relay)
+            writer = stop_under_a_busy_writer(relay)
             rest = b"450\nalt=3\nend\n"
             if run == "this":  # A stop opens the pipe again, to take what was left in it.
                 wait_for(lambda: has_reader(writer) or relay.poll() is not None)
@@ -160,7 +156,7 @@ def test_half_a_line_is_no_record_though_its_writer_gets_in_the_moment_that_it_c
         with in_new_folder(pace):
             relay = start(*MUTE)
             line = b"alt=1" if pace == "steady" else b"x" * 999
-            writer = write_until_a_stop_refuses(relay, line, 0.001 if pace == "steady" else 0)
+            writer = stop_under_a_busy_writer(relay, line, 0.001 if pace == "steady" else 0)
             while not is_accepted(writer, b"450\n") and relay.poll() is None:
                 pass
             relay.wait(60)

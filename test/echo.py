@@ -15,6 +15,13 @@ def start_echo(*arguments, **options):
         return start("--echo", *arguments, stdout=echo, **options)
 
 
+def start_echo_on(kind, *arguments):
+    """Returns the relay, and a reader of its echo, which ends when the relay does."""
+    relay, output, writer = start_on(kind, "--echo", *arguments)
+    writer.close()
+    return relay, output
+
+
 def as_rows(lines):
     return [b"%d %s" % (n + 1, line) for n, line in enumerate(lines)]
 
@@ -126,15 +133,6 @@ def test_a_stop_shows_every_line_that_it_reads():
             expect_echo(*as_rows(altitudes(count)))
 
 
-def start_on(kind, *arguments):
-    """Returns the relay, and the end of its standard output that's for reading."""
-    reader, writer = open_output(kind)
-    relay = start("--echo", *arguments, stdout=writer, preexec_fn=lambda: prepare_output(kind, 1))
-    assert os.get_blocking(writer)  # A shell may share it.
-    os.close(writer)
-    return relay, open(reader, "rb", buffering=0)
-
-
 def numbers_in(shown):
     """Checks that these are whole rows of `altitudes`, in order, and returns their numbers."""
     numbers = [int(row.split()[0]) for row in shown.splitlines()]
@@ -146,7 +144,7 @@ def test_an_output_that_is_unread_or_closed_costs_no_record_and_no_exit_code():
     for kind in OUTPUTS:
         for is_closed in [False, True]:
             with in_new_folder(f"a {kind} that's {'closed' if is_closed else 'unread'}"):
-                relay, output = start_on(kind, *LOGGER)
+                relay, output = start_echo_on(kind, *LOGGER)
                 if is_closed:
                     output.close()
                 send(*altitudes(50_000))
@@ -160,7 +158,7 @@ def test_an_output_that_is_unread_or_closed_costs_no_record_and_no_exit_code():
 def test_an_output_that_is_read_again_goes_on_with_the_newest_lines():
     for kind in OUTPUTS:
         with in_new_folder(kind):
-            relay, output = start_on(kind, *DEAD)
+            relay, output = start_echo_on(kind, *DEAD)
             send(*altitudes(200_000))
             time.sleep(2)
             send(b"alt=200001")
@@ -170,7 +168,7 @@ def test_an_output_that_is_read_again_goes_on_with_the_newest_lines():
 
 
 def test_stale_lines_are_left_out_even_if_the_output_then_has_room_for_them_all():
-    relay, output = start_on("pipe", *DEAD)
+    relay, output = start_echo_on("pipe", *DEAD)
     send(*altitudes(50_000))
     time.sleep(3)
     fcntl.fcntl(output, fcntl.F_SETPIPE_SZ, 1 << 20)  # This is like a reader that's very quick.
@@ -183,7 +181,7 @@ def test_stale_lines_are_left_out_even_if_the_output_then_has_room_for_them_all(
 def test_a_stop_lets_a_reader_take_what_is_left():
     for kind in OUTPUTS:
         with in_new_folder(kind):
-            relay, output = start_on(kind, *DEAD)
+            relay, output = start_echo_on(kind, *DEAD)
             send(*altitudes(10_000))
             relay.terminate()
             time.sleep(0.2)

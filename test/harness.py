@@ -75,6 +75,13 @@ def start(*arguments, **options):
     return relays[-1]
 
 
+def launch(*arguments, **options):
+    """Like `start`, for a relay whose log isn't in the file log."""
+    os.mkfifo("feed")
+    relays.append(subprocess.Popen(command(*arguments), **options))
+    return relays[-1]
+
+
 def stop(relay, how=signal.SIGTERM):
     relay.send_signal(how)
     return relay.wait(60)
@@ -128,15 +135,29 @@ def open_output(kind):
         return server.accept()[0].detach(), writer.detach()
 
 
-def prepare_output(kind, descriptor):
+def prepare_output(kind):
     """Call this in the relay's process, before it starts."""
     if "foreign" in kind:
-        os.fchmod(descriptor, 0)
+        os.fchmod(1, 0)
         ctypes.CDLL(None).prctl(24, 1, 0, 0, 0)  # Even root then heeds that, lacking CAP_DAC_OVERRIDE.
     if kind == "foreign terminal":  # It's the relay's controlling terminal.
         os.setsid()
         signal.signal(signal.SIGHUP, signal.SIG_IGN)
-        fcntl.ioctl(descriptor, termios.TIOCSCTTY, 0)
+        fcntl.ioctl(1, termios.TIOCSCTTY, 0)
+
+
+def start_on(kind, *arguments, logs_there=False):
+    """Returns the relay, and both ends of its standard output, which may be its standard error too."""
+    reader, writer = open_output(kind)
+    output = open(reader, "rb", buffering=0)
+    options = {"stdout": writer, "preexec_fn": lambda: prepare_output(kind)}
+    if logs_there:
+        relay = launch(*arguments, stderr=writer, **options)
+        read_until(output, b"is 1\n", 10)
+    else:
+        relay = start(*arguments, **options)
+    assert os.get_blocking(writer)  # A shell may share it.
+    return relay, output, open(writer, "wb", buffering=0)
 
 
 def read_until(output, ending, seconds=1):
@@ -163,11 +184,39 @@ def deliver():
     return read("out").splitlines()[:-2]
 
 
-def expect_all_saved(relay, accepted, ends_mid_line=False):
+def write_through_a_stop(relay, feed, writes, pause=0, retries=False, stop_after=None):
+    """Makes the `writes`, and sends SIGTERM after 0.1 s, or after `stop_after` of them if given.
+
+    It ends at the first broken pipe, unless it `retries`, and in any case once the relay has gone.
+    It returns what the pipe accepted of each write, and does so at once, since a stop only gives a
+    writer a moment to leave.
+    """
+    accepted, stop_at, is_stopping = [], time.monotonic() + 0.1, False
+    for count, data in enumerate(writes):
+        try:
+            accepted.append(data[:os.write(feed, data)])
+        except (BlockingIOError, BrokenPipeError) as error:
+            if relay.poll() is not None or (isinstance(error, BrokenPipeError) and not retries):
+                return accepted
+        if not is_stopping and (count == stop_after if stop_after else time.monotonic() > stop_at):
+            relay.terminate()
+            is_stopping = True
+        if pause:
+            time.sleep(pause)
+
+
+def lines_in(writes):
+    """Returns the whole lines, and the start of one that's unfinished."""
+    *lines, rest = b"".join(writes).split(b"\n")
+    return lines, rest
+
+
+def expect_all_saved(relay, writes):
     assert relay.wait(60) == 0, read("log")
     arrived = deliver()
-    torn = [b"gap %d %d torn" % (len(arrived), len(arrived))] if ends_mid_line else []
-    assert arrived == as_records(accepted) + torn, (arrived[-3:], len(accepted))
+    lines, rest = lines_in(writes)
+    torn = [b"gap %d %d torn" % (len(arrived), len(arrived))] if rest else []
+    assert arrived == as_records(lines) + torn, (arrived[-3:], len(lines))
 
 
 def is_running(pid):

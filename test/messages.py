@@ -32,13 +32,6 @@ with open("out", "ab", buffering=0) as out:
 """]
 
 
-def launch(*arguments, **options):
-    """Like `start`, for a relay whose log can't be read."""
-    os.mkfifo("feed")
-    relays.append(subprocess.Popen(command(*arguments), **options))
-    return relays[-1]
-
-
 def expect_acknowledged_at_once(lines, earlier=()):
     send(*lines)
     expected = as_records([*earlier, *lines])
@@ -110,16 +103,6 @@ os.wait()
 KINDS = [*OUTPUTS, "foreign terminal of another session"]
 
 
-def launch_on(kind, *arguments):
-    """Returns the relay, and both ends of its standard output and error."""
-    reader, writer = open_output(kind)
-    prepare = lambda: prepare_output(kind, 2)
-    relay = launch(*arguments, stdout=writer, stderr=writer, preexec_fn=prepare)
-    output = open(reader, "rb", buffering=0)
-    read_until(output, b"is 1\n", 10)
-    return relay, output, open(writer, "wb", buffering=0)
-
-
 def fill(writer):
     os.set_blocking(writer.fileno(), False)
     for _ in range(3):  # A terminal or a socket passes some on, and then has room again.
@@ -136,7 +119,7 @@ def test_no_message_costs_a_record_whatever_standard_error_is_and_whatever_state
     for kind, state in itertools.product(KINDS, ["unread", "full", "closed"]):
         with in_new_folder(f"a {kind} that's {state}"):
             consumer = chatty(f"[{', '.join(MESSAGES)}][int(number) % 3]")
-            relay, output, writer = launch_on(kind, "--timeout", "1s", *consumer)
+            relay, output, writer = start_on(kind, "--timeout", "1s", *consumer, logs_there=True)
             if state == "full":
                 fill(writer)
             if state == "closed":
@@ -170,7 +153,7 @@ def test_messages_appear_in_order_while_they_are_read():
     expected = b"".join(b"%d %d\n" % (number, n) for number in [1, 2, 3] for n in range(10_000))
     for kind in KINDS:
         with in_new_folder(kind):
-            relay, output, writer = launch_on(kind, *chatty(numbered))
+            relay, output, writer = start_on(kind, *chatty(numbered), logs_there=True)
             send(b"warn", b"warn", b"warn")
             assert read_until(output, b"\n3 9999\n", 10) == expected
 
@@ -194,7 +177,7 @@ def test_messages_appear_again_once_a_full_disk_has_room():
 
 
 def test_a_stop_lets_a_reader_take_the_last_messages():
-    relay, output, writer = launch_on("terminal", "sh", "-c", "cat; seq 30000 >&2")
+    relay, output, writer = start_on("terminal", "sh", "-c", "cat; seq 30000 >&2", logs_there=True)
     relay.terminate()
     time.sleep(0.2)
     assert read_until(output, b"\n30000\n") == b"".join(b"%d\n" % (n + 1) for n in range(30_000))
@@ -202,7 +185,7 @@ def test_a_stop_lets_a_reader_take_the_last_messages():
 
 
 def test_a_flood_of_messages_does_not_hold_up_the_feed_on_a_terminal_that_is_read_slowly():
-    relay, output, writer = launch_on("terminal", "--timeout", "1h", "sh", "-c", "yes >&2")
+    relay, output, writer = start_on("terminal", "--timeout", "1h", "sh", "-c", "yes >&2", logs_there=True)
 
     def read_slowly():
         while relay.poll() is None:

@@ -22,32 +22,16 @@ def test_a_stop_in_the_middle_of_a_line_delivers_neither_half():
     os.close(holder)
 
 
-def write_through_a_stop(relay, feed, pause=0, retries=False, padding=b""):
-    """Writes numbered lines, and sends SIGTERM meanwhile. Returns those that the pipe accepted.
-
-    It ends at the first broken pipe, unless it `retries`, and in any case once the relay has gone.
-    """
-    lines, stop_at = [], time.monotonic() + 0.1
-    for number in itertools.count():
-        line = b"<line %d>" % number + padding
-        try:
-            os.write(feed, line + b"\n")
-            lines.append(line)
-        except (BlockingIOError, BrokenPipeError) as error:
-            if relay.poll() is not None or (isinstance(error, BrokenPipeError) and not retries):
-                return lines
-        if stop_at and time.monotonic() > stop_at:
-            relay.send_signal(signal.SIGTERM)
-            stop_at = None
-        if pause:
-            time.sleep(pause)
+def numbered_lines(padding=b""):
+    return (b"<line %d>%s\n" % (number, padding) for number in itertools.count())
 
 
-def expect_all_saved_or_a_gap_and_a_failure(relay, accepted, at_least=1, comes_back=True):
+def expect_all_saved_or_a_gap_and_a_failure(relay, writes, at_least=1, comes_back=True):
     """If the writer `comes_back` after a broken pipe, its next line is torn as well, and logged."""
     if relay.wait(60) == 0:
-        return expect_all_saved(relay, accepted)
+        return expect_all_saved(relay, writes)
 
+    accepted, _ = lines_in(writes)
     log = read("log")
     *records, gap = arrived = deliver()
     assert relay.wait() == 1 and gap == b"gap %d %d torn" % (len(arrived), len(arrived)), gap
@@ -64,7 +48,7 @@ def test_a_stop_saves_every_line_of_a_writer_that_leaves_at_a_broken_pipe():
         with in_new_folder(f"{pause}s between lines"):
             relay = start(*MUTE)
             with open("feed", "wb") as feed:
-                accepted = write_through_a_stop(relay, feed.fileno(), pause)
+                accepted = write_through_a_stop(relay, feed.fileno(), numbered_lines(), pause)
             expect_all_saved(relay, accepted)
 
 
@@ -72,13 +56,13 @@ def test_a_stop_saves_every_line_of_a_writer_that_gives_up_but_keeps_the_pipe_op
     relay = start(*HUNG)
     with open("feed", "wb") as feed:
         os.set_blocking(feed.fileno(), False)
-        expect_all_saved(relay, write_through_a_stop(relay, feed.fileno()))
+        expect_all_saved(relay, write_through_a_stop(relay, feed.fileno(), numbered_lines()))
 
 
 def test_a_stop_saves_every_line_of_a_writer_that_is_faster_than_the_disk():
     relay = start("--memory", "64K", *MUTE)
     with open("feed", "wb") as feed:
-        accepted = write_through_a_stop(relay, feed.fileno(), padding=b"x" * 2000)
+        accepted = write_through_a_stop(relay, feed.fileno(), numbered_lines(b"x" * 2000))
     expect_all_saved(relay, accepted)
 
 
@@ -87,7 +71,7 @@ def test_a_stop_does_not_report_success_over_the_lost_lines_of_a_writer_that_kee
         with in_new_folder(f"{pause}s between lines"):
             relay = start(*MUTE)
             with open("feed", "wb") as feed:
-                accepted = write_through_a_stop(relay, feed.fileno(), pause, retries=True)
+                accepted = write_through_a_stop(relay, feed.fileno(), numbered_lines(), pause, retries=True)
             expect_all_saved_or_a_gap_and_a_failure(relay, accepted)
 
 
@@ -98,7 +82,7 @@ def test_a_stop_does_not_report_success_over_lines_that_were_left_in_a_pipe_with
             with open("feed", "wb") if path == "feed" else relay.stdin as feed:
                 if path == "feed":
                     os.remove("feed")
-                accepted = write_through_a_stop(relay, feed.fileno())
+                accepted = write_through_a_stop(relay, feed.fileno(), numbered_lines())
             expect_all_saved_or_a_gap_and_a_failure(relay, accepted, comes_back=False)
 
 
@@ -133,8 +117,8 @@ def come_and_go_through_a_stop(relay, lines_per_visit, pause):
             break
         try:
             for _ in range(lines_per_visit):
-                line = b"line %d" % len(lines)
-                os.write(feed, line + b"\n")
+                line = b"line %d\n" % len(lines)
+                os.write(feed, line)
                 lines.append(line)
         except (BlockingIOError, BrokenPipeError):
             pass
@@ -165,17 +149,17 @@ def test_a_stop_that_cuts_off_a_writer_who_waits_for_the_pipe_loses_nothing_sile
     stop(relay)
     writer.kill()
     writer.wait()
-    expect_all_saved_or_a_gap_and_a_failure(relay, read("accepted").split())
+    expect_all_saved_or_a_gap_and_a_failure(relay, [read("accepted")])
 
 
 def test_a_writer_that_keeps_the_pipe_open_loses_nothing_across_a_stop():
     relay = start(*HUNG)
     holder = os.open("feed", os.O_RDWR | os.O_NONBLOCK)
-    accepted = as_records(write_through_a_stop(relay, holder))
+    accepted, _ = lines_in(write_through_a_stop(relay, holder, numbered_lines()))
     assert relay.wait(60) == 0
 
     start(*LOGGER)
-    expect_out(*accepted)
+    expect_out(*as_records(accepted))
     os.close(holder)
 
 
