@@ -109,12 +109,12 @@ def test_just_the_next_line_is_torn_whoever_sends_it_and_whatever_runs_come_betw
                 os.write(writer, b"450\nalt=3\nend\n")
                 os.close(writer)
             elif sender != "waits":
-                transmit(b"450\nalt=3\nend\n")
+                send(b"450", b"alt=3", b"end")
             assert last_texts(2) == [b"torn", b"alt=3"] and b"450" in read("log"), read("out")
 
             assert stop(relay) == 0
             start(*LOGGER)
-            transmit(b"alt=5\n")
+            send(b"alt=5")
             wait_for(lambda: out_ends_with(b" alt=5\n"), 10)
 
 
@@ -128,7 +128,7 @@ def test_a_kill_in_the_middle_of_a_stop_does_not_forget_the_broken_pipe():
     os.close(writer)
 
     start(*LOGGER)
-    transmit(b"450\nend\n")
+    send(b"450", b"end")
     assert last_texts(1) == [b"torn"], read("out")
 
 
@@ -166,7 +166,7 @@ def test_half_a_line_is_no_record_though_its_writer_gets_in_the_moment_that_it_c
 
 def test_a_stop_after_the_writer_has_left_costs_no_line():
     relay = start(*LOGGER)
-    transmit(b"alt=1\n")
+    send(b"alt=1")
     time.sleep(0.5)
     assert stop(relay) == 0
     wait_at_the_pipe("alt=2\n")

@@ -46,7 +46,7 @@ def test_a_crash_during_the_first_split_of_a_line_leaves_no_half_line():
 
     os.write(holder, b"450\nend\n")
     start(*LOGGER)
-    wait_for(lambda: read("out").endswith(b" end\n"))
+    wait_for(lambda: out_ends_with(b" end\n"))
     assert read("out") == b"gap 1 1000 crash\ngap 1001 1001 torn\nrecord 1002 end\n", read("out")
     os.close(holder)
 
@@ -85,7 +85,7 @@ def test_wherever_a_crash_cuts_the_feed_each_record_is_a_line_that_was_sent():
             rest = stream[cut:] + b"ef\nend\n"
             os.write(holder, rest)
             start(*LOGGER)
-            wait_for(lambda: read("out").endswith(b" end\n"))
+            wait_for(lambda: out_ends_with(b" end\n"))
             entries = [line.split() for line in read("out").splitlines()]
             texts = [b"".join(entry[2:]) for entry in entries if entry[0] == b"record"]
 
@@ -115,7 +115,7 @@ def test_after_a_crash_the_first_line_is_torn_just_if_a_writer_was_there():
                 os.close(feed)
                 time.sleep(0.1)
             if writer not in ["stays", "waits"]:
-                transmit(b"450\nend\n")
+                send(b"450", b"end")
 
             second = b"record 1001 450" if writer == "comes later" else b"gap 1001 1001 torn"
             expect_out(b"gap 1 1000 crash", second, b"record 1002 end")
@@ -158,7 +158,7 @@ def test_a_run_that_reads_nothing_passes_on_its_doubt_about_a_writer():
 
             start(*LOGGER)
             os.write(writer, b"450\nend\n")
-            wait_for(lambda: read("out").endswith(b" end\n"))
+            wait_for(lambda: out_ends_with(b" end\n"))
             *_, torn, _ = read("out").splitlines()
             assert torn.endswith(b" torn") and b" 450" not in read("out"), read("out")
             os.close(writer)
@@ -169,7 +169,7 @@ def test_a_writer_that_waits_and_leaves_a_line_unfinished_is_not_joined_to_the_n
     wait_at_the_pipe("tw")
     start(*LOGGER)
     expect_out(b"gap 1 1 torn")
-    transmit(b"three\n")
+    send(b"three")
     expect_out(b"gap 1 1 torn", b"record 2 three")
 
 
@@ -188,26 +188,26 @@ def test_a_restart_waits_for_a_lock_that_outlives_the_crash_for_a_moment():
 
 def test_a_new_writer_loses_no_line_to_a_crash():
     relay = start(*LOGGER)
-    transmit(b"alt=1\n")
+    send(b"alt=1")
     expect_out(b"record 1 alt=1")
     stop(relay, signal.SIGKILL)
 
     start(*LOGGER)
-    transmit(b"alt=2\n")
-    wait_for(lambda: read("out").endswith(b" 1000 crash\nrecord 1001 alt=2\n"))
+    send(b"alt=2")
+    wait_for(lambda: out_ends_with(b" 1000 crash\nrecord 1001 alt=2\n"))
 
 
 def test_a_crash_after_the_writer_has_gone_costs_no_later_line():
     relay = start(*LOGGER)
     transmit(b"x" * 1_000_000 + b"\nunfinished")
     wait_for(lambda: b"torn" in read("out"))
-    transmit(b"a\n")
+    send(b"a")
     wait_for(lambda: b"record 3 a" in read("out"))
     stop(relay, signal.SIGKILL)
 
     start(*LOGGER)
-    transmit(b"b\n")
-    wait_for(lambda: read("out").endswith(b" 1000 crash\nrecord 1001 b\n"))
+    send(b"b")
+    wait_for(lambda: out_ends_with(b" 1000 crash\nrecord 1001 b\n"))
 
 
 run_tests(globals())

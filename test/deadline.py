@@ -25,7 +25,7 @@ def is_in_spool(text):
 def crash_and_restart(relay):
     stop(relay, signal.SIGKILL)
     start(*LOGGER)
-    wait_for(lambda: read("out").endswith(b" crash\n"))
+    wait_for(lambda: out_ends_with(b" crash\n"))
 
 
 def test_a_kill_loses_no_line_that_has_waited_for_the_set_time():
@@ -37,7 +37,7 @@ def test_a_kill_loses_no_line_that_has_waited_for_the_set_time():
     for name, (arguments, seconds) in cases.items():
         with in_new_folder(name):
             relay = start(*arguments)
-            transmit(b"\n".join(altitudes(100)) + b"\n")
+            send(*altitudes(100))
             time.sleep(seconds)
             crash_and_restart(relay)
             assert b"recovered after the crash: 1 to 100\n" in read("log")
@@ -46,7 +46,7 @@ def test_a_kill_loses_no_line_that_has_waited_for_the_set_time():
 
 def test_a_kill_well_within_the_set_time_recovers_nothing():
     relay = start("--save-within", "1h", *DEAD)
-    transmit(b"\n".join(altitudes(100)) + b"\n")
+    send(*altitudes(100))
     time.sleep(2)
     crash_and_restart(relay)
     assert b"recovered after the crash: none\n" in read("log")
@@ -87,7 +87,7 @@ def test_no_line_is_written_while_the_consumer_keeps_up():
     wait_for(lambda: os.path.exists("out"))
     untouched = os.stat("spool/segments").st_mtime_ns
     for line in altitudes(100):
-        transmit(line + b"\n")
+        send(line)
         time.sleep(0.05)
 
     expect_out(*as_records(altitudes(100)))
@@ -98,7 +98,7 @@ def test_many_saves_leave_few_files_and_delivery_removes_them():
     lines = [line.ljust(50, b".") for line in altitudes(1000)]
     relay = start("--save-within", "20ms", *DEAD)
     for line in lines:
-        transmit(line + b"\n")
+        send(line)
         time.sleep(0.01)
         assert len(spool_files()) <= 10, spool_files()
     assert is_in_spool(b"alt=1.") and stop(relay) == 0
@@ -120,11 +120,11 @@ def test_a_save_that_fails_is_tried_until_it_works():
             relay = subprocess.Popen(command("--save-within", "1s", *DEAD), stderr=relays[-1].stdin)
             relays.append(relay)
             wait_for(lambda: b"reading the feed" in read("log"))
-            transmit(b"alt=1\n")
+            send(b"alt=1")
             time.sleep(2)
 
             limit_file_size(relay, 0)
-            transmit(b"alt=2\nalt=3\n")
+            send(b"alt=2", b"alt=3")
             time.sleep(5)
             assert read("log").count(b"can't save") == 1, read("log")
             if is_mended:

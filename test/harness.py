@@ -102,6 +102,7 @@ def wait_at_the_pipe(data):
     relays.append(subprocess.Popen(["sh", "-c", script, data], stdout=subprocess.PIPE))
     relays[-1].stdout.readline()
     time.sleep(0.2)
+    return relays[-1]
 
 
 def expect_out(*lines):
@@ -179,7 +180,7 @@ def as_records(lines):
 def deliver():
     """Returns what the next run delivers."""
     start(*LOGGER)
-    transmit(b"next\nend\n")  # The first may be reported as torn.
+    send(b"next", b"end")  # The first may be reported as torn.
     wait_for(lambda: out_ends_with(b" end\n"))
     return read("out").splitlines()[:-2]
 

@@ -12,11 +12,11 @@ from harness import *
 def test_a_hung_consumer_blocks_nothing_and_a_stop_saves_everything():
     lines = [b"$$BALLOON,%d,52.2134,0.0964,alt=31450,temp=-51.5" % n for n in range(1_000_000)]
     relay = start("--timeout", "1h", *HUNG)
-    transmit(b"\n".join(lines) + b"\n")
+    send(*lines)
     assert stop(relay, signal.SIGINT) == 0
 
     relay = start(*LOGGER)
-    expect_out(*(b"record %d %s" % (n + 1, line) for n, line in enumerate(lines)))
+    expect_out(*as_records(lines))
     assert stop(relay) == 0
     assert os.listdir("spool/segments") == []
 
@@ -24,7 +24,7 @@ def test_a_hung_consumer_blocks_nothing_and_a_stop_saves_everything():
 def test_any_bytes_pass_up_to_the_longest_line():
     longest = bytes(range(11, 256)).ljust(4 << 20, b"x")
     start(*LOGGER)
-    transmit(b"\n\0\xff\r\n" + longest + b"\n" + longest + b"x\nend\n")
+    send(b"", b"\0\xff\r", longest, longest + b"x", b"end")
     expect_out(
         b"record 1 ", b"record 2 \0\xff\r", b"record 3 " + longest, b"gap 4 4 too-long", b"record 5 end"
     )
@@ -34,13 +34,13 @@ def test_a_line_that_one_writer_left_unfinished_is_not_joined_to_the_next():
     start(*LOGGER)
     transmit(b"one\ntw")
     wait_for(lambda: b"torn" in read("out"))
-    transmit(b"three\n")
+    send(b"three")
     expect_out(b"record 1 one", b"gap 2 2 torn", b"record 3 three")
 
 
 def test_a_bad_record_is_set_aside():
     start(*LOGGER)
-    transmit(b"a\npoison\nb\n")
+    send(b"a", b"poison", b"b")
     expect_out(b"record 1 a", b"gap 2 2 set-aside", b"record 3 b")
     assert read("spool/set-aside") == b"record 2 poison\n"
 
@@ -59,19 +59,19 @@ def test_a_disk_that_takes_no_segment_loses_only_what_it_reports():
         resource.setrlimit(resource.RLIMIT_FSIZE, (16 << 10, 16 << 10))
 
     relay = start("--memory", "64K", *HUNG, preexec_fn=limit_file_size)
-    transmit((b"x" * 960 + b"\n") * 1000)
+    send(*[b"x" * 960] * 1000)
     assert stop(relay) == 1
 
     start(*LOGGER)
-    transmit(b"a\n")
+    send(b"a")
     expect_out(b"gap 1 1000 disk-full", b"record 1001 a")
 
 
 def test_a_segments_folder_that_is_removed_while_empty_costs_nothing():
-    relay = start("--memory", "1K", "false")
+    relay = start("--memory", "1K", *DEAD)
     os.rmdir("spool/segments")
-    lines = [b"alt=%d" % n for n in range(1, 501)]
-    transmit(b"\n".join(lines) + b"\n")
+    lines = altitudes(500)
+    send(*lines)
     assert stop(relay) == 0
     assert read("log").count(b"made it again") == 1
 
@@ -80,13 +80,11 @@ def test_a_segments_folder_that_is_removed_while_empty_costs_nothing():
 
 
 def test_a_log_that_nobody_reads_blocks_nothing():
-    os.mkfifo("feed")
-    noisy = ["--timeout", "50ms", "sh", "-c", "yes >&2"]
-    relays.append(subprocess.Popen(command(*noisy), stderr=subprocess.PIPE))
+    relay = launch("--timeout", "50ms", "sh", "-c", "yes >&2", stderr=subprocess.PIPE)
     for _ in range(10):
-        transmit(b"x" * 100_000 + b"\n")
+        send(b"x" * 100_000)
         time.sleep(0.1)
-    assert stop(relays[-1]) == 0
+    assert stop(relay) == 0
 
     start(*LOGGER)
     expect_out(*(b"record %d " % n + b"x" * 100_000 for n in range(1, 11)))
@@ -95,7 +93,7 @@ def test_a_log_that_nobody_reads_blocks_nothing():
 def test_a_consumer_that_floods_its_output_and_ignores_sigterm_blocks_nothing():
     relay = start("--timeout", "100ms", "sh", "-c", "trap '' TERM; echo $$ >> pids; exec yes")
     lines = [b"%d" % n + b"x" * 100 for n in range(100_000)]
-    transmit(b"\n".join(lines) + b"\n")
+    send(*lines)
     wait_for(lambda: len(read("pids").split()) >= 2)
     assert stop(relay) == 0
     assert not any(is_running(int(pid)) for pid in read("pids").split())
@@ -106,7 +104,7 @@ def test_a_consumer_that_floods_its_output_and_ignores_sigterm_blocks_nothing():
 
 def test_a_consumer_that_is_missing_at_first_is_caught_up():
     start("./plot", *LOGGER)
-    transmit(b"a\n")
+    send(b"a")
     wait_for(lambda: b"couldn't be started" in read("log"))
     os.symlink("/usr/bin/env", "plot")
     expect_out(b"record 1 a")
@@ -156,12 +154,12 @@ def test_a_pipe_that_is_made_again_is_followed():
     start(*LOGGER)
     os.mkfifo("new")
     os.rename("new", "feed")
-    transmit(b"a\n")
+    send(b"a")
     expect_out(b"record 1 a")
 
 
 def test_it_idles_whenever_there_is_nothing_to_do():
-    consumers = {"hung": HUNG, "dying": ["false"], "deaf": ["sh", "-c", "exec sleep 300 <&- >&-"]}
+    consumers = {"hung": HUNG, "dying": DEAD, "deaf": ["sh", "-c", "exec sleep 300 <&- >&-"]}
     cases = [(writer, "hung") for writer in ["quiet", "gone", "gone with its pipe", "on stdin"]]
     for writer, consumer in cases + [("gone", "dying"), ("gone", "deaf")]:
         with in_new_folder(f"the writer is {writer}, and the consumer is {consumer}"):
@@ -197,17 +195,14 @@ def test_a_relay_that_cannot_start_takes_no_line():
     assert stop(start(*HUNG)) == 0
     with open("spool/progress", "wb") as progress:
         progress.write(b"damaged")
-    writer = subprocess.Popen(["sh", "-c", "echo opening; echo a > feed"], stdout=subprocess.PIPE)
-    relays.append(writer)
-    writer.stdout.readline()
-    time.sleep(0.2)
+    writer = wait_at_the_pipe("a\n")
     assert subprocess.run(command(*LOGGER), capture_output=True, timeout=60).returncode == 1
 
     os.remove("spool/progress")
     start(*LOGGER)
     assert writer.wait(60) == 0
-    transmit(b"b\n")
-    wait_for(lambda: read("out").endswith(b" b\n"))
+    send(b"b")
+    wait_for(lambda: out_ends_with(b" b\n"))
     assert read("out") == b"record 1 a\nrecord 2 b\n", read("out")
 
 

@@ -18,12 +18,12 @@ def is_pipe():
 
 def test_a_removed_pipe_is_made_again_and_a_file_in_its_place_is_left_alone():
     start(*LOGGER)
-    transmit(b"alt=1\n")
+    send(b"alt=1")
     expect_out(b"record 1 alt=1")
     os.remove("feed")
     time.sleep(3)
     assert is_pipe() and read("log").count(MADE) == 1
-    transmit(b"alt=2\n")
+    send(b"alt=2")
 
     pathlib.Path("plain").write_bytes(b"alt=9\n")
     os.rename("plain", "feed")
@@ -32,7 +32,7 @@ def test_a_removed_pipe_is_made_again_and_a_file_in_its_place_is_left_alone():
 
     os.remove("feed")
     time.sleep(3)
-    transmit(b"alt=3\n")
+    send(b"alt=3")
     expect_out(b"record 1 alt=1", b"record 2 alt=2", b"record 3 alt=3")
 
 
@@ -84,7 +84,7 @@ def test_however_the_pipe_goes_every_writer_is_read_and_no_lines_are_joined():
 
             wait_for(is_pipe, 3)
             sent.append(b"new %d" % len(sent))
-            transmit(sent[-1] + b"\n")
+            send(sent[-1])
             expect_out(*as_records(sent))
 
     for writer, said in old_writers:
@@ -110,7 +110,7 @@ def test_a_pipe_that_is_moved_away_and_back_keeps_its_lines_whole():
         time.sleep(0.001)
     os.write(writer, b"half\n")
     os.close(writer)
-    transmit(b"end\n")
+    send(b"end")
     expect_out(*as_records([b"first half"] * 101 + [b"end"]))
 
 
