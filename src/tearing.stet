@@ -71,6 +71,8 @@ pub type Framer {
 
 // This is for a pipe that no earlier run has read.
 pub fn Framer.new(max_line_bytes: Size) -> Framer {
+  claim not result.doubt.has_reason()
+
   Framer { splitter: Splitter.new(max_line_bytes) }
 }
 
@@ -116,6 +118,12 @@ pub fn Framer.push(edit self, chunk: Chunk) -> List<Line> {
   } else {
     @doubt.follows_broken_pipe == old @doubt.follows_broken_pipe
       and (chunk.is_last or @doubt.has_reason() == (old @doubt).has_reason())
+  }
+
+  // The next writer begins a new line, unless a crash's doubt is still waiting to hear from one.
+  claim if chunk.is_last
+      and (old @doubt.cut is not some(:first_writer_heard) or not chunk.bytes.is_empty()) {
+    @doubt.cut is none and not @is_mid_line()
   }
 
   if @doubt.cut is some(:first_writer_heard) and not chunk.bytes.is_empty() {
