@@ -176,8 +176,9 @@ A consumer that skips the numbers it already has will drop new records if their 
   spool's disk it takes room from the backlog.
 - If standard output is another user's terminal, and isn't the relay's controlling terminal, the relay
   can't write to it without waiting. A stall there can hold up the feed, or make a stop exit with 101.
-- The relay's own log can still wait for a stalled terminal, or suspend a relay that's in the background
-  under `stty tostop`. A file that standard error is sent to can hold up the feed if its disk stalls.
+- The relay's own log can still wait for a stalled terminal. The log or the echo can suspend a relay
+  that's in the background under `stty tostop`.
+- A file that standard error is sent to can hold up the feed if its disk stalls.
 
 ## Writing a consumer
 The consumer reads lines from its standard input. When it has dealt with one, it prints `ack N` on
